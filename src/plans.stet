@@ -1,0 +1,62 @@
+// What a study compares, and how. It's fixed when the study is created.
+import json { Json }
+import ./levels { Rule }
+
+// The sample size of each level, from the first to the last.
+pub type Samples = List<Int> where is_rising(it), "has to be positive and rising, as in 100,300,900"
+
+// `settings` has each setting's parameters by its name, in the order in which they're tried.
+pub data Plan is Json { rule: Rule, samples: Samples, settings: Map<Text, Text> }
+
+pub type BadSettings = empty | repeated(line: Int, name: Text) | unprintable(line: Int)
+
+pub BadSettings is Shown {
+  fn text(self) -> LogLine {
+    match self {
+      :empty => "there are no settings in it"
+      :repeated(line, name) => "line {line}: there's already a setting named {name}"
+      :unprintable(line) => "line {line}: it has a control character"
+    }
+  }
+}
+
+fn is_rising(sizes: [Int]) -> Bool {
+  sizes.size > 0 and sizes[0] > 0 and every i in 1..sizes.size { sizes[i - 1] < sizes[i] }
+}
+
+pub fn parse_samples(text: Str) -> Samples? {
+  var sizes = List<Int>()
+  for size in text.split(',') { sizes.push(try size.trim().to_int()) }
+  Samples.of(sizes)
+}
+
+// Each line has a name, and then any parameters. Blank lines and those that begin with # are
+// skipped.
+pub fn parse_settings(text: Str) -> Map<Text, Text> {
+  var settings = Map<Text, Text>()
+  for index, whole_line in text.trim_prefix("\u{feff}").lines() {
+    line = whole_line.trim()
+    if line.is_empty() or line.starts_with("#") { continue }
+    if line.bytes.any(byte => byte < ' ' and byte != '\t') {
+      fail BadSettings.unprintable(index + 1)
+    }
+
+    name = line.words().first() else panic("the line isn't blank")
+    if settings.has(name) { fail BadSettings.repeated(index + 1, name) }
+    settings[name] = line.trim_prefix(name).trim()
+  }
+
+  if settings.is_empty() { fail BadSettings.empty }
+  settings
+}
+
+// How many levels are sure to be reached, if every trial gets a score.
+pub fn Plan.reachable_levels(self) -> Int {
+  var entrants = @settings.size
+  for reached in 0..@samples.size {
+    if entrants == 0 { return reached }
+    entrants = @rule.places(entrants)
+  }
+
+  @samples.size
+}
