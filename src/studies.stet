@@ -1,0 +1,130 @@
+// The state of a study, and the only events that can change it.
+import json { Json }
+import ./levels { Level, Standing, is_due, keeps_record, rank_of }
+import ./plans { Plan }
+import ./trials { History, Outcome, Stamp, Ticket, Trial }
+
+// `from` is the trial whose score earned the promotion.
+pub data Promotion { from: Trial, standing: Standing }
+pub data Start { trial: Trial, ticket: Ticket, evaluator: List<Text> }
+pub data End { trial: Trial, ticket: Ticket, outcome: Outcome }
+
+pub type Event = promoted(Promotion) | started(Start) | ended(End)
+pub Event is Json
+
+pub table Refusal | message: LogLine {
+  no_such_trial   | "the setting hasn't reached that level"
+  last_level      | "there's no level to promote to"
+  not_due         | "the promotion wasn't due"
+  not_open        | "the trial is running or has its score"
+  not_running     | "that attempt isn't running"
+}
+
+// `trials` has every setting at the first level, and at each level that it was promoted to.
+pub type Study {
+  pub readonly plan: Plan,
+  pub readonly levels: List<Level>,
+  pub readonly trials: Map<Trial, History>,
+}
+  claim @levels.size == @plan.samples.size
+  claim every level in @levels { level.rule == @plan.rule }
+  claim every trial, _ in @trials { 1 <= trial.level <= @levels.size }
+
+  // No setting runs on a larger sample without a promotion.
+  claim every trial, _ in @trials {
+    trial.level == 1 or was_promoted(@levels[trial.level - 2], trial.setting)
+  }
+
+spec fn was_promoted(level: Level, setting: Str) -> Bool {
+  any each in level.results { each.setting == setting and each.promotion is not none }
+}
+
+pub fn Study.new(plan: Plan, created: Stamp) -> Study {
+  var first_trials = Map<Trial, History>()
+  for setting, _ in plan.settings {
+    first_trials[Trial { setting, level: 1 }] = History.new(created)
+  }
+
+  Study { plan, levels: List.filled(plan.samples.size, Level.new(plan.rule)), trials: first_trials }
+}
+
+pub fn Study.apply(edit self, event: Event, stamp: Stamp) {
+  claim if fails { identical(self, old self) }
+  claim identical(@plan, old @plan)
+  claim every i, level in old @levels { keeps_record(level, @levels[i]) }
+
+  // A level is changed only by its own scores and promotions. So a failure or an interruption
+  // changes none.
+  claim every i, level in old @levels { concerns(event, i + 1) or identical(@levels[i], level) }
+
+  // A promotion is for a result that's due one, which a result that has had one never is.
+  claim if succeeds and event is :promoted(promotion) {
+    number = promotion.from.level
+    1 <= number < @levels.size and any at, each in (old @levels)[number - 1].results {
+      each.setting == promotion.from.setting
+        and is_due((old @levels)[number - 1], at)
+        and @levels[number - 1].results[at].promotion == promotion.standing
+    }
+  }
+
+  // A score joins the level of the trial that earned it, and only while that attempt is running.
+  claim if succeeds and event is :ended(End { trial, ticket, outcome: :scored(score) }) {
+    (old @trials).get(trial) is some(history)
+      and history.running_ticket() == ticket
+      and identical(
+        @levels[trial.level - 1].results,
+        (old @levels)[trial.level - 1].results + [levels.Result { setting: trial.setting, score }],
+      )
+  }
+
+  // A running attempt can always be given up, which opens its trial again.
+  claim if event is :ended(End { trial, ticket, outcome: :interrupted })
+      and (old @trials).get(trial) is some(history)
+      and history.running_ticket() == ticket {
+    succeeds and @trials.get(trial) is some(now) and now.status() is :interrupted
+  }
+
+  match event {
+    :promoted(promotion) => @promote(promotion, stamp)
+    :started(start) => {
+      edit history = @trials.get(start.trial) else fail Refusal.no_such_trial
+      if not history.start(start.ticket, start.evaluator, stamp) { fail Refusal.not_open }
+    }
+    :ended(end) => @end(end)
+  }
+}
+
+spec fn concerns(event: Event, level: Int) -> Bool {
+  match event {
+    :promoted(promotion) => promotion.from.level == level
+    :started(_) => false
+    :ended(end) => end.outcome is :scored(_) and end.trial.level == level
+  }
+}
+
+fn Study.promote(edit self, promotion: Promotion, stamp: Stamp) {
+  from = promotion.from
+  if not @trials.has(from) { fail Refusal.no_such_trial }
+  if from.level == @levels.size { fail Refusal.last_level }
+
+  edit level = @levels[from.level - 1]
+  at = level.find(from.setting) else fail Refusal.not_due
+  if not level.promote(at, promotion.standing) { fail Refusal.not_due }
+  @trials[Trial { ..from, level: from.level + 1 }] = History.new(stamp)
+}
+
+fn Study.end(edit self, end: End) {
+  edit history = @trials.get(end.trial) else fail Refusal.no_such_trial
+  if not history.end(end.ticket, end.outcome) { fail Refusal.not_running }
+  if end.outcome is :scored(score) {
+    is_new = @levels[end.trial.level - 1].record(end.trial.setting, score)
+    if not is_new { panic("a running trial has no score") }
+  }
+}
+
+// Returns the ending that each running attempt gets if its worker is gone.
+pub fn Study.interruptions(self) -> List<End> {
+  @trials.filter_map((trial, history) => {
+    End { trial, ticket: try history.running_ticket(), outcome: :interrupted }
+  })
+}

@@ -1,0 +1,49 @@
+import ./helpers { run, stamp, start, study_of, trial }
+
+fn Study.try_promotion(edit self, from: Trial, rank: Int, among: Int) {
+  @apply(:promoted(Promotion { from, standing: Standing { rank, among } }), stamp())
+}
+
+test "a promotion opens the next level, once" {
+  var study = study_of("a b")
+  run(edit study, trial("a"), :scored(2.0))
+  expect study.try_promotion(trial("a"), 1, 1) fails Refusal.not_due
+  expect start(edit study, trial("a", 2)) fails Refusal.no_such_trial
+
+  run(edit study, trial("b"), :scored(1.0))
+  expect study.try_promotion(trial("b"), 2, 2) fails Refusal.not_due
+  study.try_promotion(trial("a"), 1, 2)
+  expect study.try_promotion(trial("a"), 1, 2) fails Refusal.not_due
+
+  run(edit study, trial("a", 2), :scored(-5.0))
+  expect study.try_promotion(trial("a", 2), 1, 1) fails Refusal.last_level
+  expect study.levels.map(level => level.results.size) == [2, 1]
+}
+
+test "a trial with no score doesn't help another into the top fraction" {
+  var study = study_of("a b")
+  run(edit study, trial("a"), :scored(2.0))
+  run(edit study, trial("b"), each(Outcome.interrupted, Outcome.failed("no data")))
+  expect study.try_promotion(trial("a"), 1, 2) fails Refusal.not_due
+}
+
+test "a late score from an attempt that was given up is refused" {
+  var study = study_of("a b")
+  start(edit study, trial("a"))
+  expect start(edit study, trial("a")) fails Refusal.not_open
+
+  [lost] = study.interruptions() else panic("one attempt is running")
+  study.apply(:ended(lost), stamp())
+  expect study.interruptions().is_empty()
+  expect study.apply(
+    :ended(End { ..lost, outcome: :scored(1.0) }),
+    stamp(),
+  ) fails Refusal.not_running
+}
+
+test "an event for a level or a setting that doesn't exist is refused" {
+  var study = study_of("a b")
+  unknown = each(trial("z"), trial("a", 0), trial("a", 3), trial("a", Int.min_value()))
+  expect start(edit study, unknown) fails Refusal.no_such_trial
+  expect study.try_promotion(unknown, 1, 2) fails Refusal.no_such_trial
+}

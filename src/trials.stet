@@ -1,0 +1,90 @@
+// A trial is one setting at one level. It may take several attempts to get its score.
+import json { Json }
+import ./levels { Score }
+
+// Levels count from 1.
+pub data Trial is Json { setting: Text, level: Int }
+
+pub Trial is Shown {
+  fn text(self) -> LogLine { "{@setting} at level {@level}" }
+}
+
+// Who recorded an event, and when. `number` is its line in the journal. Only that orders events,
+// since workers' clocks may differ.
+pub data Stamp is Json { number: Int, at: Moment, worker: Text }
+
+// Identifies an attempt, and the byte that's locked for as long as it runs.
+pub type Ticket = Int where 0 <= it < 1 << 53
+
+pub type Outcome = scored(Score) | failed(Text) | interrupted
+pub Outcome is Json
+
+pub Outcome is Shown {
+  fn text(self) -> LogLine {
+    match self {
+      :scored(score) => "scored {score}"
+      :failed(reason) => "failed, with no score: {reason}"
+      :interrupted => "interrupted, with no score"
+    }
+  }
+}
+
+// `outcome` is none until the attempt's end is recorded.
+pub data Attempt { ticket: Ticket, evaluator: List<Text>, started: Stamp, outcome: Outcome? = none }
+
+pub type Status = untried | running | interrupted | failed | scored
+
+pub type History { pub readonly admitted: Stamp, pub readonly attempts: List<Attempt> = [] }
+  // An attempt starts only once the one before it has ended without a score.
+  claim every i in 0..@attempts.size - 1 {
+    @attempts[i].outcome is some(:interrupted) | some(:failed(_))
+  }
+
+pub fn History.new(admitted: Stamp) -> History { History { admitted } }
+
+pub fn History.status(self) -> Status {
+  latest = @attempts.last() else return :untried
+  outcome = latest.outcome else return :running
+  match outcome {
+    :scored(_) => :scored
+    :failed(_) => :failed
+    :interrupted => :interrupted
+  }
+}
+
+pub fn History.running_ticket(self) -> Ticket? {
+  latest = try @attempts.last()
+  if latest.outcome is none { latest.ticket } else { none }
+}
+
+// Returns false if the trial is running or has its score.
+pub fn History.start(edit self, ticket: Ticket, evaluator: [Text], started: Stamp) -> Bool {
+  claim result == ((old self).status() is :untried | :interrupted | :failed)
+  claim if result { @running_ticket() == ticket } else { identical(self, old self) }
+
+  if @status() is :running | :scored { return false }
+  @attempts.push(Attempt { ticket, evaluator, started })
+  true
+}
+
+// Returns false unless that attempt is the one that's running.
+pub fn History.end(edit self, ticket: Ticket, outcome: Outcome) -> Bool {
+  claim result == ((old self).running_ticket() == ticket)
+  claim if not result { identical(self, old self) }
+  claim if result and outcome is :interrupted { @status() is :interrupted }
+
+  if @running_ticket() != ticket { return false }
+  @attempts[@attempts.size - 1].outcome = outcome
+  true
+}
+
+test "a trial is retried until it has a score, and a replaced attempt can't give it one" {
+  stamp = Stamp { number: 1, at: Moment.epoch(), worker: "ann" }
+  var history = History.new(stamp)
+  expect history.status() is :untried and not history.end(1, :scored(0.5))
+  expect history.start(1, [], stamp) and not history.start(2, [], stamp)
+  expect history.end(1, :interrupted) and history.start(2, [], stamp)
+  expect not history.end(1, :scored(0.5))
+  expect history.end(2, :failed("no data")) and history.start(3, [], stamp)
+  expect history.end(3, :scored(0.5)) and not history.start(4, [], stamp)
+}
