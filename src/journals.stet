@@ -4,7 +4,9 @@ import file_details
 import io
 import unix
 import ./plans { Plan }
-import ./records
+import ./records { Replay }
+import ./studies { Event, Study }
+import ./tickets
 
 const journal_name = "journal"
 const draft_name = "journal.new"
@@ -24,6 +26,7 @@ pub fn create(path: Path, plan: Plan) {
     fail error.other("{folder.name} already has a study")
   }
 
+  create_shared(folder, tickets.file_name, [])
   create_shared(folder, draft_name, records.first_line(plan, Clock.now(), own_name()))
   folder.rename_new(draft_name, journal_name)
 }
@@ -36,4 +39,68 @@ fn create_shared(folder: io.Folder, name: Str, contents: [u8]) {
   file.resize(0)
   file.add(contents)
   file.sync()
+}
+
+// One worker's view of the journal. It's up to date during a turn.
+pub type Journal {
+  pub readonly folder: io.Folder,
+  pub readonly replay: Replay,
+  worker: Text,
+  bookmark: io.Bookmark? = none,
+}
+
+// The sole right to add to the journal, which other workers wait for. If a turn is dropped without
+// `end_turn`, as after a failure, the next one reads the journal afresh.
+pub type Turn { log: io.Appender, recorded: List<Event> = [] }
+
+fn open_to_read(folder: io.Folder) -> io.File {
+  file = folder.open(journal_name) catch io.Error { reason: :missing, .. } {
+    fail error.other("{folder.name} has no study in it")
+  }
+
+  file.lock(shared: true)
+  file
+}
+
+pub fn Journal.open(path: Path, worker: Str) -> Journal {
+  folder = io.Folder.open_to_edit(path)
+  contents = open_to_read(folder).read_all()
+  folder.sync()  // As in `create`.
+  Journal { folder, replay: Replay.of(contents), worker }
+}
+
+pub fn Journal.study(self) -> read Study { @replay.study }
+
+// Waits for the other workers, and catches up with what they've added.
+pub fn Journal.begin_turn(edit self) -> Turn {
+  var log = @folder.open_appender(journal_name, @bookmark.take())
+  match log.change {
+    :same => {}
+    :grown(_) => @replay.read_on(log.file.reader(at: @replay.size).read_all())
+    :other => @replay = Replay.of(log.file.read_all())
+  }
+
+  if log.size > @replay.size {
+    log.cut_to(@replay.size)
+    log.sync()
+    Log.line("halving: removed a torn record at line {@replay.lines + 1} of the journal")
+  }
+
+  Turn { log }
+}
+
+// Each record is synced before the next is written, so that a crash can tear only the last.
+pub fn Journal.record(edit self, edit turn: Turn, event: Event) {
+  claim if succeeds { turn.log.synced_size == turn.log.size }
+
+  turn.log.add(@replay.add(event, Clock.now(), @worker))
+  turn.log.sync()
+  turn.recorded.push(event)
+}
+
+// Returns the events that the turn recorded.
+pub fn Journal.end_turn(edit self, take turn: Turn) -> List<Event> {
+  Turn { log, recorded } = take turn
+  @bookmark = log.into_bookmark()
+  recorded
 }

@@ -2,19 +2,28 @@
 import cli
 import error
 import io
+import ./evaluators { Evaluator, Words }
 import ./journals
 import ./levels { OneIn, Rule }
 import ./plans { Plan }
+import ./workers
 
 // Compares settings by asynchronous successive halving.
 type Halving =
   | init(study: cli.File, settings: cli.File, Init)  // create a study in a shared folder
+  | work(study: cli.File, evaluator: Words, Work)    // run trials until none are left
 
 data Init {
   samples: Text,          // each level's sample size, as in 100,300,900
   one_in: OneIn = 3,      // promote the best one in N of each level
   lower_is_better: Bool,  // rank low scores first
 }
+
+data Work {
+  timeout: Timeout?,  // stop an evaluator that runs for longer than this
+}
+
+type Timeout = Duration where it > 0s, "has to be positive"
 
 Halving is cli.Cli
 Init is cli.Cli { samples as "--samples SIZES" }
@@ -39,10 +48,16 @@ fn init(folder: Path, settings_file: Path, options: Init) -> u8 {
   0
 }
 
+fn work(folder: Path, command: Words, options: Work) -> u8 {
+  workers.work(folder, Evaluator { command, timeout: options.timeout else forever })
+  0
+}
+
 fn main() -> u8 {
   command = cli.read<Halving>("halving") catch e { return cli.report(e) }
   match command {
     :init(study, settings, options) => init(study.path(), settings.path(), options)
+    :work(study, evaluator, options) => work(study.path(), evaluator, options)
   } catch e {
     io.report(1, "halving: {e}")
   }

@@ -1,16 +1,56 @@
 // These tests run the real main on a simulated machine.
-import server/scenarios { CommandResult, read_file, run_command, write_file }
+import exec
+import tasks
+import server/scenarios { CommandResult, read_file, run_command, start_command, wait, write_file }
+import ./helpers { trial }
 import ./records { Replay }
 import ./studies { Study }
+import ./trials
 
 const init_line = "init study settings --samples 10,20,40 --one-in 2"
 
+const work_line = "work study evaluate"
+
+// A setting's parameter is its quality. Larger samples give lower scores, so that a comparison
+// across levels would go wrong.
+fn fake_evaluator(program: Str) -> u8 {
+  if tasks.sleep(10s) is not :woke or program == "broken" { return 3 }
+  quality = Env.get("HALVING_PARAMETERS")?.to_int() else return 4
+  samples = Env.get("HALVING_SAMPLES")?.to_int() else return 5
+  Console.print("{quality - samples}")
+  0
+}
+
 fn with_tool(scene: fn()) {
-  scenarios.run(main, autostart: false, files: [("settings", "a 1\nb 4\nc 3\nd 2\n")], scene)
+  files: [(Str, [u8])] = [("settings", "a 1\nb 4\nc 3\nd 2\n")]
+  scenarios.run(main, autostart: false, files: files, other_programs: fake_evaluator, scene)
+}
+
+fn with_study(scene: fn()) {
+  with_tool(() => {
+    expect run_command(init_line) == CommandResult {}
+    scene()
+  })
 }
 
 fn saved_study() -> Study {
   Replay.of(read_file("study/journal") else panic("there's no journal")).study
+}
+
+// Lists each level's scores, best first.
+fn scores() -> List<Text> {
+  saved_study().levels.map(level => {
+    level.results
+      .sorted_by(each => -each.score)
+      .map(each => "{each.setting}={each.score}")
+      .join(" ")
+  })
+}
+
+const final_scores: List<Text> = ["b=-6 c=-7 d=-8 a=-9", "b=-16 c=-17", "b=-36"]
+
+fn outcomes(setting: Str) -> List<trials.Outcome?> {
+  saved_study().trials[trial(setting)].attempts.map(attempt => attempt.outcome)
 }
 
 fn failure(message: Str) -> CommandResult {
@@ -45,5 +85,51 @@ test "whatever fails in init, running it again leaves a whole study" with scenar
     _ = simulate(() => run_command(init_line))
     _ = run_command(init_line)
     expect saved_study().trials.size == 4
+  })
+}
+
+test "one worker takes the best setting to the last level" with scenarios {
+  with_study(() => {
+    worked = run_command(work_line)
+    expect worked.exit_code == 0 and scores() == final_scores
+    expect worked.stderr.contains("b at level 1: promoted at rank 1 of 2\nb at level 2: started\n")
+    expect run_command(work_line) == CommandResult {}
+  })
+}
+
+test "an idle worker takes over from a killed one, however long that ran" with scenarios {
+  with_study(() => {
+    exec.Exec.register("slow", exec.Script { steps: [:stdout("-999\n"), :sleep(24h)] })
+    victim = start_command("work study slow")
+    wait(1s)
+    survivor = start_command(work_line)
+    wait(2m)
+    expect survivor.exit_code() is none and outcomes("a") == [none]
+
+    victim.signal(:kill)
+    expect survivor.wait_for_exit(5m) == 0 and scores() == final_scores
+    expect outcomes("a") == [some(:interrupted), some(:scored(-9.0))]
+  })
+}
+
+test "a worker whose evaluator is broken or missing does no lasting harm" with scenarios {
+  with_study(() => {
+    exec.Exec.register("text", exec.Script { runnable: false })
+    (arguments, message) = each(
+      ("broken", "4 of the trials failed, and a new worker would try them again"),
+      ("evaluate --timeout 1s", "4 of the trials failed, and a new worker would try them again"),
+      ("text", "can't run text: it isn't a program"),
+    )
+    worked = run_command("work study {arguments}")
+    expect worked.exit_code == 1 and worked.stderr.ends_with("halving: {message}\n")
+    expect scores() == ["", "", ""]
+    expect run_command(work_line).exit_code == 0 and scores() == final_scores
+  })
+}
+
+test "a worker needs a study" with scenarios {
+  with_tool(() => {
+    expect run_command("work . evaluate") == failure(`"." has no study in it`)
+    expect read_file("journal") is none
   })
 }

@@ -12,12 +12,27 @@ pub data End { trial: Trial, ticket: Ticket, outcome: Outcome }
 pub type Event = promoted(Promotion) | started(Start) | ended(End)
 pub Event is Json
 
+pub Event is Shown {
+  fn text(self) -> LogLine {
+    match self {
+      :promoted(Promotion { from, standing }) =>
+        "{from}: promoted at rank {standing.rank} of {standing.among}"
+      :started(start) => "{start.trial}: started"
+      :ended(end) => "{end.trial}: {end.outcome}"
+    }
+  }
+}
+
 pub table Refusal | message: LogLine {
   no_such_trial   | "the setting hasn't reached that level"
   last_level      | "there's no level to promote to"
   not_due         | "the promotion wasn't due"
   not_open        | "the trial is running or has its score"
   not_running     | "that attempt isn't running"
+}
+
+pub Refusal is Shown {
+  fn text(self) -> LogLine { @message }
 }
 
 // `trials` has every setting at the first level, and at each level that it was promoted to.

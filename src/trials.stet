@@ -1,12 +1,13 @@
 // A trial is one setting at one level. It may take several attempts to get its score.
 import json { Json }
+import system
 import ./levels { Score }
 
 // Levels count from 1.
 pub data Trial is Json { setting: Text, level: Int }
 
 pub Trial is Shown {
-  fn text(self) -> LogLine { "{@setting} at level {@level}" }
+  fn text(self) -> LogLine { "{system.unquoted_line(@setting)} at level {@level}" }
 }
 
 // Who recorded an event, and when. `number` is its line in the journal. Only that orders events,
@@ -23,7 +24,7 @@ pub Outcome is Shown {
   fn text(self) -> LogLine {
     match self {
       :scored(score) => "scored {score}"
-      :failed(reason) => "failed, with no score: {reason}"
+      :failed(reason) => "failed, with no score: {system.unquoted_line(reason)}"
       :interrupted => "interrupted, with no score"
     }
   }

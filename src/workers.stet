@@ -1,0 +1,87 @@
+// A worker claims a trial in one turn at the journal, evaluates it while others take their turns,
+// and records the outcome in another.
+import error
+import tasks
+import ./evaluators { CannotRun, Evaluator }
+import ./journals { Journal, Turn }
+import ./schedule { Worker }
+import ./studies { End, Refusal, Start }
+import ./tickets { Hold }
+import ./trials { Outcome, Trial }
+
+// An idle worker polls, since no file event tells it of a lock's release, or of a change that was
+// made on another machine.
+const poll_interval = 250ms
+
+type Claim = claimed(Trial, Hold) | wait | finish
+
+// Runs trials until there are none left for this worker, and none running elsewhere.
+pub fn work(folder: Path, evaluator: Evaluator) {
+  name = journals.own_name()
+  var journal = Journal.open(folder, name)
+  worker = Worker { name, joined: journal.replay.lines }
+  while not tasks.is_canceled() {
+    var turn = journal.begin_turn()
+    next = claim_trial(edit journal, edit turn, worker, evaluator)
+    end_turn(edit journal, turn)
+    match next {
+      :claimed(trial, hold) => attempt(edit journal, evaluator, trial, hold)
+      :wait => _ = tasks.sleep(poll_interval)
+      :finish => return check_all_scored(journal.study())
+    }
+  }
+}
+
+// It logs only after the turn, so that a stalled terminal can't hold up the other workers.
+fn end_turn(edit journal: Journal, take turn: Turn) {
+  for event in journal.end_turn(turn) { Log.line("{event}") }
+}
+
+fn claim_trial(
+  edit journal: Journal,
+  edit turn: Turn,
+  worker: Worker,
+  evaluator: Evaluator,
+) -> Claim {
+  for end in tickets.abandoned(journal.folder, journal.study()) {
+    journal.record(edit turn, :ended(end))
+  }
+
+  loop {
+    match schedule.next_step(journal.study(), worker) {
+      :promote(promotion) => journal.record(edit turn, :promoted(promotion))
+      :run(trial) => {
+        // The lock comes first, so that a live attempt is never recorded without it.
+        hold = tickets.hold_new(journal.folder)
+        start = Start { trial, ticket: hold.ticket, evaluator: evaluator.command }
+        journal.record(edit turn, :started(start))
+        return :claimed(trial, hold)
+      }
+      :wait => return :wait
+      :finish => return :finish
+    }
+  }
+}
+
+// If this fails before the outcome is recorded, the next worker finds the attempt abandoned.
+fn attempt(edit journal: Journal, evaluator: Evaluator, trial: Trial, hold: Hold) {
+  outcome = evaluator.run(journal.study().plan, trial, hold.file)
+  end = End { trial, ticket: hold.ticket, outcome }
+
+  var turn = journal.begin_turn()
+  journal.record(edit turn, :ended(end)) catch Refusal(_) {
+    // This happens only if someone has replaced the study's files.
+    _ = journal.end_turn(turn)
+    Log.line("{trial}: discarded, as the journal no longer has this attempt running")
+    return
+  }
+
+  end_turn(edit journal, turn)
+}
+
+fn check_all_scored(study: studies.Study) {
+  failed = study.trials.count((_, history) => history.status() is :failed)
+  if failed > 0 {
+    fail error.other("{failed} of the trials failed, and a new worker would try them again")
+  }
+}
