@@ -2,6 +2,7 @@
 import cli
 import error
 import io
+import sockets
 import ./evaluators { Evaluator, Words }
 import ./journals
 import ./levels { OneIn, Rule }
@@ -49,7 +50,12 @@ fn init(folder: Path, settings_file: Path, options: Init) -> u8 {
 }
 
 fn work(folder: Path, command: Words, options: Work) -> u8 {
-  workers.work(folder, Evaluator { command, timeout: options.timeout else forever })
+  evaluator = Evaluator { command, timeout: options.timeout else forever }
+  (_, received) = sockets.until_signal([:int, :term, :hup], workers.time_to_stop, () => {
+    workers.work(folder, evaluator)
+  })
+
+  if received is some(signal) { Signals.exit_with_signal(signal) }
   0
 }
 

@@ -1,6 +1,7 @@
 // These tests run the real main on a simulated machine.
 import exec
 import tasks
+import unix
 import server/scenarios { CommandResult, read_file, run_command, start_command, wait, write_file }
 import ./helpers { trial }
 import ./records { Replay }
@@ -131,5 +132,18 @@ test "a worker needs a study" with scenarios {
   with_tool(() => {
     expect run_command("work . evaluate") == failure(`"." has no study in it`)
     expect read_file("journal") is none
+  })
+}
+
+test "a signal stops the evaluator, and gives its trial back at once" with scenarios {
+  with_study(() => {
+    steps: List<exec.ScriptStep> = [:stdout("-999\n"), :sleep(24h)]
+    exec.Exec.register("slow", exec.Script { steps, ignores_signals: each(false, true) })
+    worker = start_command("work study slow")
+    wait(1s)
+    signal: unix.SignalKind = each(:int, :term, :hup)
+    worker.signal(signal)
+    expect worker.wait_for_exit(4s) == Int(signal.exit_code())
+    expect outcomes("a") == [some(:interrupted)] and outcomes("b") == []
   })
 }

@@ -1,6 +1,7 @@
 // A worker claims a trial in one turn at the journal, evaluates it while others take their turns,
 // and records the outcome in another.
 import error
+import io
 import tasks
 import ./evaluators { CannotRun, Evaluator }
 import ./journals { Journal, Turn }
@@ -13,10 +14,18 @@ import ./trials { Outcome, Trial }
 // made on another machine.
 const poll_interval = 250ms
 
+// After a signal, there's time to stop the evaluator, and then to record that.
+pub const time_to_stop = evaluators.grace + 5s
+
 type Claim = claimed(Trial, Hold) | wait | finish
 
-// Runs trials until there are none left for this worker, and none running elsewhere.
+// Runs trials until there are none left for this worker, and none running elsewhere, or until
+// the task is canceled.
 pub fn work(folder: Path, evaluator: Evaluator) {
+  run_trials(folder, evaluator) catch io.Error { reason: :canceled, .. } {}
+}
+
+fn run_trials(folder: Path, evaluator: Evaluator) {
   name = journals.own_name()
   var journal = Journal.open(folder, name)
   worker = Worker { name, joined: journal.replay.lines }
@@ -67,12 +76,15 @@ fn claim_trial(
 fn attempt(edit journal: Journal, evaluator: Evaluator, trial: Trial, hold: Hold) {
   outcome = evaluator.run(journal.study().plan, trial, hold.file)
   end = End { trial, ticket: hold.ticket, outcome }
+  tasks.uncanceled(forever, () => record_end(edit journal, end))
+}
 
+fn record_end(edit journal: Journal, end: End) {
   var turn = journal.begin_turn()
   journal.record(edit turn, :ended(end)) catch Refusal(_) {
     // This happens only if someone has replaced the study's files.
     _ = journal.end_turn(turn)
-    Log.line("{trial}: discarded, as the journal no longer has this attempt running")
+    Log.line("{end.trial}: discarded, as the journal no longer has this attempt running")
     return
   }
 
