@@ -8,9 +8,14 @@ import ./trials { Outcome, Trial }
 // How long an evaluator has to clean up, between SIGTERM and SIGKILL.
 pub const grace = 3s
 
-// `command` is a program and its arguments.
-pub data Evaluator { command: Words, timeout: Duration }
-pub type Words = List<Text> where it.size > 0, "is needed"
+// `is_equivalent` is the operator's word that its scores compare with those of other commands.
+pub data Evaluator { program: Text, arguments: List<Text>, timeout: Duration, is_equivalent: Bool }
+
+pub fn Evaluator.command(self) -> List<Text> {
+  var words: List<Text> = [@program]
+  words.extend(@arguments)
+  words
+}
 
 // The evaluator didn't start, which is no fault of the trial's.
 pub data CannotRun { program: Text, reason: LogLine }
@@ -22,10 +27,9 @@ pub CannotRun is Shown {
 // The evaluator shares the lock on `held`, and everything that it starts is killed if this worker
 // is. So the trial can't be retried while any part of this attempt is still running.
 pub fn Evaluator.run(self, plan: Plan, trial: Trial, held: io.File) -> Outcome {
-  program = @command[0]
   lock = match Exec.from_file(held.handle, 0) {
     :ok(descriptor) => descriptor
-    :failed(reason) => fail CannotRun { program, reason: "{reason}" }
+    :failed(reason) => fail CannotRun { program: @program, reason: "{reason}" }
   }
 
   options = exec.Start {
@@ -37,7 +41,7 @@ pub fn Evaluator.run(self, plan: Plan, trial: Trial, held: io.File) -> Outcome {
 
   var output = LastLine {}
   ended = exec.run_streaming(
-    exec.any_program(program, @command[1..]),
+    exec.any_program(@program, @arguments),
     options,
     timeout: @timeout,
     stop: exec.StopOptions { grace },
@@ -46,7 +50,7 @@ pub fn Evaluator.run(self, plan: Plan, trial: Trial, held: io.File) -> Outcome {
     e.result
   }
 
-  outcome_of(program, ended, output.line())
+  outcome_of(@program, ended, output.line())
 }
 
 fn variables(plan: Plan, trial: Trial) -> List<exec.Variable> {

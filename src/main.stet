@@ -3,7 +3,7 @@ import cli
 import error
 import io
 import sockets
-import ./evaluators { Evaluator, Words }
+import ./evaluators { Evaluator }
 import ./journals
 import ./levels { OneIn, Rule }
 import ./plans { Plan }
@@ -12,7 +12,8 @@ import ./workers
 // Compares settings by asynchronous successive halving.
 type Halving =
   | init(study: cli.File, settings: cli.File, Init)  // create a study in a shared folder
-  | work(study: cli.File, evaluator: Words, Work)    // run trials until none are left
+  // run trials until none are left
+  | work(study: cli.File, evaluator: Text, args: List<Text>, Work)
 
 data Init {
   samples: Text,          // each level's sample size, as in 100,300,900
@@ -22,6 +23,7 @@ data Init {
 
 data Work {
   timeout: Timeout?,  // stop an evaluator that runs for longer than this
+  equivalent: Bool,   // this command scores just as the study's other evaluators do
 }
 
 type Timeout = Duration where it > 0s, "has to be positive"
@@ -49,8 +51,14 @@ fn init(folder: Path, settings_file: Path, options: Init) -> u8 {
   0
 }
 
-fn work(folder: Path, command: Words, options: Work) -> u8 {
-  evaluator = Evaluator { command, timeout: options.timeout else forever }
+fn work(folder: Path, program: Str, arguments: [Text], options: Work) -> u8 {
+  evaluator = Evaluator {
+    program,
+    arguments,
+    timeout: options.timeout else forever,
+    is_equivalent: options.equivalent,
+  }
+
   (_, received) = sockets.until_signal([:int, :term, :hup], workers.time_to_stop, () => {
     workers.work(folder, evaluator)
   })
@@ -63,7 +71,7 @@ fn main() -> u8 {
   command = cli.read<Halving>("halving") catch e { return cli.report(e) }
   match command {
     :init(study, settings, options) => init(study.path(), settings.path(), options)
-    :work(study, evaluator, options) => work(study.path(), evaluator, options)
+    :work(study, evaluator, args, options) => work(study.path(), evaluator, args, options)
   } catch e {
     io.report(1, "halving: {e}")
   }

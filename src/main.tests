@@ -103,7 +103,7 @@ test "an idle worker takes over from a killed one, however long that ran" with s
     exec.Exec.register("slow", exec.Script { steps: [:stdout("-999\n"), :sleep(24h)] })
     victim = start_command("work study slow")
     wait(1s)
-    survivor = start_command(work_line)
+    survivor = start_command("{work_line} --equivalent")
     wait(2m)
     expect survivor.exit_code() is none and outcomes("a") == [none]
 
@@ -145,5 +145,18 @@ test "a signal stops the evaluator, and gives its trial back at once" with scena
     worker.signal(signal)
     expect worker.wait_for_exit(4s) == Int(signal.exit_code())
     expect outcomes("a") == [some(:interrupted)] and outcomes("b") == []
+  })
+}
+
+test "another evaluator's scores aren't mixed in by accident" with scenarios {
+  with_study(() => {
+    first = start_command(work_line)
+    wait(each(5s, 15s))
+    expect run_command("work study evaluate v2")
+      == failure("this study's evaluator is evaluate. If yours scores the same, pass --equivalent")
+
+    expect run_command("work --equivalent study evaluate v2").exit_code == 0
+    expect run_command("work study evaluate v2").exit_code == 0
+    expect first.wait_for_exit(1s) == 0
   })
 }

@@ -143,3 +143,18 @@ pub fn Study.interruptions(self) -> List<End> {
     End { trial, ticket: try history.running_ticket(), outcome: :interrupted }
   })
 }
+
+// Returns an evaluator whose scores `command`'s would be ranked against, unless `command` has given
+// some of those itself. An attempt that ended with no score doesn't count, so a mistyped command
+// can be put right.
+pub fn Study.other_evaluator(self, command: [Text]) -> List<Text>? {
+  var other: List<Text>? = none
+  for _, history in @trials {
+    latest = history.attempts.last() else continue
+    if history.status() is not :running | :scored { continue }
+    if latest.evaluator == command { return none }
+    if other is none { other = latest.evaluator }
+  }
+
+  other
+}

@@ -6,7 +6,7 @@ import tasks
 import ./evaluators { CannotRun, Evaluator }
 import ./journals { Journal, Turn }
 import ./schedule { Worker }
-import ./studies { End, Refusal, Start }
+import ./studies { End, Refusal, Start, Study }
 import ./tickets { Hold }
 import ./trials { Outcome, Trial }
 
@@ -56,13 +56,14 @@ fn claim_trial(
     journal.record(edit turn, :ended(end))
   }
 
+  check_evaluator(journal.study(), evaluator)
   loop {
     match schedule.next_step(journal.study(), worker) {
       :promote(promotion) => journal.record(edit turn, :promoted(promotion))
       :run(trial) => {
         // The lock comes first, so that a live attempt is never recorded without it.
         hold = tickets.hold_new(journal.folder)
-        start = Start { trial, ticket: hold.ticket, evaluator: evaluator.command }
+        start = Start { trial, ticket: hold.ticket, evaluator: evaluator.command() }
         journal.record(edit turn, :started(start))
         return :claimed(trial, hold)
       }
@@ -70,6 +71,14 @@ fn claim_trial(
       :finish => return :finish
     }
   }
+}
+
+fn check_evaluator(study: Study, evaluator: Evaluator) {
+  if evaluator.is_equivalent { return }
+  other = study.other_evaluator(evaluator.command()) else return
+  fail error.other(
+    "this study's evaluator is {other.join(" ")}. If yours scores the same, pass --equivalent"
+  )
 }
 
 // If this fails before the outcome is recorded, the next worker finds the attempt abandoned.
@@ -91,7 +100,7 @@ fn record_end(edit journal: Journal, end: End) {
   end_turn(edit journal, turn)
 }
 
-fn check_all_scored(study: studies.Study) {
+fn check_all_scored(study: Study) {
   failed = study.trials.count((_, history) => history.status() is :failed)
   if failed > 0 {
     fail error.other("{failed} of the trials failed, and a new worker would try them again")
