@@ -54,10 +54,9 @@ pub fn Evaluator.run(self, plan: Plan, trial: Trial, held: io.File) -> Outcome {
 }
 
 fn variables(plan: Plan, trial: Trial) -> List<exec.Variable> {
-  parameters = plan.settings.get(trial.setting) else panic("a trial's setting is in the plan")
   [
     exec.Variable { name: "HALVING_SETTING", value: trial.setting },
-    exec.Variable { name: "HALVING_PARAMETERS", value: parameters },
+    exec.Variable { name: "HALVING_PARAMETERS", value: plan.parameters(trial.setting) },
     exec.Variable { name: "HALVING_LEVEL", value: "{trial.level}" },
     exec.Variable { name: "HALVING_SAMPLES", value: "{plan.samples[trial.level - 1]}" },
   ]

@@ -1,7 +1,7 @@
 // Builds studies for the tests of other modules.
 import ./levels { Rule }
 import ./plans { Plan, Samples, parse_settings }
-import ./studies { End, Start, Study }
+import ./studies { End, Promotion, Start, Study }
 import ./trials { Outcome, Stamp, Trial }
 
 pub fn stamp(worker: Str = "ann", number: Int = 1) -> Stamp {
@@ -28,4 +28,10 @@ pub fn start(edit study: Study, which: Trial, by: Stamp = stamp()) {
 pub fn run(edit study: Study, which: Trial, outcome: Outcome, by: Stamp = stamp()) {
   start(edit study, which, by)
   study.apply(:ended(End { trial: which, ticket: 7, outcome }), by)
+}
+
+pub fn promote(edit study: Study, from: Trial, by: Stamp = stamp()) {
+  level = study.levels[from.level - 1]
+  standing = level.standing(level.find(from.setting) else panic("it has no score"))
+  study.apply(:promoted(Promotion { from, standing }), by)
 }

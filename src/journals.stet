@@ -7,6 +7,7 @@ import ./plans { Plan }
 import ./records { Replay }
 import ./studies { Event, Study }
 import ./tickets
+import ./trials { Stamp }
 
 const journal_name = "journal"
 const draft_name = "journal.new"
@@ -60,6 +61,21 @@ fn open_to_read(folder: io.Folder) -> io.File {
 
   file.lock(shared: true)
   file
+}
+
+// Returns the study as a worker would find it, with abandoned attempts shown as interrupted. It
+// writes nothing.
+pub fn read_study(path: Path) -> Study {
+  folder = io.Folder.open_to_read(path)
+  file = open_to_read(folder)
+  replay = Replay.of(file.read_all())
+  lost = tickets.abandoned(folder, replay.study)
+  file.unlock()
+
+  var study = copy replay.study
+  stamp = Stamp { number: replay.lines + 1, at: Clock.now(), worker: own_name() }
+  for end in lost { study.apply(:ended(end), stamp) }
+  study
 }
 
 pub fn Journal.open(path: Path, worker: Str) -> Journal {

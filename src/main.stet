@@ -3,6 +3,7 @@ import cli
 import error
 import io
 import sockets
+import ./board
 import ./evaluators { Evaluator }
 import ./journals
 import ./levels { OneIn, Rule }
@@ -13,6 +14,7 @@ import ./workers
 type Halving =
   | init(study: cli.File, settings: cli.File, Init)  // create a study in a shared folder
   // run trials until none are left
+  | board(study: cli.File)                           // print the leaderboard
   | work(study: cli.File, evaluator: Text, args: List<Text>, Work)
 
 data Init {
@@ -67,11 +69,18 @@ fn work(folder: Path, program: Str, arguments: [Text], options: Work) -> u8 {
   0
 }
 
+fn print_board(folder: Path) -> u8 {
+  text = board.leaderboard(journals.read_study(folder))
+  io.with_stdout(add => add(text))
+  0
+}
+
 fn main() -> u8 {
   command = cli.read<Halving>("halving") catch e { return cli.report(e) }
   match command {
     :init(study, settings, options) => init(study.path(), settings.path(), options)
     :work(study, evaluator, args, options) => work(study.path(), evaluator, args, options)
+    :board(study) => print_board(study.path())
   } catch e {
     io.report(1, "halving: {e}")
   }

@@ -160,3 +160,17 @@ test "another evaluator's scores aren't mixed in by accident" with scenarios {
     expect first.wait_for_exit(1s) == 0
   })
 }
+
+test "the board tells a running trial from a killed one, and changes nothing" with scenarios {
+  with_study(() => {
+    worker = start_command(work_line)
+    wait(1s)
+    expect run_command("board study").stdout.contains("running on ")
+
+    worker.signal(:kill)
+    wait(1s)
+    journal = read_file("study/journal")
+    expect run_command("board study").stdout.ends_with("-  a            -  interrupted  1\n")
+    expect read_file("study/journal") == journal
+  })
+}

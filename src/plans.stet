@@ -50,6 +50,10 @@ pub fn parse_settings(text: Str) -> Map<Text, Text> {
   settings
 }
 
+pub fn Plan.parameters(self, setting: Str) -> Str {
+  @settings.get(setting) else panic("a trial's setting is in the plan")
+}
+
 // How many levels are sure to be reached, if every trial gets a score.
 pub fn Plan.reachable_levels(self) -> Int {
   var entrants = @settings.size
