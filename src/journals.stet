@@ -98,10 +98,11 @@ pub fn Journal.begin_turn(edit self) -> Turn {
 
   if log.size > @replay.size {
     log.cut_to(@replay.size)
-    log.sync()
     Log.line("halving: removed a torn record at line {@replay.lines + 1} of the journal")
   }
 
+  // The last writer may have been killed before it synced, and this turn will rely on its record.
+  if log.change is not :same { log.sync() }
   Turn { log }
 }
 

@@ -5,6 +5,7 @@ import io
 import sockets
 import ./board
 import ./evaluators { Evaluator }
+import ./evidence
 import ./journals
 import ./levels { OneIn, Rule }
 import ./plans { Plan }
@@ -14,7 +15,8 @@ import ./workers
 type Halving =
   | init(study: cli.File, settings: cli.File, Init)  // create a study in a shared folder
   // run trials until none are left
-  | board(study: cli.File)                           // print the leaderboard
+  | board(study: cli.File)  // print the leaderboard
+  | why(study: cli.File, setting: Text)  // print the evidence behind a setting's promotions
   | work(study: cli.File, evaluator: Text, args: List<Text>, Work)
 
 data Init {
@@ -69,8 +71,12 @@ fn work(folder: Path, program: Str, arguments: [Text], options: Work) -> u8 {
   0
 }
 
-fn print_board(folder: Path) -> u8 {
-  text = board.leaderboard(journals.read_study(folder))
+fn explain(folder: Path, setting: Str) -> Text {
+  evidence.explain(journals.read_study(folder), setting)
+    else fail error.other("the study has no setting named {setting}")
+}
+
+fn print(text: Str) -> u8 {
   io.with_stdout(add => add(text))
   0
 }
@@ -80,7 +86,8 @@ fn main() -> u8 {
   match command {
     :init(study, settings, options) => init(study.path(), settings.path(), options)
     :work(study, evaluator, args, options) => work(study.path(), evaluator, args, options)
-    :board(study) => print_board(study.path())
+    :board(study) => print(board.leaderboard(journals.read_study(study.path())))
+    :why(study, setting) => print(explain(study.path(), setting))
   } catch e {
     io.report(1, "halving: {e}")
   }

@@ -34,8 +34,24 @@ fn with_study(scene: fn()) {
   })
 }
 
-fn saved_study() -> Study {
-  Replay.of(read_file("study/journal") else panic("there's no journal")).study
+fn saved_journal() -> Text { read_file("study/journal") else panic("there's no journal") }
+
+fn saved_study() -> Study { Replay.of(saved_journal()).study }
+
+// Words each saved score and promotion as its worker reported it.
+fn saved_events() -> List<Text> {
+  var events = List<Text>()
+  for index, level in saved_study().levels {
+    for saved in level.results {
+      which = "{saved.setting} at level {index + 1}"
+      events.push("{which}: scored {saved.score}")
+      if saved.promotion is some(then) {
+        events.push("{which}: promoted at rank {then.rank} of {then.among}")
+      }
+    }
+  }
+
+  events
 }
 
 // Lists each level's scores, best first.
@@ -172,5 +188,73 @@ test "the board tells a running trial from a killed one, and changes nothing" wi
     journal = read_file("study/journal")
     expect run_command("board study").stdout.ends_with("-  a            -  interrupted  1\n")
     expect read_file("study/journal") == journal
+  })
+}
+
+test "why follows a setting to the last level" with scenarios {
+  with_study(() => {
+    expect run_command(work_line).exit_code == 0
+    expect run_command("why study b").stdout.ends_with("-36\nIt ranks 1 of 1 at the last level.\n")
+    expect run_command("why study z") == failure("the study has no setting named z")
+  })
+}
+
+// Reading the journal checks every line against the rules, so these also show that no promotion was
+// repeated or undeserved.
+fn expect_finished() {
+  study = saved_study()
+  expect study.trials.all((_, history) => history.status() is :scored)
+  expect scores()[0] == final_scores[0] and scores()[2].starts_with("b=-36")
+}
+
+test "however three workers interleave, each trial is run once" with scenarios {
+  set_time_limit(120s)
+  with_study(() => {
+    ended = simulate(only: [], () => tasks.map_index(3, _ => run_command(work_line)))
+    expect ended.all(worker => worker.exit_code == 0)
+    expect_finished()
+    expect exec.Exec.calls.count(call => call[0] == "evaluate") == saved_study().trials.size
+  })
+}
+
+test "whatever fails, nothing that was reported is lost, and a new worker finishes" with scenarios {
+  set_time_limit(120s)
+  with_study(() => {
+    ended = simulate(() => tasks.map_index(2, _ => run_command(work_line)))
+    survived = saved_events()
+    for worker in ended {
+      for line in worker.stderr.lines() {
+        if line.contains(": scored ") or line.contains(": promoted ") { expect survived.has(line) }
+      }
+    }
+
+    expect run_command(work_line).exit_code == 0
+    expect_finished()
+  })
+}
+
+test "a torn last line is removed, and other damage is left for a person" with scenarios {
+  with_study(() => {
+    write_file("study/journal", saved_journal() + `0badf00d {"stamp":`)
+    worked = run_command(work_line)
+    expect worked.stderr.starts_with("halving: removed a torn record at line 2 of the journal\n")
+    expect scores() == final_scores
+
+    damaged = saved_journal().replace(`"scored":-9`, `"scored":99`)
+    write_file("study/journal", damaged)
+    expect run_command(each(work_line, "board study", "why study a"))
+      == failure("the journal is damaged at line 3: its checksum is wrong")
+    expect saved_journal() == damaged
+  })
+}
+
+test "a worker carries on if the journal is restored under it" with scenarios {
+  with_study(() => {
+    backup = saved_journal()
+    worker = start_command(work_line)
+    wait(25s)
+    write_file("study/journal", backup)
+    expect worker.wait_for_exit(5m) == 0 and scores() == final_scores
+    expect worker.stderr().contains("b at level 2: discarded")
   })
 }

@@ -1,0 +1,76 @@
+// One setting's way through the levels, with the results that each promotion was judged against.
+import printf
+import unicode
+import ./board
+import ./levels { Level, Standing }
+import ./studies { Study }
+import ./trials { Attempt, Stamp, Trial }
+
+// Returns none if the study has no such setting.
+pub fn explain(study: Study, setting: Str) -> Text? {
+  parameters = try study.plan.settings.get(setting)
+  var text = line("{setting} {parameters}".trim())
+  for number in 1..=study.levels.size {
+    trial = Trial { setting, level: number }
+    history = study.trials.get(trial) else break
+    text.add("\n{board.level_title(study, number)}\n")
+    if history.attempts.is_empty() { text.add("Not tried yet.\n") }
+    for attempt in history.attempts { text.add(describe_attempt(attempt)) }
+    text.add(verdict(study, trial))
+  }
+
+  text
+}
+
+// Anyone may have written what's in the journal, so it mustn't reach the terminal raw.
+fn line(text: Str) -> Text { "{printf.replace_control_chars(text)}\n" }
+
+fn signature(stamp: Stamp) -> Text { "{stamp.worker} at {stamp.at} (journal line {stamp.number})" }
+
+fn describe_attempt(attempt: Attempt) -> Text {
+  outcome = attempt.outcome.map(ended => "{ended}") else "running"
+  line("Run by {signature(attempt.started)}") + line("  {attempt.evaluator.join(" ")}: {outcome}")
+}
+
+// It's empty if the trial has no score.
+fn verdict(study: Study, trial: Trial) -> Text {
+  level = study.levels[trial.level - 1]
+  at = level.find(trial.setting) else return ""
+  if level.results[at].promotion is some(then) {
+    promoted = study.trials[Trial { ..trial, level: trial.level + 1 }].admitted
+    return line("Promoted by {signature(promoted)}")
+      + "  It ranked {then.rank} of the {then.among} results then recorded:\n"
+      + standings_table(level, then)
+  }
+
+  now = level.standing(at)
+  ranks = "It ranks {now.rank} of {now.among}"
+  if trial.level == study.levels.size { return "{ranks} at the last level.\n" }
+  "{ranks}, and hasn't been promoted. Places so far: {level.rule.places(now.among)}.\n"
+}
+
+// Lists those that were in the top fraction, and the best one that wasn't.
+fn standings_table(level: Level, then: Standing) -> Text {
+  places = level.rule.places(then.among)
+  var rows = List<List<Text>>()
+  for index, at in level.ranking(then.among)[..places + 1] {
+    rank = index + 1
+    mark = if rank == then.rank {
+      "<- this one"
+    } else if rank > places {
+      "below the cut"
+    } else {
+      ""
+    }
+
+    rows.push(["{rank}", level.results[at].setting, "{level.results[at].score}", mark])
+  }
+
+  listing = unicode.format_table(rows, [:right, :left, :right])
+  var text = listing.lines().map(row => "    {row}\n").join("")
+  if then.among > rows.size {
+    text.add("    and {then.among - rows.size} more below the cut\n")
+  }
+
+  text
+}
