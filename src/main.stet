@@ -9,7 +9,13 @@ import ./evidence
 import ./journals
 import ./levels { OneIn, Rule }
 import ./plans { Plan }
+import ./records
 import ./workers
+
+// Every line that's added to a journal is one that the study's rules have just accepted.
+claim before io.Appender.add(_, line) {
+  last records.Replay.add returned accepted and line == accepted.bytes
+}
 
 // Compares settings by asynchronous successive halving.
 type Halving =

@@ -12,10 +12,16 @@ const init_line = "init study settings --samples 10,20,40 --one-in 2"
 
 const work_line = "work study evaluate"
 
+// Simulations use a quick evaluator, so that their faults aren't spent on idle workers' polls.
+const quick_line = "work study quick"
+
 // A setting's parameter is its quality. Larger samples give lower scores, so that a comparison
 // across levels would go wrong.
 fn fake_evaluator(program: Str) -> u8 {
-  if tasks.sleep(10s) is not :woke or program == "broken" { return 3 }
+  if tasks.sleep(if program == "quick" { 200ms } else { 10s }) is not :woke or program == "broken" {
+    return 3
+  }
+
   quality = Env.get("HALVING_PARAMETERS")?.to_int() else return 4
   samples = Env.get("HALVING_SAMPLES")?.to_int() else return 5
   Console.print("{quality - samples}")
@@ -210,17 +216,17 @@ fn expect_finished() {
 test "however three workers interleave, each trial is run once" with scenarios {
   set_time_limit(120s)
   with_study(() => {
-    ended = simulate(only: [], () => tasks.map_index(3, _ => run_command(work_line)))
+    ended = simulate(only: [], () => tasks.map_index(3, _ => run_command(quick_line)))
     expect ended.all(worker => worker.exit_code == 0)
     expect_finished()
-    expect exec.Exec.calls.count(call => call[0] == "evaluate") == saved_study().trials.size
+    expect exec.Exec.calls.count(call => call[0] == "quick") == saved_study().trials.size
   })
 }
 
 test "whatever fails, nothing that was reported is lost, and a new worker finishes" with scenarios {
   set_time_limit(120s)
   with_study(() => {
-    ended = simulate(() => tasks.map_index(2, _ => run_command(work_line)))
+    ended = simulate(() => tasks.map_index(2, _ => run_command(quick_line)))
     survived = saved_events()
     for worker in ended {
       for line in worker.stderr.lines() {
@@ -228,7 +234,7 @@ test "whatever fails, nothing that was reported is lost, and a new worker finish
       }
     }
 
-    expect run_command(work_line).exit_code == 0
+    expect run_command(quick_line).exit_code == 0
     expect_finished()
   })
 }
