@@ -1,0 +1,133 @@
+#!/usr/bin/env python3
+"""Runs real workers, kills them, and audits the journal without the program's help."""
+import json
+import os
+import random
+import signal
+import subprocess
+import time
+import zlib
+from pathlib import Path
+
+PROGRAM = os.environ["PROGRAM"]
+started = []
+
+
+def init(study, count, samples):
+    # Qualities repeat, so that there are ties.
+    Path("settings").write_text("".join(f"s{i} {i * 37 % 50}\n" for i in range(count)))
+    subprocess.run([PROGRAM, "init", study, "settings", "--samples", samples], check=True)
+
+
+def start_worker(study, script):
+    command = [PROGRAM, "work", study, "--", "sh", "-c", script]
+    started.append(subprocess.Popen(command, stderr=subprocess.DEVNULL))
+    return started[-1]
+
+
+def wait_until(condition):
+    deadline = time.monotonic() + 60
+    while not condition():
+        assert time.monotonic() < deadline, "timed out"
+        time.sleep(0.01)
+
+
+def audit(study):
+    """Checks a finished study against the spec, and returns how many attempts were interrupted."""
+    records = []
+    for line in Path(study, "journal").read_bytes().splitlines():
+        checksum, record = line.split(b" ", 1)
+        assert int(checksum, 16) == zlib.crc32(record)
+        records.append(json.loads(record))
+
+    plan = records[0]["plan"]
+    scores = [{} for _ in plan["samples"]]
+    entrants = [set(plan["settings"])] + [set() for _ in plan["samples"][1:]]
+    running, interrupted = set(), 0
+
+    def top_third(level):
+        return sorted(scores[level], key=lambda name: -scores[level][name])[: len(scores[level]) // 3]
+
+    for record in records[1:]:
+        [(kind, event)] = record["event"].items()
+        trial = event.get("trial") or event["from"]
+        name, level = trial["setting"], trial["level"] - 1
+        if kind == "promoted":
+            assert name not in entrants[level + 1], "promoted twice"
+            assert top_third(level)[event["standing"]["rank"] - 1] == name
+            assert event["standing"]["among"] == len(scores[level])
+            entrants[level + 1].add(name)
+        elif kind == "started":
+            assert name in entrants[level] and name not in scores[level]
+            assert (name, level) not in running
+            running.add((name, level))
+        else:
+            running.remove((name, level))
+            if event["outcome"] == "interrupted":
+                interrupted += 1
+            else:
+                expected = int(plan["settings"][name]) - plan["samples"][level]
+                assert event["outcome"] == {"scored": expected}, event
+                scores[level][name] = expected
+
+    assert not running and [set(level) for level in scores] == entrants
+    for level in range(len(scores) - 1):
+        assert set(top_third(level)) <= entrants[level + 1], "a promotion was missed"
+    return interrupted
+
+
+def kill_at_random():
+    # The evaluator fails if any part of another attempt at its trial is alive. It prints a false
+    # score first, which a killed attempt mustn't be given.
+    script = """
+        exec 9> "trial.$HALVING_SETTING.$HALVING_LEVEL"
+        flock -n 9 || exit 1
+        echo -9999
+        sleep 0.05
+        echo $((HALVING_PARAMETERS - HALVING_SAMPLES))
+    """
+    init("busy", 300, "100,300,900,2700")
+    workers = [start_worker("busy", script) for _ in range(8)]
+    dice = random.Random(1)
+    for _ in range(60):
+        time.sleep(dice.uniform(0, 0.06))
+        victim = dice.randrange(len(workers))
+        workers[victim].send_signal(dice.choice([signal.SIGKILL, signal.SIGKILL, signal.SIGTERM]))
+        workers[victim] = start_worker("busy", script)
+
+    assert [worker.wait(120) for worker in workers] == [0] * 8
+    assert audit("busy") > 0
+
+
+def kill_with_a_stray_descendant():
+    # The first attempt starts a process that leaves its session and closes the trial's lock.
+    script = """
+        if [ ! -e stray ]; then
+            setsid sh -c 'echo $$ > stray.new; mv stray.new stray; exec sleep 60' 3>&- &
+            wait
+        fi
+        kill -0 "$(cat stray)" && exit 1
+        echo $((HALVING_PARAMETERS - HALVING_SAMPLES))
+    """
+    init("quiet", 1, "100")
+    victim = start_worker("quiet", script)
+    wait_until(Path("stray").exists)
+
+    # A worker that's only suspended keeps its trial.
+    victim.send_signal(signal.SIGSTOP)
+    survivor = start_worker("quiet", script)
+    time.sleep(1)
+    assert survivor.poll() is None
+
+    victim.kill()
+    assert survivor.wait(60) == 0
+    assert audit("quiet") == 1
+
+
+try:
+    kill_at_random()
+    kill_with_a_stray_descendant()
+finally:
+    for process in started:
+        process.kill()
+        process.wait()
