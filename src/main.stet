@@ -47,7 +47,8 @@ fn init(folder: Path, settings_file: Path, options: Init) -> u8 {
     return cli.report(cli.invalid("halving", problem))
   }
 
-  settings = plans.parse_settings(io.read_text(settings_file)) catch e {
+  listing = io.read_text(settings_file)
+  settings = plans.parse_settings(listing) catch e {
     fail error.other("{settings_file.display()}: {e}")
   }
 

@@ -93,6 +93,7 @@ test "init refuses a bad plan, and warns of a level that may not be reached" wit
   with_tool(() => {
     expect run_command("init study settings --samples 20,10").exit_code == 2
     expect run_command("init study settings --samples 10 --one-in 1").exit_code == 2
+    expect run_command("init study lost --samples 10") == failure(`"lost": no such file or folder`)
     write_file("twice", "a\na\n")
     expect run_command("init study twice --samples 10")
       == failure(`"twice": line 2: there's already a setting named a`)
