@@ -1,0 +1,19 @@
+#!/bin/sh
+# Eight workers finish a study of 2,000 settings, which is several times what the spec speaks of.
+set -eu
+
+seq 2000 | awk '{ print "s" $1, $1 * 7919 % 2000 }' > settings
+"$PROGRAM" init study settings --samples 1,3,9,27,81
+
+workers=
+for _ in 1 2 3 4 5 6 7 8; do
+  "$PROGRAM" work study -- sh -c 'echo "$HALVING_PARAMETERS"' 2> /dev/null &
+  workers="$workers $!"
+done
+for worker in $workers; do wait "$worker"; done
+
+best=$(awk '$2 == 1999 { print $1 }' settings)
+"$PROGRAM" board study > board
+grep -qF 'Level 1 (1 sample): 2000 scored, 0 untried' board
+sed -n 5p board | grep -q "^ *1  $best "
+[ "$("$PROGRAM" why study "$best" | grep -c '^Promoted by')" = 4 ]
