@@ -29,6 +29,7 @@ data Init {
   samples: Text,          // each level's sample size, as in 100,300,900
   one_in: OneIn = 3,      // promote the best one in N of each level
   lower_is_better: Bool,  // rank low scores first
+  in_order: Bool,         // try the settings in the file's order, and not shuffled
 }
 
 data Work {
@@ -53,7 +54,12 @@ fn init(folder: Path, settings_file: Path, options: Init) -> u8 {
   }
 
   rule = Rule { one_in: options.one_in, lower_is_better: options.lower_is_better }
-  plan = Plan { rule, samples, settings }
+  plan = Plan {
+    rule,
+    samples,
+    settings: if options.in_order { settings } else { plans.shuffled(settings) },
+  }
+
   journals.create(folder, plan)
   if plan.reachable_levels() < samples.size {
     Log.line("halving: so few settings may not get beyond level {plan.reachable_levels()}")

@@ -8,7 +8,7 @@ import ./records { Replay }
 import ./studies { Study }
 import ./trials
 
-const init_line = "init study settings --samples 10,20,40 --one-in 2"
+const init_line = "init study settings --samples 10,20,40 --one-in 2 --in-order"
 
 const work_line = "work study evaluate"
 
@@ -263,5 +263,14 @@ test "a worker carries on if the journal is restored under it" with scenarios {
     write_file("study/journal", backup)
     expect worker.wait_for_exit(5m) == 0 and scores() == final_scores
     expect worker.stderr().contains("b at level 2: discarded")
+  })
+}
+
+test "a file that improves from line to line doesn't get most settings promoted" with scenarios {
+  with_tool(() => {
+    write_file("sweep", List.filled_by(30, i => "s{i} {i}\n").join(""))
+    expect run_command("init study sweep --samples 1,2").exit_code == 0
+    expect run_command(quick_line).exit_code == 0
+    expect 10 <= saved_study().levels[1].results.size <= 15
   })
 }

@@ -1,5 +1,6 @@
 // What a study compares, and how. It's fixed when the study is created.
 import json { Json }
+import random
 import ./levels { Rule }
 
 // The sample size of each level, from the first to the last.
@@ -48,6 +49,15 @@ pub fn parse_settings(text: Str) -> Map<Text, Text> {
 
   if settings.is_empty() { fail BadSettings.empty }
   settings
+}
+
+// A file that sweeps a parameter often improves from line to line. In that order each setting would
+// lead its level as it arrived, and nearly all would be promoted. The seed is fixed, so that a
+// study can be repeated.
+pub fn shuffled(settings: Map<Text, Text>) -> Map<Text, Text> {
+  var entries = settings.entry_list(), rng = random.new(1)
+  rng.shuffle(edit entries)
+  Map.of(entries, entry => (entry.key, entry.value))
 }
 
 pub fn Plan.parameters(self, setting: Str) -> Str {

@@ -31,3 +31,7 @@ test "nine settings reach three levels, and eight reach two" {
 
   expect plan.reachable_levels() == reached
 }
+
+test "shuffling keeps every setting with its parameters" (settings: Map<Text, Text>) {
+  expect shuffled(settings) == settings
+}

@@ -6,7 +6,7 @@ printf 'a 1\nb 4\nc 3\nd 2\n' > settings
 
 # Whoever may write to the folder may write to the study, whatever its creator's umask.
 mkdir -m 770 study
-(umask 077 && "$PROGRAM" init study settings --samples 10,20,40 --one-in 2)
+(umask 077 && "$PROGRAM" init study settings --samples 10,20,40 --one-in 2 --in-order)
 [ "$(stat -c %a study/* | sort -u)" = 660 ]
 
 cat > evaluate <<'EOF'
