@@ -21,7 +21,7 @@ fn level_table(study: Study, number: Int) -> Text {
   var rows: List<List<Text>> = [["RANK", "SETTING", "SCORE", "STATUS", "PARAMETERS"]]
   for index, at in level.ranking(level.results.size) {
     scored = level.results[at]
-    note = scored.promotion.map(then => "promoted when {then.rank} of {then.among}") else ""
+    note = scored.promotion.map(then => "promoted at rank {then.rank} of {then.among}") else ""
     parameters = study.plan.parameters(scored.setting)
     rows.push(["{index + 1}", scored.setting, "{scored.score}", note, parameters])
   }

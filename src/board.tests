@@ -23,7 +23,7 @@ test "each level is ranked by itself, and a promotion keeps the rank that earned
     Level 1 (1 sample): 3 scored, 1 untried
     RANK  SETTING  SCORE  STATUS                    PARAMETERS
        1  c         0.75
-       2  a          0.5  promoted when 1 of 2
+       2  a          0.5  promoted at rank 1 of 2
        3  b         0.25
        -  d            -  failed: it exited with 1
        -  e            -  interrupted

@@ -20,10 +20,9 @@ claim before io.Appender.add(_, line) {
 // Compares settings by asynchronous successive halving.
 type Halving =
   | init(study: cli.File, settings: cli.File, Init)  // create a study in a shared folder
-  // run trials until none are left
+  | work(study: cli.File, evaluator: Text, args: List<Text>, Work)  // run trials to the end
   | board(study: cli.File)  // print the leaderboard
-  | why(study: cli.File, setting: Text)  // print the evidence behind a setting's promotions
-  | work(study: cli.File, evaluator: Text, args: List<Text>, Work)
+  | why(study: cli.File, setting: Text)  // print the evidence for a setting
 
 data Init {
   samples: Text,          // each level's sample size, as in 100,300,900

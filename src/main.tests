@@ -274,3 +274,15 @@ test "a file that improves from line to line doesn't get most settings promoted"
     expect 10 <= saved_study().levels[1].results.size <= 15
   })
 }
+
+test "the help describes each command" with scenarios {
+  with_tool(() => {
+    (command, purpose) = each(
+      ("init", "create a study"),
+      ("work", "run trials"),
+      ("board", "print the leaderboard"),
+      ("why", "print the evidence"),
+    )
+    expect run_command("{command} --help").stdout.contains(purpose)
+  })
+}
