@@ -16,3 +16,21 @@
 5. No trial is run by two workers at once, or scored twice.
 6. A recorded score or promotion is never changed or lost, so its evidence can always be shown.
 7. Workers don't finish while a setting is untried, or has earned a promotion that it hasn't had.
+
+## Other rules
+- The top fraction rounds down, so a level promotes nobody until it has `--one-in` results. `init`
+  warns if there are too few settings to be sure of reaching the last level.
+- A promotion isn't taken back when better results arrive, so a level may promote more than its
+  fraction in the end.
+- A worker first takes an interrupted or already promoted trial, then a new promotion from the
+  highest level, then an untried setting, and last a failed trial.
+- A worker doesn't retry a trial that failed under it, or one that has failed three times since it
+  started. Interruptions don't count, and have no limit.
+- An evaluator that can't be started stops its worker, and the trial counts as interrupted.
+- An evaluator fails if it leaves a process running for over a second, and that process is killed.
+- At SIGINT, SIGTERM, SIGHUP or a timeout, the evaluator gets SIGTERM, and SIGKILL 3 s later.
+- A suspended worker keeps its trial. If it's suspended during its turn at the journal, everyone
+  waits until it's resumed or killed.
+- A bad last line in the journal is taken for a torn write. Readers skip it, and a worker removes it
+  and says so. A bad line anywhere else stops every command, and is left as it is.
+- A study's plan can't change. To add settings or levels, create another study.
