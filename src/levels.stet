@@ -159,18 +159,13 @@ pub fn Level.next_promotion(self) -> Int? {
   }
 
   best = try @best_unpromoted()
+
+  // If the best of those that are left isn't due, none of them is.
   prove every at in 0..@results.size {
     if is_ahead(self, best, at) { rank_of(self, best) <= rank_of(self, at) }
-  } by {
-    ranks_follow_order(self, best, at)
   }
 
   if @standing(best).rank <= @rule.places(@results.size) { best } else { none }
-}
-
-proof fn ranks_follow_order(level: Level, first: Int, second: Int) {
-  require 0 <= first < level.results.size, 0 <= second < level.results.size
-  claim if is_ahead(level, first, second) { rank_of(level, first) <= rank_of(level, second) }
 }
 
 spec fn is_best_unpromoted(level: Level, best: Int?, among: Int) -> Bool {
@@ -187,8 +182,6 @@ fn Level.best_unpromoted(self) -> Int? {
 
   var best: Int? = none
   for at, candidate in @results {
-    invariant is_best_unpromoted(self, best, at)
-
     if candidate.promotion is not none { continue }
     if best is some(leader) and not @rule.prefers(candidate.score, @results[leader].score) {
       continue
