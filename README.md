@@ -63,7 +63,7 @@ Proved, for every sequence of events:
 - The scheduler tells a worker to wait or finish only if no trial is untried or interrupted, and no
   promotion is due.
 - An evaluator's run gives a score only if it exited with 0 and its output was complete.
-- Every line that's appended to the journal is one that those rules have just accepted.
+- Each line that a worker appends in its turn is one that those rules have just accepted.
 
 Checked on every read: each line's checksum, its order, and that its event follows those rules.
 
