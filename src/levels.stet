@@ -197,7 +197,45 @@ fn Level.best_unpromoted(self) -> Int? {
 pub fn Level.ranking(self, among: Int) -> List<Int> {
   require 0 <= among <= @results.size
 
+  // Each result is listed once, at the rank by which promotions are judged, even in a tie.
+  claim result.size == among
+  claim every index, at in result { 0 <= at < among and rank_among(self, at, among) == index + 1 }
+  claim every at in 0..among { result.has(at) }
+
+  // No score is listed above a better one.
+  claim every index, at in result {
+    every above in result[..index] { not outscores(self, at, above) }
+  }
+
   var ranked = List.filled_by(among, at => at)
+  prove ranked == range_list(0, among)
   ranked.sort_with((a, b) => @rule.prefers(@results[a].score, @results[b].score))
+  prove every at in ranked { 0 <= at < among }
+  prove every j in 0..among {
+    every i in 0..j { is_ahead(self, ranked[i], ranked[j]) }
+  }
+
+  prove every index in 0..among { rank_among(self, ranked[index], among) == index + 1 } by {
+    place_is_rank(self, ranked, index)
+  }
+
   ranked
+}
+
+// In a list that's in order, the results that are ahead of one are just those listed before it.
+proof fn place_is_rank(level: Level, ranked: [Int], index: Int) {
+  require 0 <= index < ranked.size <= level.results.size
+  require is_permutation(ranked, range_list(0, ranked.size))
+  require every at in ranked { 0 <= at < ranked.size }
+  require every j in 0..ranked.size {
+    every i in 0..j { is_ahead(level, ranked[i], ranked[j]) }
+  }
+
+  claim rank_among(level, ranked[index], ranked.size) == index + 1
+
+  at = ranked[index]
+  prove range_list(0, ranked.size).count(other => is_ahead(level, other, at))
+    == ranked.count(other => is_ahead(level, other, at))
+  prove ranked[..index].count(other => is_ahead(level, other, at)) == index
+  prove ranked[index..].count(other => is_ahead(level, other, at)) == 0
 }

@@ -61,3 +61,11 @@ test "promotions match a model that sorts, and their evidence outlasts later res
     expect level.ranking(standing.among)[standing.rank - 1] == at
   }
 }
+
+test "a ranking puts equal scores in the order in which they were recorded" {
+  scores: List<Score> = [1.0, -0.0, 2.0, 0.0, 1.0, 2.0]
+  expect level_of(scores).ranking(6) == [2, 5, 0, 4, 1, 3]
+  expect level_of(scores, lower_is_better: true).ranking(6) == [1, 3, 0, 4, 2, 5]
+  expect level_of(scores).ranking(3) == [2, 0, 1]
+  expect level_of(scores).ranking(0) == []
+}
