@@ -1,6 +1,6 @@
 // The state of a study, and the only events that can change it.
 import json { Json }
-import ./levels { Level, Standing, is_due, keeps_record, rank_of }
+import ./levels { Level, Score, Standing, is_due, keeps_record, rank_of }
 import ./plans { Plan }
 import ./trials { History, Outcome, Stamp, Ticket, Trial }
 
@@ -50,11 +50,49 @@ pub type Study {
     trial.level == 1 or was_promoted(@levels[trial.level - 2], trial.setting)
   }
 
+  // Every setting of the plan has a trial at the first level, and no other has a trial.
+  claim every setting, _ in @plan.settings { @trials.has(Trial { setting, level: 1 }) }
+  claim every trial, _ in @trials { @plan.settings.has(trial.setting) }
+
+  // A trial has a score exactly if its level has a result for it, and the two are the same. So a
+  // trial that can still be scored has no result, and no setting is scored twice.
+  claim every trial, history in @trials {
+    if history.status() is :scored { has_result(@levels[trial.level - 1], trial.setting) }
+  }
+
+  claim every i, level in @levels {
+    every each in level.results {
+      @trials.get(Trial { setting: each.setting, level: i + 1 }) is some(history)
+        and has_score(history, each.score)
+    }
+  }
+
+  // Every promotion has opened the setting's trial at the next level.
+  claim every i, level in @levels {
+    every each in level.results {
+      each.promotion is none or @trials.has(Trial { setting: each.setting, level: i + 2 })
+    }
+  }
+
+spec fn has_result(level: Level, setting: Str) -> Bool {
+  any each in level.results { each.setting == setting }
+}
+
+spec fn has_score(history: History, score: Score) -> Bool {
+  history.attempts.last() is some(latest)
+    and latest.outcome is some(:scored(given))
+    and identical(given, score)
+}
+
 spec fn was_promoted(level: Level, setting: Str) -> Bool {
   any each in level.results { each.setting == setting and each.promotion is not none }
 }
 
 pub fn Study.new(plan: Plan, created: Stamp) -> Study {
+  // Nothing has been tried, and so there are no results.
+  claim identical(result.plan, plan)
+  claim every _, history in result.trials { history.status() is :untried }
+
   var first_trials = Map<Trial, History>()
   for setting, _ in plan.settings {
     first_trials[Trial { setting, level: 1 }] = History.new(created)
@@ -64,6 +102,7 @@ pub fn Study.new(plan: Plan, created: Stamp) -> Study {
 }
 
 pub fn Study.apply(edit self, event: Event, stamp: Stamp) {
+  claim never panics
   claim if fails { identical(self, old self) }
   claim identical(@plan, old @plan)
   claim every i, level in old @levels { keeps_record(level, @levels[i]) }

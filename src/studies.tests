@@ -25,6 +25,7 @@ test "a trial with no score doesn't help another into the top fraction" {
   run(edit study, trial("a"), :scored(2.0))
   run(edit study, trial("b"), each(Outcome.interrupted, Outcome.failed("no data")))
   expect study.try_promotion(trial("a"), 1, 2) fails Refusal.not_due
+  expect study.try_promotion(trial("b"), 1, 2) fails Refusal.not_due
 }
 
 test "a late score from an attempt that was given up is refused" {

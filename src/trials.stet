@@ -41,6 +41,16 @@ pub type History { pub readonly admitted: Stamp, pub readonly attempts: List<Att
     @attempts[i].outcome is some(:interrupted) | some(:failed(_))
   }
 
+// The latest attempt has been given this outcome, and nothing else has changed.
+pub spec fn has_ended(was: History, now: History, outcome: Outcome) -> Bool {
+  latest = was.attempts.last() else return false
+  now.admitted == was.admitted
+    and identical(now.attempts, was.attempts.with_item_at(was.attempts.size - 1, Attempt {
+      ..latest,
+      outcome,
+    }))
+}
+
 pub fn History.new(admitted: Stamp) -> History { History { admitted } }
 
 pub fn History.status(self) -> Status {
@@ -72,6 +82,7 @@ pub fn History.start(edit self, ticket: Ticket, evaluator: [Text], started: Stam
 pub fn History.end(edit self, ticket: Ticket, outcome: Outcome) -> Bool {
   claim result == ((old self).running_ticket() == ticket)
   claim if not result { identical(self, old self) }
+  claim if result { has_ended(old self, self, outcome) }
   claim if result and outcome is :interrupted { @status() is :interrupted }
 
   if @running_ticket() != ticket { return false }
