@@ -2,7 +2,9 @@
 import json { Json }
 import ./levels { Level, Score, Standing, is_due, keeps_record, rank_of }
 import ./plans { Plan }
-import ./trials { History, Outcome, Stamp, Ticket, Trial }
+import ./trials {
+  Attempt, History, Outcome, Stamp, Ticket, Trial, has_ended, has_started, keeps_attempts,
+}
 
 // `from` is the trial whose score earned the promotion.
 pub data Promotion { from: Trial, standing: Standing }
@@ -103,6 +105,7 @@ pub fn Study.new(plan: Plan, created: Stamp) -> Study {
 
 pub fn Study.apply(edit self, event: Event, stamp: Stamp) {
   claim never panics
+  claim succeeds == accepts(old self, event)
   claim if fails { identical(self, old self) }
   claim identical(@plan, old @plan)
   claim every i, level in old @levels { keeps_record(level, @levels[i]) }
@@ -110,6 +113,40 @@ pub fn Study.apply(edit self, event: Event, stamp: Stamp) {
   // A level is changed only by its own scores and promotions. So a failure or an interruption
   // changes none.
   claim every i, level in old @levels { concerns(event, i + 1) or identical(@levels[i], level) }
+
+  // An event changes one trial at most. Even that one loses no attempt, and no outcome.
+  claim every trial: Trial {
+    is_subject(event, trial) or identical(@trials.get(trial), (old @trials).get(trial))
+  }
+
+  claim every trial, was in old @trials {
+    @trials.get(trial) is some(now) and keeps_attempts(was, now)
+  }
+
+  // A promotion opens a trial that the setting has never had, and changes no other result.
+  claim if succeeds and event is :promoted(Promotion { from, .. }) {
+    next = Trial { ..from, level: from.level + 1 }
+    not (old @trials).has(next)
+      and @trials.get(next) is some(opened)
+      and opened.status() is :untried
+      and opened.admitted == stamp
+  }
+
+  claim if succeeds and event is :promoted(Promotion { from, .. }) {
+    was = (old @levels)[from.level - 1].results
+    now = @levels[from.level - 1].results
+    now.size == was.size
+      and every at, each in was { each.setting == from.setting or identical(now[at], each) }
+  }
+
+  // A start adds a running attempt to its trial, and an end gives that attempt its outcome.
+  claim if succeeds and event is :started(Start { trial, ticket, evaluator }) {
+    has_started((old @trials)[trial], @trials[trial], Attempt { ticket, evaluator, started: stamp })
+  }
+
+  claim if succeeds and event is :ended(End { trial, outcome, .. }) {
+    has_ended((old @trials)[trial], @trials[trial], outcome)
+  }
 
   // A promotion is for a result that's due one, which a result that has had one never is.
   claim if succeeds and event is :promoted(promotion) {
@@ -145,6 +182,37 @@ pub fn Study.apply(edit self, event: Event, stamp: Stamp) {
       if not history.start(start.ticket, start.evaluator, stamp) { fail Refusal.not_open }
     }
     :ended(end) => @end(end)
+  }
+}
+
+// Whether the rules allow an event. A promotion has to be due, and to give its true standing.
+pub spec fn accepts(study: Study, event: Event) -> Bool {
+  match event {
+    :promoted(Promotion { from, standing }) => 1 <= from.level < study.levels.size
+      and is_earned(study.levels[from.level - 1], from.setting, standing)
+    :started(start) => study.trials.get(start.trial) is some(history)
+      and history.status() is :untried | :interrupted | :failed
+    :ended(end) =>
+      study.trials.get(end.trial) is some(history) and history.running_ticket() == end.ticket
+  }
+}
+
+spec fn is_earned(level: Level, setting: Str, standing: Standing) -> Bool {
+  any at, each in level.results {
+    each.setting == setting
+      and is_due(level, at)
+      and standing.rank == rank_of(level, at)
+      and standing.among == level.results.size
+  }
+}
+
+// The trial that an accepted event opens, starts or ends.
+spec fn is_subject(event: Event, trial: Trial) -> Bool {
+  match event {
+    :promoted(Promotion { from, .. }) =>
+      trial.setting == from.setting and trial.level == from.level + 1
+    :started(start) => trial == start.trial
+    :ended(end) => trial == end.trial
   }
 }
 

@@ -41,6 +41,25 @@ pub type History { pub readonly admitted: Stamp, pub readonly attempts: List<Att
     @attempts[i].outcome is some(:interrupted) | some(:failed(_))
   }
 
+  // Who ran an attempt never changes, and nor does its outcome once it has one.
+  claim every method { keeps_attempts(old self, self) }
+
+pub spec fn keeps_attempts(was: History, now: History) -> Bool {
+  now.admitted == was.admitted
+    and was.attempts.size <= now.attempts.size
+    and every i, earlier in was.attempts {
+      identical(now.attempts[i], Attempt {
+        ..earlier,
+        outcome: earlier.outcome else now.attempts[i].outcome,
+      })
+    }
+}
+
+// This attempt has been added, and nothing else has changed.
+pub spec fn has_started(was: History, now: History, attempt: Attempt) -> Bool {
+  now.admitted == was.admitted and identical(now.attempts, was.attempts + [attempt])
+}
+
 // The latest attempt has been given this outcome, and nothing else has changed.
 pub spec fn has_ended(was: History, now: History, outcome: Outcome) -> Bool {
   latest = was.attempts.last() else return false
@@ -72,6 +91,9 @@ pub fn History.running_ticket(self) -> Ticket? {
 pub fn History.start(edit self, ticket: Ticket, evaluator: [Text], started: Stamp) -> Bool {
   claim result == ((old self).status() is :untried | :interrupted | :failed)
   claim if result { @running_ticket() == ticket } else { identical(self, old self) }
+  claim if result {
+    has_started(old self, self, Attempt { ticket, evaluator, started })
+  }
 
   if @status() is :running | :scored { return false }
   @attempts.push(Attempt { ticket, evaluator, started })
