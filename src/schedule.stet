@@ -1,7 +1,7 @@
 // Decides what a worker does next, from the study alone.
-import ./levels { Level, is_due }
-import ./studies { Promotion, Study }
-import ./trials { History, Trial }
+import ./levels { Level, is_due, rank_of }
+import ./studies { Promotion, Study, accepts, has_result }
+import ./trials { Attempt, History, Trial }
 
 // This many workers try a failing trial, before the others that are running leave it alone.
 const max_failures = 3
@@ -18,10 +18,31 @@ pub fn next_step(study: Study, worker: Worker) -> Step {
     study.trials.get(trial) is some(history) and history.status() is not :running | :scored
   }
 
+  // The study accepts any promotion that's chosen.
+  claim if result is :promote(promotion) { accepts(study, :promoted(promotion)) }
+
+  // A killed worker's trial is retried before anything new is begun, however often it was killed.
+  claim if any _, history in study.trials { history.status() is :interrupted } {
+    result is :run(trial)
+      and study.trials.get(trial) is some(history)
+      and (history.status() is :interrupted or (history.status() is :untried and trial.level > 1))
+  }
+
+  // Then comes the highest promotion that's due, then an untried setting, and last a failed trial.
+  claim if result is :promote(promotion) { has_none_due_from(study, promotion.from.level + 1) }
+  claim if result is :run(trial) and study.trials.get(trial) is some(history) {
+    match history.status() {
+      :untried => trial.level > 1 or has_none_due_from(study, 1)
+      :failed => has_none_due_from(study, 1)
+        and every _, other in study.trials { other.status() is not :untried }
+      else => true
+    }
+  }
+
   // No worker rests while there's work that's owed.
   claim if result is :wait | :finish {
     (every _, history in study.trials { history.status() is not :untried | :interrupted })
-      and every i in 0..study.levels.size - 1 { has_none_due(study.levels[i]) }
+      and has_none_due_from(study, 1)
   }
 
   // It stays for as long as any trial runs, since that one's worker may be killed.
@@ -31,6 +52,22 @@ pub fn next_step(study: Study, worker: Worker) -> Step {
 
   claim if result is :wait {
     any _, history in study.trials { history.status() is :running }
+  }
+
+  // Only a failing evaluator can keep a finished study from having all of its scores.
+  claim if result is :finish { has_failure(study) or is_complete(study) }
+
+  // It leaves a failed trial exactly if it has failed at that one itself, or three attempts have.
+  claim if result is :wait | :finish {
+    every _, history in study.trials {
+      history.status() is not :failed or has_given_up(worker, history)
+    }
+  }
+
+  claim if result is :run(trial)
+      and study.trials.get(trial) is some(history)
+      and history.status() is :failed {
+    not has_given_up(worker, history)
   }
 
   if first_trial(study, is_unfinished) is some(trial) { return :run(trial) }
@@ -44,6 +81,39 @@ pub fn next_step(study: Study, worker: Worker) -> Step {
   }
 
   if study.trials.any((_, history) => history.status() is :running) { :wait } else { :finish }
+}
+
+pub spec fn has_failure(study: Study) -> Bool {
+  any _, history in study.trials { history.status() is :failed }
+}
+
+// Every setting has a score at the first level, and each level's best have one at the next.
+pub spec fn is_complete(study: Study) -> Bool {
+  (every setting, _ in study.plan.settings { has_result(study.levels[0], setting) })
+    and every i in 0..study.levels.size - 1 {
+      level = study.levels[i]
+      every at, each in level.results {
+        if rank_of(level, at) * level.rule.one_in <= level.results.size {
+          has_result(study.levels[i + 1], each.setting)
+        }
+      }
+    }
+}
+
+spec fn has_given_up(worker: Worker, history: History) -> Bool {
+  history.attempts.count(attempt => is_new_failure(worker, attempt)) >= 3
+    or any attempt in history.attempts {
+      is_new_failure(worker, attempt) and attempt.started.worker == worker.name
+    }
+}
+
+spec fn is_new_failure(worker: Worker, attempt: Attempt) -> Bool {
+  attempt.outcome is some(:failed(_)) and attempt.started.number > worker.joined
+}
+
+// No promotion is due from the level with this number, or from a later one.
+spec fn has_none_due_from(study: Study, number: Int) -> Bool {
+  every i in 0..study.levels.size - 1 { i + 1 < number or has_none_due(study.levels[i]) }
 }
 
 spec fn has_none_due(level: Level) -> Bool {
@@ -65,9 +135,11 @@ fn is_unfinished(trial: Trial, history: History) -> Bool {
 
 // Higher levels come first, so that good settings reach the largest sample early.
 fn next_promotion(study: Study) -> Promotion? {
-  claim if result is none {
-    every i in 0..study.levels.size - 1 { has_none_due(study.levels[i]) }
+  claim if result is some(promotion) {
+    accepts(study, :promoted(promotion)) and has_none_due_from(study, promotion.from.level + 1)
   }
+
+  claim if result is none { has_none_due_from(study, 1) }
 
   for i in reverse 0..study.levels.size - 1 {
     level = study.levels[i]
@@ -82,6 +154,8 @@ fn next_promotion(study: Study) -> Promotion? {
 // A failure may be the fault of one worker's machine, so it's never final. A worker that starts
 // later disregards it.
 fn Worker.will_retry(self, history: History) -> Bool {
+  claim result == (history.status() is :failed and not has_given_up(self, history))
+
   if history.status() is not :failed { return false }
   failures = history.attempts.filter(attempt => {
     attempt.outcome is some(:failed(_)) and attempt.started.number > @joined

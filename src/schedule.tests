@@ -38,6 +38,18 @@ test "a failed trial is retried by up to three workers, and again by any that st
   expect step_for(study, "ann", joined: 3) == :run(trial("a"))
 }
 
+test "a trial is retried however often it's interrupted, and that isn't held against it" {
+  var study = study_of("a")
+  for number in 1..=10 {
+    run(edit study, trial("a"), :interrupted, stamp("ann", number))
+  }
+
+  expect step_for(study, "ann") == :run(trial("a"))
+
+  run(edit study, trial("a"), :failed("no data"), stamp("bob", 11))
+  expect step_for(study, "ann") == :run(trial("a"))
+}
+
 type Move = claim_next | score(which: u8, points: u8) | kill(which: u8)
 
 // Takes one step, and returns false if there's none to take.

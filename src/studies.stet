@@ -76,7 +76,7 @@ pub type Study {
     }
   }
 
-spec fn has_result(level: Level, setting: Str) -> Bool {
+pub spec fn has_result(level: Level, setting: Str) -> Bool {
   any each in level.results { each.setting == setting }
 }
 
