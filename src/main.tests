@@ -136,6 +136,33 @@ test "an idle worker takes over from a killed one, however long that ran" with s
   })
 }
 
+test "when several workers are killed at once, just their trials are retried" with scenarios {
+  with_study(() => {
+    exec.Exec.register("slow", exec.Script { steps: [:stdout("-999\n"), :sleep(24h)] })
+    slow = List.filled_by(4, _ => {
+      wait(1s)
+      start_command("work study slow")
+    })
+
+    wait(1s)
+    spared = each(0..4)
+    for i, worker in slow {
+      if i != spared { worker.signal(:kill) }
+    }
+
+    survivor = start_command("{work_line} --equivalent")
+    wait(5m)
+    expect survivor.exit_code() is none
+    for i, setting in ["a", "b", "c", "d"] {
+      if i == spared {
+        expect outcomes(setting) == [none]
+      } else {
+        expect outcomes(setting) is [some(:interrupted), some(:scored(_))]
+      }
+    }
+  })
+}
+
 test "a worker whose evaluator is broken or missing does no lasting harm" with scenarios {
   with_study(() => {
     exec.Exec.register("text", exec.Script { runnable: false })

@@ -246,6 +246,14 @@ fn Study.end(edit self, end: End) {
 
 // Returns the ending that each running attempt gets if its worker is gone.
 pub fn Study.interruptions(self) -> List<End> {
+  claim every trial, history in @trials {
+    if history.running_ticket() is some(ticket) {
+      result.any(end => end.trial == trial and end.ticket == ticket)
+    }
+  }
+
+  claim every end in result { end.outcome is :interrupted and accepts(self, :ended(end)) }
+
   @trials.filter_map((trial, history) => {
     End { trial, ticket: try history.running_ticket(), outcome: :interrupted }
   })

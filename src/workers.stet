@@ -26,10 +26,16 @@ pub fn work(folder: Path, evaluator: Evaluator) {
 }
 
 fn run_trials(folder: Path, evaluator: Evaluator) {
+  // Unless it's told to stop, a worker succeeds only once the study has all of its scores.
+  claim if succeeds {
+    is_stopping returned true
+      or any check_all_scored(study) returned _ { schedule.is_complete(study) }
+  }
+
   name = journals.own_name()
   var journal = Journal.open(folder, name)
   worker = Worker { name, joined: journal.replay.lines }
-  while not tasks.is_canceled() {
+  while not is_stopping() {
     var turn = journal.begin_turn()
     next = claim_trial(edit journal, edit turn, worker, evaluator)
     end_turn(edit journal, turn)
@@ -40,6 +46,9 @@ fn run_trials(folder: Path, evaluator: Evaluator) {
     }
   }
 }
+
+// This is a function of its own because a claim can't name `tasks.is_canceled`.
+fn is_stopping() -> Bool { tasks.is_canceled() }
 
 // It logs only after the turn, so that a stalled terminal can't hold up the other workers.
 fn end_turn(edit journal: Journal, take turn: Turn) {
@@ -52,12 +61,41 @@ fn claim_trial(
   worker: Worker,
   evaluator: Evaluator,
 ) -> Claim {
-  for end in tickets.abandoned(journal.folder, journal.study()) {
+  // It waits only for attempts whose locks it has just found held, so never for a killed worker's.
+  claim if succeeds and result is :wait { runs_only_held(journal.replay.study, []) }
+
+  // It ends another's attempt only if that one's lock is free, and never with a score or a failure.
+  claim before Journal.record(_, _, event) {
+    if event is :ended(end) { end.outcome is :interrupted and tickets.was_free(end.ticket) }
+  }
+
+  // It records a start only once it has that attempt's lock, and returns the two together.
+  claim before Journal.record(_, _, event) {
+    if event is :started(start) {
+      any tickets.hold_new(_) returned hold { hold.ticket == start.ticket }
+    }
+  }
+
+  claim if succeeds and result is :claimed(trial, hold) {
+    journal.replay.study.trials.get(trial) is some(history)
+      and history.running_ticket() == hold.ticket
+  }
+
+  claim if succeeds and result is :finish {
+    schedule.has_failure(journal.replay.study) or schedule.is_complete(journal.replay.study)
+  }
+
+  lost = tickets.abandoned(journal.folder, journal.study())
+  for done, end in lost {
+    invariant runs_only_held(journal.replay.study, lost[done..])
+
     journal.record(edit turn, :ended(end))
   }
 
   check_evaluator(journal.study(), evaluator)
   loop {
+    invariant runs_only_held(journal.replay.study, [])
+
     match schedule.next_step(journal.study(), worker) {
       :promote(promotion) => journal.record(edit turn, :promoted(promotion))
       :run(trial) => {
@@ -69,6 +107,15 @@ fn claim_trial(
       }
       :wait => return :wait
       :finish => return :finish
+    }
+  }
+}
+
+// Each running attempt's lock was found held, unless its ending is one of these.
+spec fn runs_only_held(study: Study, endings: [End]) -> Bool {
+  every trial, history in study.trials {
+    if history.running_ticket() is some(ticket) {
+      tickets.was_held(ticket) or endings.any(end => end.trial == trial)
     }
   }
 }
@@ -101,6 +148,8 @@ fn record_end(edit journal: Journal, end: End) {
 }
 
 fn check_all_scored(study: Study) {
+  claim fails == schedule.has_failure(study)
+
   failed = study.trials.count((_, history) => history.status() is :failed)
   if failed > 0 {
     fail error.other("{failed} of the trials failed, and a new worker would try them again")
