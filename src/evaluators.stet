@@ -27,6 +27,24 @@ pub CannotRun is Shown {
 // The evaluator shares the lock on `held`, and everything that it starts is killed if this worker
 // is. So the trial can't be retried while any part of this attempt is still running.
 pub fn Evaluator.run(self, plan: Plan, trial: Trial, held: io.File) -> Outcome {
+  // The operator's command is run once, and is told this trial's setting and its level's samples.
+  claim exec.run_streaming.calls.size <= 1
+  claim before exec.run_streaming(command, options) {
+    identical(command, exec.any_program(@program, @arguments))
+      and describes(options.env, plan, trial)
+  }
+
+  // The outcome is `outcome_of`'s, for how that run ended and the last line that it printed.
+  claim if succeeds {
+    last outcome_of returned outcome and identical(outcome, result)
+  }
+
+  claim before outcome_of(_, ended, line) {
+    (exec.run_streaming failed _
+        or any exec.run_streaming(_) returned ran { identical(ran, ended) })
+      and any LastLine.line(output) returned _ { line == last_filled(lines_of(output.printed)) }
+  }
+
   lock = match Exec.from_file(held.handle, 0) {
     :ok(descriptor) => descriptor
     :failed(reason) => fail CannotRun { program: @program, reason: "{reason}" }
@@ -53,6 +71,21 @@ pub fn Evaluator.run(self, plan: Plan, trial: Trial, held: io.File) -> Outcome {
   outcome_of(@program, ended, output.line())
 }
 
+spec fn describes(env: [exec.Variable], plan: Plan, trial: Trial) -> Bool {
+  env is [setting, parameters, level, samples]
+    and setting.name == "HALVING_SETTING"
+    and setting.value == trial.setting
+    and parameters.name == "HALVING_PARAMETERS"
+    and plan.settings.get(trial.setting) == parameters.value
+    and level.name == "HALVING_LEVEL"
+    and level.value == signed_decimal(trial.level)
+    and samples.name == "HALVING_SAMPLES"
+    and plan.samples.get(trial.level - 1) is some(size)
+    and samples.value == signed_decimal(size)
+}
+
+spec fn ended_well(ended: exec.RunResult) -> Bool { ended.status is :exited(0) and ended.complete }
+
 fn variables(plan: Plan, trial: Trial) -> List<exec.Variable> {
   [
     exec.Variable { name: "HALVING_SETTING", value: trial.setting },
@@ -64,7 +97,17 @@ fn variables(plan: Plan, trial: Trial) -> List<exec.Variable> {
 
 fn outcome_of(program: Str, ended: exec.RunResult, last_line: [u8]) -> Outcome {
   // A run that was stopped or that failed has no score, whatever it printed.
-  claim if succeeds and result is :scored(_) { ended.status is :exited(0) and ended.complete }
+  claim if succeeds and result is :scored(_) { ended_well(ended) }
+
+  // One that ended well has a score exactly if its last line is a finite number, and that's it.
+  claim if ended_well(ended) and last_line.to_float() is some(number) and number.is_finite() {
+    succeeds and result is :scored(score) and identical(score, number)
+  } else {
+    fails or result is not :scored(_)
+  }
+
+  // Stopping a worker isn't held against its trial.
+  claim if ended.status is :canceled | :failed(:canceled) { succeeds and result is :interrupted }
 
   match ended.status {
     :exited(0) if not ended.complete => :failed("it left a process running")
@@ -87,11 +130,46 @@ fn outcome_of(program: Str, ended: exec.RunResult, last_line: [u8]) -> Outcome {
 fn parse_score(line: [u8]) -> Score? { Score.of(try line.to_float()) }
 
 // Keeps only the last line that isn't blank, since an evaluator may print for hours. A carriage
-// return ends a line too, as in a progress bar.
-type LastLine { finished: List<u8> = [], current: List<u8> = [] }
+// return ends a line too, as in a progress bar. `printed` is the whole output, for proofs.
+type LastLine {
+  finished: List<u8> = [],
+  current: List<u8> = [],
+  printed: ProofOnly<List<u8>> = proof_only([]),
+}
+  claim is_kept(@printed, @finished, @current)
+
+spec fn lines_of(output: [u8]) -> [[u8]] { output.split_where(byte => byte is '\n' | '\r') }
+
+// The last of the lines that isn't blank, trimmed. It's empty if there's none.
+spec fn last_filled(lines: [[u8]]) -> [u8] {
+  line = lines.last() else return []
+  if line.trim().size > 0 { line.trim() } else { last_filled(lines[..lines.size - 1]) }
+}
+
+spec fn is_kept(printed: [u8], finished: [u8], current: [u8]) -> Bool {
+  lines = lines_of(printed)
+  lines.last() == current and finished.trim() == last_filled(lines[..lines.size - 1])
+}
+
+proof fn one_more_byte(output: [u8], byte: u8) {
+  spec lines = lines_of(output)
+  claim lines.size > 0
+  claim lines_of(output + [byte])
+    == if byte is '\n' | '\r' {
+      lines + [[]]
+    } else {
+      lines[..lines.size - 1] + [lines[lines.size - 1] + [byte]]
+    }
+}
 
 fn LastLine.add(edit self, chunk: [u8]) {
-  for byte in chunk {
+  claim @printed == old @printed + chunk
+
+  for at, byte in chunk {
+    invariant @printed == old @printed + chunk[..at] and is_kept(@printed, @finished, @current)
+
+    proof one_more_byte(@printed, byte)
+    @printed = proof_only(@printed + [byte])
     if byte is not '\n' | '\r' {
       @current.push(byte)
       continue
@@ -103,5 +181,8 @@ fn LastLine.add(edit self, chunk: [u8]) {
 }
 
 fn LastLine.line(self) -> [u8] {
+  // It's the same however the output was cut into chunks.
+  claim result == last_filled(lines_of(@printed))
+
   if @current.trim().is_empty() { @finished.trim() } else { @current.trim() }
 }

@@ -19,6 +19,8 @@ test "a run that didn't end well has no score, whatever it printed" {
   expect outcome(:killed(9), "1") == :failed("it was killed by signal 9")
   expect outcome(:timed_out, "1") == :failed("it took too long")
   expect outcome(:exited(0), "1", complete: false) == :failed("it left a process running")
+  expect outcome(:needs_terminal, "1") == :failed("it needed the terminal")
+  expect outcome(:failed(:too_large), "") == :failed("its parameters are too long to pass to it")
   expect outcome(:canceled, "1") == :interrupted
   expect outcome(:failed(:missing), "") fails CannotRun { .. }
 }

@@ -10,11 +10,21 @@ import ./journals
 import ./levels { OneIn, Rule }
 import ./plans { Plan }
 import ./records
+import ./studies { End }
 import ./workers
 
 // Every line that's added to a journal is one that the study's rules have just accepted.
 claim before io.Appender.add(_, line) {
   last records.Replay.add returned accepted and line == accepted.bytes
+}
+
+// Every score that's recorded is one that the evaluator gave for that trial.
+claim before records.Replay.add(_, event) {
+  if event is :ended(End { trial, outcome: :scored(score), .. }) {
+    any Evaluator.run(_, _, ran, _) returned :scored(given) {
+      ran == trial and identical(given, score)
+    }
+  }
 }
 
 // Compares settings by asynchronous successive halving.

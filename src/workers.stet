@@ -130,6 +130,25 @@ fn check_evaluator(study: Study, evaluator: Evaluator) {
 
 // If this fails before the outcome is recorded, the next worker finds the attempt abandoned.
 fn attempt(edit journal: Journal, evaluator: Evaluator, trial: Trial, hold: Hold) {
+  // All that it records is what the evaluator gave for this trial, under this study's plan.
+  claim Evaluator.run.calls.size <= 1
+  claim before Journal.record(_, _, event) {
+    event is :ended(end)
+      and end.trial == trial
+      and end.ticket == hold.ticket
+      and any Evaluator.run(ran, plan, which, _) returned outcome {
+        ran == evaluator
+          and identical(plan, (old journal).replay.study.plan)
+          and which == trial
+          and identical(outcome, end.outcome)
+      }
+  }
+
+  // That's on the disk when it returns, unless the study has refused it.
+  claim if succeeds {
+    Journal.record returned _ or Journal.record failed Refusal(_)
+  }
+
   outcome = evaluator.run(journal.study().plan, trial, hold.file)
   end = End { trial, ticket: hold.ticket, outcome }
   tasks.uncanceled(forever, () => record_end(edit journal, end))
