@@ -66,6 +66,11 @@ fn open_to_read(folder: io.Folder) -> io.File {
 // Returns the study as a worker would find it, with abandoned attempts shown as interrupted. It
 // writes nothing.
 pub fn read_study(path: Path) -> Study {
+  claim never uses files except [files.read, io.File.lock, io.File.unlock]
+
+  // It looks at the locks before it lets a worker take another turn.
+  claim before tickets.abandoned(_, _) { io.File.lock returned _ and io.File.unlock never called }
+
   folder = io.Folder.open_to_read(path)
   file = open_to_read(folder)
   replay = Replay.of(file.read_all())
@@ -109,6 +114,12 @@ pub fn Journal.begin_turn(edit self) -> Turn {
 // Each record is synced before the next is written, so that a crash can tear only the last.
 pub fn Journal.record(edit self, edit turn: Turn, event: Event) {
   claim if succeeds { turn.log.synced_size == turn.log.size }
+
+  // It adds the line for this event, once.
+  claim io.Appender.add.calls.size <= 1
+  claim if succeeds {
+    Replay.add(event: event) returned _ and io.Appender.add returned _
+  }
 
   turn.log.add(@replay.add(event, Clock.now(), @worker))
   turn.log.sync()

@@ -1,6 +1,7 @@
 // halving: workers that share a folder compare settings by asynchronous successive halving.
 import cli
 import error
+import exec
 import io
 import sockets
 import ./board
@@ -11,12 +12,31 @@ import ./levels { OneIn, Rule }
 import ./plans { Plan }
 import ./records
 import ./studies { End }
+import ./tickets
 import ./workers
 
 // Every line that's added to a journal is one that the study's rules have just accepted.
 claim before io.Appender.add(_, line) {
   last records.Replay.add returned accepted and line == accepted.bytes
 }
+
+// Once a study is created, only `add` and `cut_to` change what its files hold. The other exceptions
+// read, open, lock, bookmark or sync them, or run the evaluator.
+claim never uses files except [
+  journals.create,
+  io.Appender.add,
+  io.Appender.cut_to,
+  files.read,
+  io.Folder.open_to_edit,
+  io.Folder.open_appender,
+  io.File.lock,
+  io.File.unlock,
+  tickets.hold_new,
+  io.Appender.into_bookmark,
+  io.Appender.sync,
+  io.Folder.sync,
+  exec.run_streaming,
+]
 
 // Every score that's recorded is one that the evaluator gave for that trial.
 claim before records.Replay.add(_, event) {

@@ -3,7 +3,7 @@
 import crc
 import json { Json }
 import ./plans { Plan }
-import ./studies { Event, Study }
+import ./studies { Event, Study, accepts }
 import ./trials { Stamp }
 
 data Header { stamp: Stamp, plan: Plan }
@@ -28,6 +28,11 @@ fn seal(record: Str) -> Text { "{checksum(record)} {record}\n" }
 fn unseal(line: [u8]) -> [u8]? {
   (sum, some(record)) = line.cut(' ') else return none
   if sum == checksum(record).bytes { record } else { none }
+}
+
+// A line that was sealed passes its checksum, and gives its record back.
+pub proof fn reads_back(record: Str) {
+  claim seal(record).bytes.strip_suffix("\n") is some(line) and unseal(line) == record.bytes
 }
 
 pub fn first_line(plan: Plan, at: Moment, worker: Str) -> Text {
@@ -72,6 +77,23 @@ fn Replay.damage(self, problem: LogLine) -> Damaged { Damaged { line: @lines + 1
 // Applies a new event, and returns the line that records it.
 pub fn Replay.add(edit self, event: Event, at: Moment, worker: Str) -> Text {
   claim if succeeds { Study.apply(event: event) returned _ }
+  claim succeeds == accepts((old self).study, event)
+
+  // The line holds that very event, and has the next number.
+  claim if succeeds {
+    any seal(record) returned line {
+      line == result and json.spells(record, Entry {
+        stamp: Stamp { number: old @lines + 1, at, worker },
+        event,
+      })
+    }
+  }
+
+  claim if succeeds {
+    @lines == old @lines + 1 and @size == old @size + result.size
+  } else {
+    identical(self, old self)
+  }
 
   stamp = Stamp { number: @lines + 1, at, worker }
   @study.apply(event, stamp)

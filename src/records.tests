@@ -64,3 +64,12 @@ test "a repeated or undeserved promotion is damage, even with a good checksum" {
   forged = seal(json.encode(Entry { stamp: stamp("eve", 7), event: promotion_of(each("a", "b")) }))
   expect Replay.of(sample_journal() + forged) fails Damaged { line: 7, .. }
 }
+
+test "a whole line that isn't a record is damage, and isn't taken for a torn one" {
+  expect Replay.of(sample_journal() + seal(`{"from":"a later version"}`)) fails Damaged {
+    line: 7,
+    ..,
+  }
+
+  expect Replay.of(seal("[]")) fails Damaged { line: 1, .. }
+}
