@@ -32,5 +32,6 @@
 - A suspended worker keeps its trial. If it's suspended during its turn at the journal, everyone
   waits until it's resumed or killed.
 - A bad last line in the journal is taken for a torn write. Readers skip it, and a worker removes it
-  and says so. A bad line anywhere else stops every command, and is left as it is.
+  and says so. A bad line with anything after it, even part of a line, stops every command, and is
+  left as it is.
 - A study's plan can't change. To add settings or levels, create another study.

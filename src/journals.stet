@@ -94,6 +94,13 @@ pub fn Journal.study(self) -> read Study { @replay.study }
 
 // Waits for the other workers, and catches up with what they've added.
 pub fn Journal.begin_turn(edit self) -> Turn {
+  // It cuts the journal only where the records that it has read end.
+  claim before io.Appender.cut_to(_, size) {
+    (every Replay.of(_) returned replay { size == replay.size })
+      and (every Replay.read_on(replay, _) returned _ { size == replay.size })
+      and (Replay.of returned _ or Replay.read_on returned _ or size == (old self).replay.size)
+  }
+
   var log = @folder.open_appender(journal_name, @bookmark.take())
   match log.change {
     :same => {}

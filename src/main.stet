@@ -38,6 +38,8 @@ claim never uses files except [
   exec.run_streaming,
 ]
 
+claim never uses io.Appender.cut_to except [journals.Journal.begin_turn]
+
 // Every score that's recorded is one that the evaluator gave for that trial.
 claim before records.Replay.add(_, event) {
   if event is :ended(End { trial, outcome: :scored(score), .. }) {

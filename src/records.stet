@@ -40,6 +40,10 @@ pub fn first_line(plan: Plan, at: Moment, worker: Str) -> Text {
 }
 
 pub fn Replay.of(journal: [u8]) -> Replay {
+  claim if succeeds {
+    result.size <= journal.size and is_torn(journal[result.size..])
+  }
+
   (line, some(rest)) = journal.cut('\n') else fail Damaged { line: 1, problem: "it's incomplete" }
   record = unseal(line) else fail Damaged { line: 1, problem: "its checksum is wrong" }
   header = json.decode_saved<Header>(record) catch e { fail Damaged { line: 1, problem: "{e}" } }
@@ -55,11 +59,18 @@ pub fn Replay.of(journal: [u8]) -> Replay {
 // A crash can tear only the line that was being written, which is the last. That one is left
 // unread.
 pub fn Replay.read_on(edit self, added: [u8]) {
+  // What's left unread, and so may be cut off, is one line at most, and not a whole record.
+  claim if succeeds {
+    0 <= @size - old @size <= added.size and is_torn(added[@size - old @size..])
+  }
+
   var unread = added
   loop {
+    invariant 0 <= @size - old @size <= added.size and unread == added[@size - old @size..]
+
     (line, some(rest)) = unread.cut('\n') else return
     record = unseal(line) else {
-      if not rest.has('\n') { return }
+      if rest.is_empty() { return }
       fail @damage("its checksum is wrong")
     }
 
@@ -70,6 +81,12 @@ pub fn Replay.read_on(edit self, added: [u8]) {
     @size += line.size + 1
     unread = rest
   }
+}
+
+// Whether a crash could have left this after the last whole record.
+spec fn is_torn(tail: [u8]) -> Bool {
+  (line, some(rest)) = tail.cut('\n') else return true
+  rest.size == 0 and unseal(line) is none
 }
 
 fn Replay.damage(self, problem: LogLine) -> Damaged { Damaged { line: @lines + 1, problem } }

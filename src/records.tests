@@ -54,6 +54,12 @@ test "a changed byte is damage, unless it leaves only the last line bad" (place:
   }
 }
 
+test "a bad line is damage even if only a torn one follows it" {
+  damaged = sample_journal().replace(`"rank":1`, `"rank":2`)
+  expect Replay.of(damaged).lines == 5
+  expect Replay.of(damaged + each("0", `0badf00d {"stamp":`)) fails Damaged { line: 6, .. }
+}
+
 test "a missing line is damage" {
   var lines = sample_journal().lines().map(line => "{line}\n")
   _ = lines.remove(2)
