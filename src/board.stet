@@ -1,5 +1,6 @@
 // The leaderboard. Each level has a table of its own, since their scores don't compare.
 import unicode
+import ./levels { Result, rank_of }
 import ./studies { Study }
 import ./trials { History }
 
@@ -19,12 +20,7 @@ pub fn level_title(study: Study, number: Int) -> Text {
 fn level_table(study: Study, number: Int) -> Text {
   level = study.levels[number - 1]
   var rows: List<List<Text>> = [["RANK", "SETTING", "SCORE", "STATUS", "PARAMETERS"]]
-  for index, at in level.ranking(level.results.size) {
-    scored = level.results[at]
-    note = scored.promotion.map(then => "promoted at rank {then.rank} of {then.among}") else ""
-    parameters = study.plan.parameters(scored.setting)
-    rows.push(["{index + 1}", scored.setting, "{scored.score}", note, parameters])
-  }
+  rows.append(scored_rows(study, number))
 
   var untried = 0
   for trial, history in study.trials {
@@ -37,6 +33,40 @@ fn level_table(study: Study, number: Int) -> Text {
   heading = "{level_title(study, number)}: {level.results.size} scored, {untried} untried\n"
   if rows.size == 1 { return heading }
   heading + unicode.format_table(rows, [:right, :left, :right])
+}
+
+fn scored_rows(study: Study, number: Int) -> List<List<Text>> {
+  require 1 <= number <= study.levels.size
+
+  // The rows are this level's results and no others, each at its rank and with its own promotion.
+  claim result.size == study.levels[number - 1].results.size
+  claim every index, row in result {
+    any at, each in study.levels[number - 1].results {
+      rank_of(study.levels[number - 1], at) == index + 1
+        and shows(row, index + 1, each)
+        and row[3] == promotion_note(each)
+    }
+  }
+
+  level = study.levels[number - 1]
+  ranking = level.ranking(level.results.size)
+  List.filled_by(ranking.size, index => {
+    scored = level.results[ranking[index]]
+    parameters = study.plan.parameters(scored.setting)
+    ["{index + 1}", scored.setting, "{scored.score}", promotion_note(scored), parameters]
+  })
+}
+
+// A table's row begins with a rank, a setting and its score, and then has a note.
+pub spec fn shows(row: [Text], rank: Int, scored: Result) -> Bool {
+  row.size >= 4
+    and row[0] == signed_decimal(rank)
+    and row[1] == scored.setting
+    and row[2] == "{scored.score}"
+}
+
+fn promotion_note(scored: Result) -> Text {
+  scored.promotion.map(then => "promoted at rank {then.rank} of {then.among}") else ""
 }
 
 // Returns none if the trial is untried or has its score.

@@ -2,7 +2,7 @@
 import printf
 import unicode
 import ./board
-import ./levels { Level, Standing }
+import ./levels { Level, Standing, rank_among }
 import ./studies { Study }
 import ./trials { Attempt, Stamp, Trial }
 
@@ -34,13 +34,19 @@ fn describe_attempt(attempt: Attempt) -> Text {
 
 // It's empty if the trial has no score.
 fn verdict(study: Study, trial: Trial) -> Text {
+  // The standings are those of this trial's own level and result.
+  claim before standings_rows(judged, promoted, _) {
+    identical(judged, study.levels[trial.level - 1])
+      and judged.results.get(promoted)?.setting == trial.setting
+  }
+
   level = study.levels[trial.level - 1]
   at = level.find(trial.setting) else return ""
   if level.results[at].promotion is some(then) {
     promoted = study.trials[Trial { ..trial, level: trial.level + 1 }].admitted
     return line("Promoted by {signature(promoted)}")
       + "  It ranked {then.rank} of the {then.among} results then recorded:\n"
-      + standings_table(level, then)
+      + standings_table(level, at, then)
   }
 
   now = level.standing(at)
@@ -49,11 +55,43 @@ fn verdict(study: Study, trial: Trial) -> Text {
   "{ranks}, and hasn't been promoted. Places so far: {level.rule.places(now.among)}.\n"
 }
 
+fn standings_table(level: Level, promoted: Int, then: Standing) -> Text {
+  require 0 <= promoted < level.results.size, level.results[promoted].promotion == then
+
+  rows = standings_rows(level, promoted, then)
+  listing = unicode.format_table(rows, [:right, :left, :right])
+  var text = listing.lines().map(row => "    {row}\n").join("")
+  if then.among > rows.size {
+    text.add("    and {then.among - rows.size} more below the cut\n")
+  }
+
+  text
+}
+
 // Lists those that were in the top fraction, and the best one that wasn't.
-fn standings_table(level: Level, then: Standing) -> Text {
+fn standings_rows(level: Level, promoted: Int, then: Standing) -> List<List<Text>> {
+  require 0 <= promoted < level.results.size, level.results[promoted].promotion == then
+
+  // Each row is a result that had been recorded by then, at the rank that it had.
+  claim (result.size - 1) * level.rule.one_in <= then.among < result.size * level.rule.one_in
+  claim every index, row in result {
+    any at in 0..then.among {
+      rank_among(level, at, then.among) == index + 1
+        and board.shows(row, index + 1, level.results[at])
+    }
+  }
+
+  // The promoted setting is listed above the cut, and the mark is on its row alone.
+  claim then.rank < result.size
+    and board.shows(result[then.rank - 1], then.rank, level.results[promoted])
+  claim every index, row in result {
+    (row.get(3) == "<- this one") == (index + 1 == then.rank)
+      and (row.get(3) == "below the cut") == (index + 1 == result.size)
+  }
+
   places = level.rule.places(then.among)
-  var rows = List<List<Text>>()
-  for index, at in level.ranking(then.among)[..places + 1] {
+  ranking = level.ranking(then.among)
+  List.filled_by(places + 1, index => {
     rank = index + 1
     mark = if rank == then.rank {
       "<- this one"
@@ -63,14 +101,7 @@ fn standings_table(level: Level, then: Standing) -> Text {
       ""
     }
 
-    rows.push(["{rank}", level.results[at].setting, "{level.results[at].score}", mark])
-  }
-
-  listing = unicode.format_table(rows, [:right, :left, :right])
-  var text = listing.lines().map(row => "    {row}\n").join("")
-  if then.among > rows.size {
-    text.add("    and {then.among - rows.size} more below the cut\n")
-  }
-
-  text
+    scored = level.results[ranking[index]]
+    ["{rank}", scored.setting, "{scored.score}", mark]
+  })
 }
