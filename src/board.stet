@@ -5,6 +5,8 @@ import ./studies { Study }
 import ./trials { History }
 
 pub fn leaderboard(study: Study) -> Text {
+  claim never panics
+
   rule = study.plan.rule
   best = if rule.lower_is_better { "Lower" } else { "Higher" }
   var text = "{best} scores are better. The best 1 in {rule.one_in} of a level is promoted.\n"

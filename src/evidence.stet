@@ -8,6 +8,10 @@ import ./trials { Attempt, Stamp, Trial }
 
 // Returns none if the study has no such setting.
 pub fn explain(study: Study, setting: Str) -> Text? {
+  // The evidence can always be shown, whatever has happened since.
+  claim never panics
+  claim (result is none) == not study.plan.settings.has(setting)
+
   parameters = try study.plan.settings.get(setting)
   var text = line("{setting} {parameters}".trim())
   for number in 1..=study.levels.size {

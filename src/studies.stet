@@ -263,6 +263,14 @@ pub fn Study.interruptions(self) -> List<End> {
 // some of those itself. An attempt that ended with no score doesn't count, so a mistyped command
 // can be put right.
 pub fn Study.other_evaluator(self, command: [Text]) -> List<Text>? {
+  // A command is let in exactly if no evaluator counts yet, or it's one of those that do.
+  claim (result is none)
+    == ((every _, history in @trials { counted_evaluator(history) is none })
+      or any _, history in @trials { counted_evaluator(history) == command })
+  claim if result is some(named) {
+    any _, history in @trials { counted_evaluator(history) == named }
+  }
+
   var other: List<Text>? = none
   for _, history in @trials {
     latest = history.attempts.last() else continue
@@ -272,4 +280,10 @@ pub fn Study.other_evaluator(self, command: [Text]) -> List<Text>? {
   }
 
   other
+}
+
+// The command that gave a trial its score, or that's running it.
+spec fn counted_evaluator(history: History) -> List<Text>? {
+  latest = try history.attempts.last()
+  if latest.outcome is none | some(:scored(_)) { latest.evaluator } else { none }
 }
