@@ -24,9 +24,14 @@ fn fake_evaluator(program: Str) -> u8 {
 
   quality = Env.get("HALVING_PARAMETERS")?.to_int() else return 4
   samples = Env.get("HALVING_SAMPLES")?.to_int() else return 5
-  Console.print("{quality - samples}")
+  Console.print(
+    "{if program == "fickle" { fickle_score(quality, samples) } else { quality - samples }}"
+  )
   0
 }
+
+// Ties are common, and each level puts the settings in another order.
+fn fickle_score(quality: Int, samples: Int) -> Int { quality * samples % 5 }
 
 fn with_tool(scene: fn()) {
   files: [(Str, [u8])] = [("settings", "a 1\nb 4\nc 3\nd 2\n")]
@@ -118,6 +123,80 @@ test "one worker takes the best setting to the last level" with scenarios {
     expect worked.exit_code == 0 and scores() == final_scores
     expect worked.stderr.contains("b at level 1: promoted at rank 1 of 2\nb at level 2: started\n")
     expect run_command(work_line) == CommandResult {}
+  })
+}
+
+type Qualities = List<u8> where 1 <= it.size <= 12
+data ModelResult { setting: Int, score: Int, note: Text = "" }
+
+// Works through a study of three levels as the spec says to, with none of the program's code. It
+// returns the worker's log, and each level's results, best first.
+fn model(qualities: [u8], one_in: Int, lower_is_better: Bool) -> (Text, List<List<ModelResult>>) {
+  var log = "", ranked = List.filled(3, List<ModelResult>()), untried = 0
+  loop {
+    var next: (Int, Int)? = none
+    for level in [2, 1] {
+      edit results = ranked[level - 1]
+      at = results[..results.size / one_in].find_where(each => each.note == "") else continue
+      results[at].note = "promoted at rank {at + 1} of {results.size}"
+      log.add("s{results[at].setting} at level {level}: {results[at].note}\n")
+      next = (results[at].setting, level + 1)
+      break
+    }
+
+    if next is none and untried == qualities.size { return (log, ranked) }
+    (setting, level) = next else (untried, 1)
+    if level == 1 { untried += 1 }
+
+    score = fickle_score(qualities[setting], level)
+    log.add("s{setting} at level {level}: started\ns{setting} at level {level}: scored {score}\n")
+    ranked[level - 1].push(ModelResult { setting, score })
+    ranked[level - 1].sort_by(each => if lower_is_better { each.score } else { -each.score })
+  }
+}
+
+// Returns the lines that begin with a rank, with one space between their words.
+fn ranked_lines(report: Str) -> List<Text> {
+  report.lines()
+    .filter(line => line.words().first()?.to_int() is not none)
+    .map(line => line.words().list().join(" "))
+}
+
+test "a study's log, board and evidence agree with a plain model" (
+  qualities: Qualities,
+  lower_is_better: Bool,
+) with scenarios {
+  set_time_limit(120s)
+  one_in = each(2, 3)
+  (log, ranked) = model(qualities, one_in, lower_is_better)
+  with_tool(() => {
+    write_file("settings", List.filled_by(qualities.size, i => "s{i} {qualities[i]}\n").join(""))
+    flags = "--in-order --one-in {one_in}{if lower_is_better { " --lower-is-better" } else { "" }}"
+    expect run_command("init study settings --samples 1,2,3 {flags}").exit_code == 0
+    expect run_command("work study fickle") == CommandResult { stderr: log }
+
+    var rows = List<Text>()
+    for results in reverse ranked {
+      for at, each in results {
+        row = "{at + 1} s{each.setting} {each.score} {each.note}"
+        rows.push("{row.trim()} {qualities[each.setting]}")
+      }
+    }
+
+    board = run_command("board study").stdout
+    expect board.starts_with(if lower_is_better { "Lower" } else { "Higher" })
+    expect ranked_lines(board) == rows
+
+    for setting in 0..qualities.size {
+      marked = ranked_lines(run_command("why study s{setting}").stdout)
+        .filter(line => line.ends_with("<- this one"))
+      promotions = ranked.filter_map(results => {
+        own = try results.first_where(each => each.setting == setting)
+        "{try own.note.words().get(3)} s{setting} {own.score} <- this one"
+      })
+
+      expect marked == promotions
+    }
   })
 }
 
