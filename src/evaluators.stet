@@ -34,6 +34,12 @@ pub fn Evaluator.run(self, plan: Plan, trial: Trial, held: io.File) -> Outcome {
       and describes(options.env, plan, trial)
   }
 
+  // It's run as a tree of processes, which is given the open file.
+  claim before exec.run_streaming(_, options) {
+    options.group is :tree(_)
+      and any Exec.from_file(_, _) returned :ok(shared) { options.extra_fds == [shared.id()] }
+  }
+
   // The outcome is `outcome_of`'s, for how that run ended and the last line that it printed.
   claim if succeeds {
     last outcome_of returned outcome and identical(outcome, result)
@@ -63,7 +69,11 @@ pub fn Evaluator.run(self, plan: Plan, trial: Trial, held: io.File) -> Outcome {
     options,
     timeout: @timeout,
     stop: exec.StopOptions { grace },
-    chunk => output.add(chunk),
+    chunk => {
+      claim output.printed == (old output).printed + chunk
+
+      output.add(chunk)
+    },
   ) catch e {
     e.result
   }

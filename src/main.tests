@@ -257,6 +257,26 @@ test "a worker whose evaluator is broken or missing does no lasting harm" with s
   })
 }
 
+test "a trial that failed under one worker is retried by one that's already running"
+    with scenarios {
+  with_study(() => {
+    sound = start_command(work_line)
+    wait(1s)
+    _ = run_command("work study broken --equivalent")
+    expect sound.wait_for_exit(5m) == 0
+    expect outcomes("b") == [some(:failed("it exited with 3")), some(:scored(-6.0))]
+    expect_finished()
+  })
+}
+
+test "a new worker retries a trial, however many have failed at it before" with scenarios {
+  with_study(() => {
+    for _ in 0..4 { expect run_command("work study broken").exit_code == 1 }
+    expect outcomes("a").size == 4
+    expect run_command(work_line).exit_code == 0 and scores() == final_scores
+  })
+}
+
 test "a worker needs a study" with scenarios {
   with_tool(() => {
     expect run_command("work . evaluate") == failure(`"." has no study in it`)
@@ -274,6 +294,19 @@ test "a signal stops the evaluator, and gives its trial back at once" with scena
     worker.signal(signal)
     expect worker.wait_for_exit(4s) == Int(signal.exit_code())
     expect outcomes("a") == [some(:interrupted)] and outcomes("b") == []
+  })
+}
+
+test "an evaluator that ignores SIGTERM has three seconds before it's killed" with scenarios {
+  with_study(() => {
+    exec.Exec.register("slow", exec.Script { steps: [:sleep(24h)], ignores_signals: true })
+    worker = start_command("work study slow")
+    wait(1s)
+    worker.signal(:term)
+    wait(2900ms)
+    expect worker.exit_code() is none and outcomes("a") == [none]
+    wait(200ms)
+    expect outcomes("a") == [some(:interrupted)]
   })
 }
 

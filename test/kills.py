@@ -1,5 +1,6 @@
 #!/usr/bin/env python3
 """Runs real workers, kills them, and audits the journal without the program's help."""
+import fcntl
 import json
 import os
 import random
@@ -30,6 +31,13 @@ def wait_until(condition):
     while not condition():
         assert time.monotonic() < deadline, "timed out"
         time.sleep(0.01)
+
+
+def has_open(process, path):
+    try:
+        return any(fd.samefile(path) for fd in Path(f"/proc/{process.pid}/fd").iterdir())
+    except FileNotFoundError:  # It closed a file meanwhile.
+        return False
 
 
 def audit(study):
@@ -124,9 +132,32 @@ def kill_with_a_stray_descendant():
     assert audit("quiet") == 1
 
 
+def stop_while_waiting_to_record():
+    script = """
+        touch begun
+        until [ -e go ]; do sleep 0.01; done
+        echo $((HALVING_PARAMETERS - HALVING_SAMPLES))
+    """
+    init("held", 1, "100")
+    worker = start_worker("held", script)
+    wait_until(Path("begun").exists)
+
+    # The score is ready while someone else has the journal, and then the worker is told to stop.
+    with open("held/journal") as journal:
+        fcntl.flock(journal, fcntl.LOCK_EX)
+        Path("go").touch()
+        wait_until(lambda: has_open(worker, "held/journal"))
+        worker.terminate()
+        time.sleep(0.5)
+
+    assert worker.wait(60) == -signal.SIGTERM
+    assert audit("held") == 0
+
+
 try:
     kill_at_random()
     kill_with_a_stray_descendant()
+    stop_while_waiting_to_record()
 finally:
     for process in started:
         process.kill()
