@@ -20,6 +20,9 @@ pub fn own_name() -> Text {
 
 // The journal appears whole, and last, so a folder that has one is ready for workers.
 pub fn create(path: Path, plan: Plan) {
+  // Two runs can't write the same draft at once.
+  claim before create_shared(_, _, _) { io.Folder.lock returned _ }
+
   folder = io.Folder.open_or_create(path)
   _lock = folder.lock()
   if folder.exists(journal_name) {
@@ -35,6 +38,10 @@ pub fn create(path: Path, plan: Plan) {
 // The file gets its folder's permissions and not the umask's, so that whoever may write to the
 // folder may run a worker.
 fn create_shared(folder: io.Folder, name: Str, contents: [u8]) {
+  claim if succeeds {
+    after io.File.add returned _ { io.File.sync returned _ }
+  }
+
   file = folder.open_to_write(name)
   _ = file_details.copy_permissions(folder, file, 0o666)
   file.resize(0)
@@ -84,6 +91,9 @@ pub fn read_study(path: Path) -> Study {
 }
 
 pub fn Journal.open(path: Path, worker: Str) -> Journal {
+  // No record is added to a journal whose name a power cut could still lose.
+  claim if succeeds { io.Folder.sync returned _ }
+
   folder = io.Folder.open_to_edit(path)
   contents = open_to_read(folder).read_all()
   folder.sync()  // As in `create`.

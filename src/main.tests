@@ -117,6 +117,25 @@ test "whatever fails in init, running it again leaves a whole study" with scenar
   })
 }
 
+test "a study that init has reported survives a power cut" (seed: u8) with scenarios {
+  with_study(() => {
+    scenarios.main_host().edit_disk(disk => disk.restart(seed))
+    expect run_command(work_line).exit_code == 0 and scores() == final_scores
+  })
+}
+
+test "when two inits race, one succeeds, and the study is that one's" with scenarios {
+  with_tool(() => {
+    ended = simulate(
+      only: [],
+      () => tasks.map_index(2, i => run_command("init study settings --samples {i + 1}")),
+    )
+    winner = saved_study().plan.samples[0] - 1
+    expect ended[winner] == CommandResult {}
+    expect ended[1 - winner] == failure(`"study" already has a study`)
+  })
+}
+
 test "one worker takes the best setting to the last level" with scenarios {
   with_study(() => {
     worked = run_command(work_line)
