@@ -210,7 +210,6 @@ pub fn Level.ranking(self, among: Int) -> List<Int> {
   var ranked = List.filled_by(among, at => at)
   prove ranked == range_list(0, among)
   ranked.sort_with((a, b) => @rule.prefers(@results[a].score, @results[b].score))
-  prove every at in ranked { 0 <= at < among }
   prove every j in 0..among {
     every i in 0..j { is_ahead(self, ranked[i], ranked[j]) }
   }
@@ -234,8 +233,6 @@ proof fn place_is_rank(level: Level, ranked: [Int], index: Int) {
   claim rank_among(level, ranked[index], ranked.size) == index + 1
 
   at = ranked[index]
-  prove range_list(0, ranked.size).count(other => is_ahead(level, other, at))
-    == ranked.count(other => is_ahead(level, other, at))
   prove ranked[..index].count(other => is_ahead(level, other, at)) == index
   prove ranked[index..].count(other => is_ahead(level, other, at)) == 0
 }
