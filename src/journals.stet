@@ -138,6 +138,17 @@ pub fn Journal.record(edit self, edit turn: Turn, event: Event) {
     Replay.add(event: event) returned _ and io.Appender.add returned _
   }
 
+  // Only a start adds to the attempts that are running, and an end takes its own away.
+  claim if succeeds and event is not :started(_) {
+    every trial, history in @replay.study.trials {
+      if history.running_ticket() is some(ticket) {
+        (old self).replay.study.trials.get(trial) is some(was)
+          and was.running_ticket() == ticket
+          and not (event is :ended(end) and end.trial == trial)
+      }
+    }
+  }
+
   turn.log.add(@replay.add(event, Clock.now(), @worker))
   turn.log.sync()
   turn.recorded.push(event)

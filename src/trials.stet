@@ -73,6 +73,13 @@ pub spec fn has_ended(was: History, now: History, outcome: Outcome) -> Bool {
 pub fn History.new(admitted: Stamp) -> History { History { admitted } }
 
 pub fn History.status(self) -> Status {
+  // Most of the study's claims are in terms of this, so it's tied to the attempts themselves.
+  claim (result is :untried) == @attempts.is_empty()
+  claim (result is :running) == @attempts.any(each => each.outcome is none)
+  claim (result is :scored) == @attempts.any(each => each.outcome is some(:scored(_)))
+  claim (result is :interrupted)
+    == (@attempts.last() is some(latest) and latest.outcome is some(:interrupted))
+
   latest = @attempts.last() else return :untried
   outcome = latest.outcome else return :running
   match outcome {
@@ -83,6 +90,9 @@ pub fn History.status(self) -> Status {
 }
 
 pub fn History.running_ticket(self) -> Ticket? {
+  claim (result is none) == (@status() is not :running)
+  claim every each in @attempts { each.outcome is not none or result == each.ticket }
+
   latest = try @attempts.last()
   if latest.outcome is none { latest.ticket } else { none }
 }
