@@ -52,25 +52,54 @@ have workers of different users.
 
 ## What's proved, and what isn't
 
-Proved, for every sequence of events:
+**The study's rules** are proved for every sequence of events.
 - A setting is promoted from a level at most once, and only if it's in the top fraction of the
   results that the level then has. The rank that's saved with a promotion stays true of them.
-- No setting has a trial at a later level without a promotion from the one before.
-- A score joins only its own trial's level, and a rank depends on that level alone.
+- Every setting of the plan has a trial at the first level. It has one at a later level exactly if
+  it was promoted from the one before.
+- A score joins only its own trial's level, and a rank depends on that level alone. A trial has a
+  score exactly if its level has that result.
 - A failure or an interruption changes no level's results. An interrupted trial is open again.
-- A trial has one open attempt at a time, and only that one can score it, once. No event changes a
-  score or a promotion.
-- The scheduler tells a worker to wait or finish only if no trial is untried or interrupted, and no
-  promotion is due.
-- An evaluator's run gives a score only if it exited with 0 and its output was complete.
-- Each line that a worker appends in its turn is one that those rules have just accepted.
+- A trial has one open attempt at a time, and only that one can score it, once.
+- A due promotion, the start of an open trial and the end of a running attempt are always accepted,
+  and nothing else is. An event changes one trial at most, and never a recorded score, outcome or
+  promotion.
 
-Checked on every read: each line's checksum, its order, and that its event follows those rules.
+**A worker's choices** are proved for the study as it has read it, and the answers that the system
+gives it.
+- It takes trials in the order that NOTES.md gives, and the study accepts each promotion it picks.
+- It gives up another's attempt only if it found that one's lock free, and records no score or
+  failure for it. It waits only if every running attempt's lock was found held.
+- It waits or finishes only if no trial is untried or interrupted, and no promotion is due. If it
+  finishes with no trial failed, every setting has a score, and each level's top fraction has one at
+  the next.
+- It runs the evaluator with the trial's own setting, parameters, level and sample size. The score
+  that it records for that trial is the number on the last line of the output that isn't blank, and
+  there's one only if the evaluator exited with 0 and its output was complete.
+- Each line that it appends holds an event that the rules have just accepted, and is synced before
+  the next. Its only other change to the journal is to cut it where its reading stopped, and reading
+  leaves one line at most, which is incomplete or has a wrong checksum.
 
-Only tested: that workers see each other's records and notice a death, that what a worker reports
-survives a crash or a power cut, how a score is parsed, and what `board` and `why` print. The tests
-simulate races, kills, power cuts and failing disks. test/kills.py also kills real workers at
-random, and audits the journal with code of its own.
+These proofs stop at the system's calls. They don't show that a lock is free just when its processes
+are gone, that workers take turns and see each other's lines, that a sync lasts, that the system
+passes on the evaluator's output and exit status, or that a worker ever finishes. Nor can they stop
+an evaluator or a person from editing the journal. A last line that's damaged later looks like a
+torn one, so its record is lost.
+
+**The reports** are proved as far as their rows of results.
+- The rows that `board` makes for a level are its results, each at the rank by which promotions are
+  judged, even in a tie.
+- The standings in `why` are the results that had been recorded at the promotion, at the ranks that
+  they then had, down to the first below the cut. The marked row is the promoted setting's.
+- Making either report from a study can't panic, if the libraries keep their own claims.
+
+**Checked on every read:** each line's checksum, its order, and that its event follows the rules.
+
+**Only tested:** what those proofs leave to the system, how the command line and the settings file
+become a plan, how text is read as a number, reading a whole journal back, timeouts and signals, and
+the reports' wording, layout and other lines. The tests simulate races, kills, power cuts and
+failing disks, and compare whole studies and their reports with a plain model. test/kills.py also
+kills real workers at random, and audits the journal with code of its own.
 
 With eight workers and an evaluator that does nothing, 1,000 settings took 5 seconds on four cores,
 and 10,000 took 50.
