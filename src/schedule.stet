@@ -21,11 +21,9 @@ pub fn next_step(study: Study, worker: Worker) -> Step {
   // The study accepts any promotion that's chosen.
   claim if result is :promote(promotion) { accepts(study, :promoted(promotion)) }
 
-  // A killed worker's trial is retried before anything new is begun, however often it was killed.
-  claim if any _, history in study.trials { history.status() is :interrupted } {
-    result is :run(trial)
-      and study.trials.get(trial) is some(history)
-      and (history.status() is :interrupted or (history.status() is :untried and trial.level > 1))
+  // A killed worker's trial, or a promoted one, is run before anything new is begun.
+  claim if any trial, history in study.trials { is_owed(trial, history) } {
+    result is :run(trial) and study.trials.get(trial) is some(history) and is_owed(trial, history)
   }
 
   // Then comes the highest promotion that's due, then an untried setting, and last a failed trial.
@@ -81,6 +79,14 @@ pub fn next_step(study: Study, worker: Worker) -> Step {
   }
 
   if study.trials.any((_, history) => history.status() is :running) { :wait } else { :finish }
+}
+
+spec fn is_owed(trial: Trial, history: History) -> Bool {
+  match history.status() {
+    :interrupted => true
+    :untried => trial.level > 1
+    :running | :failed | :scored => false
+  }
 }
 
 pub spec fn has_failure(study: Study) -> Bool {

@@ -61,6 +61,24 @@ fn claim_trial(
   worker: Worker,
   evaluator: Evaluator,
 ) -> Claim {
+  // It does what the scheduler chose.
+  claim before Journal.record(_, _, event) {
+    match event {
+      :promoted(promotion) =>
+        last schedule.next_step returned :promote(chosen) and chosen == promotion
+      :started(start) => last schedule.next_step returned :run(chosen) and chosen == start.trial
+      :ended(_) => true
+    }
+  }
+
+  claim if succeeds and result is :wait | :finish {
+    any schedule.next_step(study, _) returned step {
+      identical(study, journal.replay.study)
+        and step is :wait | :finish
+        and (step is :wait) == (result is :wait)
+    }
+  }
+
   // It waits only for attempts whose locks it has just found held, so never for a killed worker's.
   claim if succeeds and result is :wait { runs_only_held(journal.replay.study, []) }
 
