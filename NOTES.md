@@ -7,6 +7,9 @@
   scores promotes its usual fraction, and not all or none.
 - **What if the evaluator itself fails or hangs?** That's no score either, since the fault may be
   the machine's. The trial stays open for other workers.
+- **What if the journal's last line is damaged after it was saved?** It can't be told from a torn
+  write, so it's removed with a message, and its work is done again. That falls short of rule 6,
+  but stopping instead would need a person after each power cut that tore a line.
 
 ## Rules that must always hold
 1. A setting is promoted from a level at most once.

@@ -81,10 +81,10 @@ gives it.
   leaves one line at most, which is incomplete or has a wrong checksum.
 
 These proofs stop at the system's calls. They don't show that a lock is free just when its processes
-are gone, that workers take turns and see each other's lines, that a sync lasts, that the system
-passes on the evaluator's output and exit status, or that a worker ever finishes. Nor can they stop
-an evaluator or a person from editing the journal. A last line that's damaged later looks like a
-torn one, so its record is lost.
+are gone, that workers take turns and see each other's lines, that a sync lasts, that the output and
+exit status that a worker judges are the evaluator's real ones, or that a worker ever finishes. Nor
+can they stop an evaluator or a person from editing the journal. A last line that's damaged later
+looks like a torn one, so its record is lost.
 
 **The reports** are proved as far as their rows of results.
 - The rows that `board` makes for a level are its results, each at the rank by which promotions are
