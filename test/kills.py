@@ -1,5 +1,6 @@
 #!/usr/bin/env python3
 """Runs real workers, kills them, and audits the journal without the program's help."""
+import contextlib
 import fcntl
 import json
 import os
@@ -38,6 +39,12 @@ def has_open(process, path):
         return any(fd.samefile(path) for fd in Path(f"/proc/{process.pid}/fd").iterdir())
     except FileNotFoundError:  # It closed a file meanwhile.
         return False
+
+
+def with_descendants(pid):
+    lists = Path(f"/proc/{pid}/task").glob("*/children")
+    children = [int(child) for each in lists for child in each.read_text().split()]
+    return [pid] + [found for child in children for found in with_descendants(child)]
 
 
 def audit(study):
@@ -154,10 +161,43 @@ def stop_while_waiting_to_record():
     assert audit("held") == 0
 
 
+def stop_with_its_evaluator(study):
+    # At SIGTERM the first attempt prints what it has so far, and exits with 0.
+    script = f"""
+        if [ ! -e {study}.begun ]; then
+            trap 'echo -9999; exit 0' TERM
+            sleep 60 &
+            : > {study}.begun
+            wait
+            echo -9999
+            exit 0
+        fi
+        echo $((HALVING_PARAMETERS - HALVING_SAMPLES))
+    """
+    init(study, 1, "100")
+    worker = start_worker(study, script)
+    wait_until(Path(f"{study}.begun").exists)
+
+    # Every process gets the signal, as when a service is stopped. The worker gets it first, but is
+    # slow to run, as on a busy machine.
+    worker.send_signal(signal.SIGSTOP)
+    for pid in with_descendants(worker.pid):
+        with contextlib.suppress(ProcessLookupError):
+            os.kill(pid, signal.SIGTERM)
+    time.sleep(0.3)
+    worker.send_signal(signal.SIGCONT)
+
+    assert worker.wait(60) == -signal.SIGTERM
+    assert start_worker(study, script).wait(60) == 0
+    assert audit(study) == 1
+
+
 try:
     kill_at_random()
     kill_with_a_stray_descendant()
     stop_while_waiting_to_record()
+    for repeat in range(5):
+        stop_with_its_evaluator(f"stopped{repeat}")
 finally:
     for process in started:
         process.kill()
