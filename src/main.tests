@@ -316,6 +316,30 @@ test "a signal stops the evaluator, and gives its trial back at once" with scena
   })
 }
 
+// How many milliseconds after its evaluator ends a worker hears of a signal. It may be before.
+type Lag = Int where -20 <= it <= 20
+
+test "however its evaluator ends as a worker is stopped, the trial is only interrupted" (
+  lag: Lag,
+  extra_ms: u16,
+  is_failure: Bool,
+) with scenarios {
+  with_study(() => {
+    running_time = Duration.from_ms(30 + Int(extra_ms))
+    steps: List<exec.ScriptStep> = [:sleep(running_time), :stdout("-999\n")]
+    exec.Exec.register("hasty", exec.Script { steps, code: if is_failure { 1 } else { 0 } })
+    worker = start_command("work study hasty")
+    while exec.Exec.calls.is_empty() { wait(1ms) }
+    wait(running_time + Duration.from_ms(lag))
+    signal: unix.SignalKind = each(:int, :term, :hup, :kill)
+    worker.signal(signal)
+    expect worker.wait_for_exit(4s) == Int(signal.exit_code())
+
+    expect run_command(work_line).exit_code == 0
+    expect outcomes("a") == [some(:interrupted), some(:scored(-9.0))]
+  })
+}
+
 test "an evaluator that ignores SIGTERM has three seconds before it's killed" with scenarios {
   with_study(() => {
     exec.Exec.register("slow", exec.Script { steps: [:sleep(24h)], ignores_signals: true })
