@@ -32,6 +32,8 @@
 - An evaluator that can't be started stops its worker, and the trial counts as interrupted.
 - An evaluator fails if it leaves a process running for over a second, and that process is killed.
 - At SIGINT, SIGTERM, SIGHUP or a timeout, the evaluator gets SIGTERM, and SIGKILL 3 s later.
+- A worker that's stopped just after its evaluator ends records an interruption, since the same
+  signal may have cut the evaluator short. It waits a tenth of the run for that, from 25 ms to 1 s.
 - A suspended worker keeps its trial. If it's suspended during its turn at the journal, everyone
   waits until it's resumed or killed.
 - A bad last line in the journal is taken for a torn write. Readers skip it, and a worker removes it

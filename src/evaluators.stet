@@ -1,6 +1,7 @@
 // Runs the operator's evaluator on one trial, and reads its score.
 import exec
 import io
+import tasks
 import ./levels { Score }
 import ./plans { Plan }
 import ./trials { Outcome, Trial }
@@ -40,10 +41,19 @@ pub fn Evaluator.run(self, plan: Plan, trial: Trial, held: io.File) -> Outcome {
       and any Exec.from_file(_, _) returned :ok(shared) { options.extra_fds == [shared.id()] }
   }
 
-  // The outcome is `outcome_of`'s, for how that run ended and the last line that it printed.
+  // The outcome is `outcome_of`'s, for how that run ended and the last line that it printed. But
+  // if this worker is stopped just then, the attempt is only interrupted.
   claim if succeeds {
-    last outcome_of returned outcome and identical(outcome, result)
+    if is_stopped_soon returned true {
+      result is :interrupted
+    } else {
+      is_stopped_soon returned false
+        and last outcome_of returned outcome
+        and identical(outcome, result)
+    }
   }
+
+  claim before is_stopped_soon(_) { exec.run_streaming called }
 
   claim before outcome_of(_, ended, line) {
     (exec.run_streaming failed _
@@ -64,6 +74,7 @@ pub fn Evaluator.run(self, plan: Plan, trial: Trial, held: io.File) -> Outcome {
   }
 
   var output = LastLine {}
+  began = Clock.monotonic()
   ended = exec.run_streaming(
     exec.any_program(@program, @arguments),
     options,
@@ -78,7 +89,15 @@ pub fn Evaluator.run(self, plan: Plan, trial: Trial, held: io.File) -> Outcome {
     e.result
   }
 
+  if is_stopped_soon(Clock.monotonic() - began) { return :interrupted }
   outcome_of(@program, ended, output.line())
+}
+
+// Stopping a service or a batch job signals all of its processes. The evaluator may die, or print a
+// partial score and exit with 0, before this worker hears of its own signal. So the worker waits
+// for one, and for longer after a long run, where that costs little.
+fn is_stopped_soon(running_time: Duration) -> Bool {
+  tasks.sleep(min(max(running_time / 10, 25ms), 1s)) is not :woke
 }
 
 spec fn describes(env: [exec.Variable], plan: Plan, trial: Trial) -> Bool {
