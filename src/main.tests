@@ -437,6 +437,20 @@ test "a torn last line is removed, and other damage is left for a person" with s
   })
 }
 
+test "saved records at the journal's end aren't taken for a torn write" with scenarios {
+  with_study(() => {
+    expect run_command(work_line).exit_code == 0
+    whole = saved_journal()
+
+    // An editor drops the last newline, or the disk loses a block with several lines in it.
+    damaged = each(whole.trim_end(), whole[..whole.size - 1000] + "\u{0}".repeat(1000))
+    write_file("study/journal", damaged)
+    ran = run_command(each(work_line, "board study"))
+    expect ran.exit_code == 1 and ran.stderr.starts_with("halving: the journal is damaged at line")
+    expect saved_journal() == damaged
+  })
+}
+
 test "a worker carries on if the journal is restored under it" with scenarios {
   with_study(() => {
     backup = saved_journal()
