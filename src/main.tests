@@ -451,6 +451,51 @@ test "saved records at the journal's end aren't taken for a torn write" with sce
   })
 }
 
+// `from_end` and `size` count bytes, and `kept` counts lines.
+type Mishap = overwrite(from_end: u16, size: u16, byte: u8) | cut(size: u16) | restore(kept: u8)
+
+fn after_mishap(journal: Str, mishap: Mishap) -> List<u8> {
+  var bytes = copy journal.bytes
+  match mishap {
+    :overwrite(from_end, size, byte) => {
+      start = bytes.size - 1 - Int(from_end) % bytes.size
+      for at in start..=min(start + Int(size), bytes.size - 1) { bytes[at] = byte }
+    }
+    :cut(size) => bytes.truncate(bytes.size - 1 - Int(size) % bytes.size)
+    :restore(kept) => {
+      lines = journal.lines()
+      bytes.truncate(lines[..=Int(kept) % lines.size].sum(line => line.size + 1))
+    }
+  }
+
+  bytes
+}
+
+test "whatever happens to saved records, no command passes over it or removes them" (mishap: Mishap)
+    with scenarios {
+  set_time_limit(120s)
+  with_study(() => {
+    expect run_command(quick_line).exit_code == 0
+    whole = saved_journal()
+    left = after_mishap(whole, mishap)
+    if left == whole.bytes { return }
+
+    write_file("study/journal", left)
+    ran = run_command(each(quick_line, "board study", "why study a"))
+    if left.ends_with("\n") and whole.bytes.starts_with(left) {
+      // This is what restoring a backup leaves, so the study goes on from there.
+      lines = left.count(byte => byte == '\n')
+      warning = "halving: the journal has only {lines} of the 18 lines that were saved in it\n"
+      expect ran.exit_code == 0 and ran.stderr.starts_with(warning)
+      expect saved_journal().bytes.starts_with(left)
+    } else {
+      expect ran.exit_code == 1 and ran.stdout == ""
+      expect ran.stderr.starts_with("halving: the journal is damaged at line")
+      expect scenarios.read_file_bytes("study/journal") == left
+    }
+  })
+}
+
 test "a worker carries on if the journal is restored under it" with scenarios {
   with_study(() => {
     backup = saved_journal()
