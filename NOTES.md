@@ -7,9 +7,6 @@
   scores promotes its usual fraction, and not all or none.
 - **What if the evaluator itself fails or hangs?** That's no score either, since the fault may be
   the machine's. The trial stays open for other workers.
-- **What if the journal's last line is damaged after it was saved?** It can't be told from a torn
-  write, so it's removed with a message, and its work is done again. That falls short of rule 6,
-  but stopping instead would need a person after each power cut that tore a line.
 
 ## Rules that must always hold
 1. A setting is promoted from a level at most once.
@@ -36,7 +33,9 @@
   signal may have cut the evaluator short. It waits a tenth of the run for that, from 25 ms to 1 s.
 - A suspended worker keeps its trial. If it's suspended during its turn at the journal, everyone
   waits until it's resumed or killed.
-- A bad last line in the journal is taken for a torn write. Readers skip it, and a worker removes it
-  and says so. A bad line with anything after it, even part of a line, stops every command, and is
-  left as it is.
+- A bad last line in the journal is taken for a torn write, unless the receipt counts it as saved.
+  Readers skip it, and a worker removes it and says so. Any other bad line stops every command, and
+  is left as it is.
+- If the journal has fewer whole lines than were saved, as after a restore, commands warn of that
+  until a worker has carried on from there.
 - A study's plan can't change. To add settings or levels, create another study.

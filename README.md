@@ -41,9 +41,12 @@ score the same, as when it's only installed elsewhere, pass `--equivalent`.
 - `journal` is the whole study: the plan, and then each start, outcome and promotion. A line is a
   CRC-32 and a JSON record, so `cut -c10- tmp/study/journal` gives JSON Lines. Workers take turns to
   append to it, under `flock`.
-- `locks` is empty, and has to stay. A running attempt locks one byte of it, and shares that lock
+- `locks` has to stay where it is. A running attempt locks one byte of it, and shares that lock
   with its evaluator. If a worker is killed, so is all that its evaluator started. The kernel then
   frees the lock, and the next worker to look retries the trial. There are no leases to expire.
+  The file's one line is a receipt, which counts the journal's saved lines. It tells a write that a
+  crash tore, which is removed, from damage to saved records, which stops every command. To go on
+  after damage, restore the journal, or delete its lines from the damaged one to the end.
 
 Both files get the folder's group and permissions. So to share a study, first make its folder with
 something like `install -d -m 2770 -g discovery STUDY`, and not with the sticky bit. Workers on
@@ -78,13 +81,14 @@ gives it.
   there's one only if the evaluator exited with 0 and its output was complete.
 - Each line that it appends holds an event that the rules have just accepted, and is synced before
   the next. Its only other change to the journal is to cut it where its reading stopped, and reading
-  leaves one line at most, which is incomplete or has a wrong checksum.
+  leaves one line at most, which is incomplete or has a wrong checksum. It never cuts off a line
+  that the receipt counts, and adds each of its own lines to that count once the line is synced.
 
 These proofs stop at the system's calls. They don't show that a lock is free just when its processes
 are gone, that workers take turns and see each other's lines, that a sync lasts, that the output and
 exit status that a worker judges are the evaluator's real ones, or that a worker ever finishes. Nor
-can they stop an evaluator or a person from editing the journal. A last line that's damaged later
-looks like a torn one, so its record is lost.
+can they stop an evaluator or a person from editing the journal. A kill or a power cut can leave the
+receipt behind until a worker's next turn, and damage to lines that it doesn't count may look torn.
 
 **The reports** are proved as far as their rows of results.
 - The rows that `board` makes for a level are its results, each at the rank by which promotions are

@@ -4,7 +4,8 @@ import file_details
 import io
 import unix
 import ./plans { Plan }
-import ./records { Replay }
+import ./receipts
+import ./records { Damaged, Replay }
 import ./studies { Event, Study }
 import ./tickets
 import ./trials { Stamp }
@@ -53,6 +54,7 @@ fn create_shared(folder: io.Folder, name: Str, contents: [u8]) {
 pub type Journal {
   pub readonly folder: io.Folder,
   pub readonly replay: Replay,
+  locks: io.File,
   worker: Text,
   bookmark: io.Bookmark? = none,
 }
@@ -70,6 +72,22 @@ fn open_to_read(folder: io.Folder) -> io.File {
   file
 }
 
+// Compares what was read from a journal of `size` bytes with the number of lines that were saved.
+fn check_nothing_lost(replay: Replay, size: Int, saved: Int) {
+  // Whatever is left unread comes after every line that was saved.
+  claim fails == (replay.size < size and replay.lines < saved)
+
+  if replay.lines >= saved { return }
+  if size > replay.size {
+    fail Damaged { line: replay.lines + 1, problem: "it was saved, but is no longer whole" }
+  }
+
+  // This is what restoring a backup leaves.
+  Log.line(
+    "halving: the journal has only {replay.lines} of the {saved} lines that were saved in it"
+  )
+}
+
 // Returns the study as a worker would find it, with abandoned attempts shown as interrupted. It
 // writes nothing.
 pub fn read_study(path: Path) -> Study {
@@ -80,9 +98,12 @@ pub fn read_study(path: Path) -> Study {
 
   folder = io.Folder.open_to_read(path)
   file = open_to_read(folder)
-  replay = Replay.of(file.read_all())
+  contents = file.read_all()
+  replay = Replay.of(contents)
+  saved = receipts.saved_lines(folder.open(tickets.file_name))
   lost = tickets.abandoned(folder, replay.study)
   file.unlock()
+  check_nothing_lost(replay, contents.size, saved)
 
   var study = copy replay.study
   stamp = Stamp { number: replay.lines + 1, at: Clock.now(), worker: own_name() }
@@ -97,7 +118,8 @@ pub fn Journal.open(path: Path, worker: Str) -> Journal {
   folder = io.Folder.open_to_edit(path)
   contents = open_to_read(folder).read_all()
   folder.sync()  // As in `create`.
-  Journal { folder, replay: Replay.of(contents), worker }
+  locks = folder.open_to_write(tickets.file_name, create: false)
+  Journal { folder, replay: Replay.of(contents), locks, worker }
 }
 
 pub fn Journal.study(self) -> read Study { @replay.study }
@@ -111,6 +133,15 @@ pub fn Journal.begin_turn(edit self) -> Turn {
       and (Replay.of returned _ or Replay.read_on returned _ or size == (old self).replay.size)
   }
 
+  // It never cuts off a line that the receipt counts.
+  claim before io.Appender.cut_to(_, size) {
+    any receipts.saved_lines(_) returned saved {
+      any check_nothing_lost(replay, _, _) returned _ {
+        size == replay.size and saved <= replay.lines
+      }
+    }
+  }
+
   var log = @folder.open_appender(journal_name, @bookmark.take())
   match log.change {
     :same => {}
@@ -118,6 +149,8 @@ pub fn Journal.begin_turn(edit self) -> Turn {
     :other => @replay = Replay.of(log.file.read_all())
   }
 
+  saved = receipts.saved_lines(@locks)
+  check_nothing_lost(@replay, log.size, saved)
   if log.size > @replay.size {
     log.cut_to(@replay.size)
     Log.line("halving: removed a torn record at line {@replay.lines + 1} of the journal")
@@ -125,12 +158,26 @@ pub fn Journal.begin_turn(edit self) -> Turn {
 
   // The last writer may have been killed before it synced, and this turn will rely on its record.
   if log.change is not :same { log.sync() }
+
+  // After a restore, the old count has to be gone for good before another line can be torn.
+  if saved != @replay.lines {
+    receipts.write(@locks, @replay.lines)
+    @locks.sync()
+  }
+
   Turn { log }
 }
 
 // Each record is synced before the next is written, so that a crash can tear only the last.
 pub fn Journal.record(edit self, edit turn: Turn, event: Event) {
   claim if succeeds { turn.log.synced_size == turn.log.size }
+
+  // The receipt counts a line only once it's on the disk.
+  claim before receipts.write(_, lines) {
+    io.Appender.sync returned _ and lines == (old self).replay.lines + 1
+  }
+
+  claim if succeeds { receipts.write returned _ }
 
   // It adds the line for this event, once.
   claim io.Appender.add.calls.size <= 1
@@ -151,6 +198,7 @@ pub fn Journal.record(edit self, edit turn: Turn, event: Event) {
 
   turn.log.add(@replay.add(event, Clock.now(), @worker))
   turn.log.sync()
+  receipts.write(@locks, @replay.lines)
   turn.recorded.push(event)
 }
 

@@ -10,6 +10,7 @@ import ./evidence
 import ./journals
 import ./levels { OneIn, Rule }
 import ./plans { Plan }
+import ./receipts
 import ./records
 import ./studies { End }
 import ./tickets
@@ -20,20 +21,23 @@ claim before io.Appender.add(_, line) {
   last records.Replay.add returned accepted and line == accepted.bytes
 }
 
-// Once a study is created, only `add` and `cut_to` change what its files hold. The other exceptions
-// read, open, lock, bookmark or sync them, or run the evaluator.
+// Once a study is created, only `add`, `cut_to` and `receipts.write` change what its files hold.
+// The other exceptions read, open, lock, bookmark or sync them, or run the evaluator.
 claim never uses files except [
   journals.create,
   io.Appender.add,
   io.Appender.cut_to,
+  receipts.write,
   files.read,
   io.Folder.open_to_edit,
+  io.Folder.open_to_write,
   io.Folder.open_appender,
   io.File.lock,
   io.File.unlock,
   tickets.hold_new,
   io.Appender.into_bookmark,
   io.Appender.sync,
+  io.File.sync,
   io.Folder.sync,
   exec.run_streaming,
 ]

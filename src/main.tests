@@ -496,6 +496,28 @@ test "whatever happens to saved records, no command passes over it or removes th
   })
 }
 
+test "a torn write needs no person, even after a restore or without a receipt" with scenarios {
+  with_study(() => {
+    backup = saved_journal()
+    expect run_command(quick_line).exit_code == 0
+    match each("as it is", "restored", "no receipt", "torn receipt") {
+      "restored" => {
+        write_file("study/journal", backup)
+        expect run_command("work study broken").exit_code == 1
+      }
+      "no receipt" => write_file("study/locks", "")
+      "torn receipt" => write_file("study/locks", "0badf00d 00000000000000000099\n")
+      else => {}
+    }
+
+    write_file("study/journal", saved_journal() + each(`0badf00d {"stamp":`, "\u{0}\u{0}}\n"))
+    expect run_command("board study") is CommandResult { exit_code: 0, stderr: "", .. }
+    worked = run_command(quick_line)
+    expect worked.exit_code == 0 and worked.stderr.starts_with("halving: removed a torn record")
+    expect scores() == final_scores
+  })
+}
+
 test "a worker carries on if the journal is restored under it" with scenarios {
   with_study(() => {
     backup = saved_journal()

@@ -22,10 +22,10 @@ pub type Replay { pub readonly study: Study, pub readonly lines: Int, pub readon
 
 fn checksum(record: [u8]) -> Text { Int(crc.crc32(0, record)).hex(8) }
 
-fn seal(record: Str) -> Text { "{checksum(record)} {record}\n" }
+pub fn seal(record: Str) -> Text { "{checksum(record)} {record}\n" }
 
 // Returns none if the line's checksum is wrong.
-fn unseal(line: [u8]) -> [u8]? {
+pub fn unseal(line: [u8]) -> [u8]? {
   (sum, some(record)) = line.cut(' ') else return none
   if sum == checksum(record).bytes { record } else { none }
 }

@@ -1,5 +1,5 @@
-// Tells a running attempt from one whose worker is gone. Each attempt locks one byte of the empty
-// file `locks`, at the offset of its ticket. The kernel releases that however the processes end, so
+// Tells a running attempt from one whose worker is gone. Each attempt locks one byte of the file
+// `locks`, at the offset of its ticket. The kernel releases that however the processes end, so
 // there's no heartbeat to miss, and a slow trial is never taken for a dead one.
 import io
 import ./studies { End, Study, accepts }
