@@ -109,6 +109,15 @@ test "init refuses a bad plan, and warns of a level that may not be reached" wit
   })
 }
 
+test "init doesn't empty or remove files that the folder already had" with scenarios {
+  with_tool(() => {
+    name = each("locks", "journal.new")
+    write_file(name, "notes\n")
+    _ = run_command("init . settings --samples 10")
+    expect read_file(name) == "notes\n"
+  })
+}
+
 test "whatever fails in init, running it again leaves a whole study" with scenarios {
   with_tool(() => {
     _ = simulate(() => run_command(init_line))
