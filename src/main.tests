@@ -118,6 +118,22 @@ test "init doesn't empty or remove files that the folder already had" with scena
   })
 }
 
+test "init makes a study that works or refuses, and either way keeps what was there" (
+  contents: List<u8>,
+) with scenarios {
+  with_tool(() => {
+    name = each("journal", "locks") + each("", ".new", ".tmp", ".bak", "~")
+    write_file("study/{name}", contents)
+    made = run_command(init_line)
+    expect scenarios.read_file_bytes("study/{name}") == contents
+
+    // An empty `locks` is what an init that was killed leaves.
+    is_in_the_way = name == "journal" or (name == "locks" and not contents.is_empty())
+    expect made.exit_code == if is_in_the_way { 1 } else { 0 }
+    expect run_command("board study").exit_code == made.exit_code
+  })
+}
+
 test "whatever fails in init, running it again leaves a whole study" with scenarios {
   with_tool(() => {
     _ = simulate(() => run_command(init_line))
