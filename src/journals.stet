@@ -11,7 +11,9 @@ import ./tickets
 import ./trials { Stamp }
 
 const journal_name = "journal"
-const draft_name = "journal.new"
+
+// init writes over what a killed run left here, so this mustn't be a name that a user would choose.
+const draft_name = ".halving-draft"
 
 // Names this process in the records that it adds.
 pub fn own_name() -> Text {
@@ -31,9 +33,19 @@ pub fn create(path: Path, plan: Plan) {
     fail error.other("{folder.name} already has a study")
   }
 
+  if has_foreign_locks(folder) {
+    fail error.other("{folder.name_of(tickets.file_name)} is in the way, and isn't a study's")
+  }
+
   create_shared(folder, tickets.file_name, [])
   create_shared(folder, draft_name, records.first_line(plan, Clock.now(), own_name()))
   folder.rename_new(draft_name, journal_name)
+}
+
+// A killed init leaves `locks` empty, and a study whose journal was removed leaves a receipt in it.
+fn has_foreign_locks(folder: io.Folder) -> Bool {
+  file = folder.open(tickets.file_name) catch io.Error { reason: :missing, .. } { return false }
+  file.size() > 0 and receipts.saved_lines(file) == 0
 }
 
 // The file gets its folder's permissions and not the umask's, so that whoever may write to the

@@ -47,6 +47,10 @@ fn with_study(scene: fn()) {
 
 fn saved_journal() -> Text { read_file("study/journal") else panic("there's no journal") }
 
+fn remove_journal() {
+  scenarios.main_host().edit_disk(disk => { _ = disk.files.swap_remove("study/journal") })
+}
+
 fn saved_study() -> Study { Replay.of(saved_journal()).study }
 
 // Words each saved score and promotion as its worker reported it.
@@ -131,6 +135,15 @@ test "init makes a study that works or refuses, and either way keeps what was th
     is_in_the_way = name == "journal" or (name == "locks" and not contents.is_empty())
     expect made.exit_code == if is_in_the_way { 1 } else { 0 }
     expect run_command("board study").exit_code == made.exit_code
+  })
+}
+
+test "init starts afresh where a study's journal was removed" with scenarios {
+  with_study(() => {
+    expect run_command(quick_line).exit_code == 0
+    remove_journal()
+    expect run_command(init_line) == CommandResult {}
+    expect run_command("board study") is CommandResult { exit_code: 0, stderr: "", .. }
   })
 }
 
