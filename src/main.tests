@@ -567,6 +567,16 @@ test "a worker carries on if the journal is restored under it" with scenarios {
   })
 }
 
+test "a worker whose journal is removed doesn't stand in the way of a new study" with scenarios {
+  with_study(() => {
+    worker = start_command(work_line)
+    wait(1s)
+    remove_journal()
+    expect worker.wait_for_exit(1m) == 1
+    expect run_command(init_line) == CommandResult {}
+  })
+}
+
 test "a file that improves from line to line doesn't get most settings promoted" with scenarios {
   with_tool(() => {
     write_file("sweep", List.filled_by(30, i => "s{i} {i}\n").join(""))
