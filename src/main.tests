@@ -47,8 +47,8 @@ fn with_study(scene: fn()) {
 
 fn saved_journal() -> Text { read_file("study/journal") else panic("there's no journal") }
 
-fn remove_journal() {
-  scenarios.main_host().edit_disk(disk => { _ = disk.files.swap_remove("study/journal") })
+fn remove_file(path: Str) {
+  scenarios.main_host().edit_disk(disk => { _ = disk.files.swap_remove(path) })
 }
 
 fn saved_study() -> Study { Replay.of(saved_journal()).study }
@@ -141,7 +141,7 @@ test "init makes a study that works or refuses, and either way keeps what was th
 test "init starts afresh where a study's journal was removed" with scenarios {
   with_study(() => {
     expect run_command(quick_line).exit_code == 0
-    remove_journal()
+    remove_file("study/journal")
     expect run_command(init_line) == CommandResult {}
     expect run_command("board study") is CommandResult { exit_code: 0, stderr: "", .. }
   })
@@ -571,9 +571,26 @@ test "a worker whose journal is removed doesn't stand in the way of a new study"
   with_study(() => {
     worker = start_command(work_line)
     wait(1s)
-    remove_journal()
+    remove_file("study/journal")
     expect worker.wait_for_exit(1m) == 1
     expect run_command(init_line) == CommandResult {}
+  })
+}
+
+test "only init makes a study's files, whenever one is removed" (after_ms: u16) with scenarios {
+  set_time_limit(120s)
+  with_study(() => {
+    // These are more than there's work for at times, so some are idle.
+    running = List.filled_by(3, _ => start_command(work_line))
+    wait(Duration.from_ms(after_ms))
+    path = each("study/journal", "study/locks")
+    remove_file(path)
+    for worker in running { expect worker.wait_for_exit(5m) is not none }
+    for line in [work_line, "board study", "why study a"] {
+      expect run_command(line).exit_code == 1
+    }
+
+    expect read_file(path) is none
   })
 }
 
