@@ -38,5 +38,5 @@
   is left as it is.
 - If the journal has fewer whole lines than were saved, as after a restore, commands warn of that
   until a worker has carried on from there.
-- `init` refuses a folder in which some other file is named `journal` or `locks`.
+- `init` refuses a folder in which some other file is named `journal` or `locks`, unless it's empty.
 - A study's plan can't change. To add settings or levels, create another study.

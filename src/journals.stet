@@ -28,6 +28,12 @@ pub fn create(path: Path, plan: Plan) {
 
   folder = io.Folder.open_or_create(path)
   _lock = folder.lock()
+
+  // An empty journal has no study in it. `begin_turn` may leave one.
+  if folder.stat(journal_name) is some(found) and found.kind is :file and found.size == 0 {
+    folder.remove(journal_name)
+  }
+
   if folder.exists(journal_name) {
     folder.sync()  // The run that created it may have been killed before its name was durable.
     fail error.other("{folder.name} already has a study")
@@ -75,11 +81,13 @@ pub type Journal {
 // `end_turn`, as after a failure, the next one reads the journal afresh.
 pub type Turn { log: io.Appender, recorded: List<Event> = [] }
 
-fn open_to_read(folder: io.Folder) -> io.File {
-  file = folder.open(journal_name) catch io.Error { reason: :missing, .. } {
-    fail error.other("{folder.name} has no study in it")
-  }
+fn check_has_study(folder: io.Folder) {
+  if not folder.exists(journal_name) { fail error.other("{folder.name} has no study in it") }
+}
 
+fn open_to_read(folder: io.Folder) -> io.File {
+  check_has_study(folder)
+  file = folder.open(journal_name)
   file.lock(shared: true)
   file
 }
@@ -154,6 +162,9 @@ pub fn Journal.begin_turn(edit self) -> Turn {
     }
   }
 
+  // The appender would make an empty journal in place of one that had been removed. It still does
+  // if that happens while it waits.
+  check_has_study(@folder)
   var log = @folder.open_appender(journal_name, @bookmark.take())
   match log.change {
     :same => {}

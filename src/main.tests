@@ -129,10 +129,12 @@ test "init makes a study that works or refuses, and either way keeps what was th
     name = each("journal", "locks") + each("", ".new", ".tmp", ".bak", "~")
     write_file("study/{name}", contents)
     made = run_command(init_line)
-    expect scenarios.read_file_bytes("study/{name}") == contents
+    if name != "journal" or not contents.is_empty() {
+      expect scenarios.read_file_bytes("study/{name}") == contents
+    }
 
-    // An empty `locks` is what an init that was killed leaves.
-    is_in_the_way = name == "journal" or (name == "locks" and not contents.is_empty())
+    // A killed init may leave an empty `locks`, and a worker an empty journal.
+    is_in_the_way = name is "journal" | "locks" and not contents.is_empty()
     expect made.exit_code == if is_in_the_way { 1 } else { 0 }
     expect run_command("board study").exit_code == made.exit_code
   })
@@ -572,12 +574,13 @@ test "a worker whose journal is removed doesn't stand in the way of a new study"
     worker = start_command(work_line)
     wait(1s)
     remove_file("study/journal")
-    expect worker.wait_for_exit(1m) == 1
+    expect worker.wait_for_exit(1m) == 1 and read_file("study/journal") is none
     expect run_command(init_line) == CommandResult {}
   })
 }
 
-test "only init makes a study's files, whenever one is removed" (after_ms: u16) with scenarios {
+test "whenever a study's file is removed, commands stop, and init can start again" (after_ms: u16)
+    with scenarios {
   set_time_limit(120s)
   with_study(() => {
     // These are more than there's work for at times, so some are idle.
@@ -590,7 +593,13 @@ test "only init makes a study's files, whenever one is removed" (after_ms: u16) 
       expect run_command(line).exit_code == 1
     }
 
-    expect read_file(path) is none
+    if path == "study/locks" {
+      expect read_file(path) is none
+      remove_file("study/journal")
+    }
+
+    expect run_command(init_line) == CommandResult {}
+    expect run_command(quick_line).exit_code == 0 and scores() == final_scores
   })
 }
 
