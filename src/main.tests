@@ -336,6 +336,27 @@ test "a new worker retries a trial, however many have failed at it before" with 
   })
 }
 
+test "a worker counts just the failures that came after it started" with scenarios {
+  with_study(() => {
+    // The journal ends with d's failure when the sound worker starts. It's then busy with a.
+    expect run_command("work study broken").exit_code == 1
+    exec.Exec.register("slow", exec.Script { steps: [:sleep(5m), :stdout("1\n")] })
+    sound = start_command("work study slow")
+    wait(1s)
+
+    later_failures = each(2, 3)
+    for _ in 0..later_failures {
+      broken = start_command("work study broken --equivalent")
+      wait(1m)
+      broken.signal(:term)
+    }
+
+    expect sound.wait_for_exit(1h) == if later_failures == 2 { 0 } else { 1 }
+    expect outcomes("d").size == 4
+    expect (outcomes("d")[3] is some(:scored(_))) == (later_failures == 2)
+  })
+}
+
 test "a worker needs a study" with scenarios {
   with_tool(() => {
     expect run_command("work . evaluate") == failure(`"." has no study in it`)
