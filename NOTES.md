@@ -7,6 +7,14 @@
   scores promotes its usual fraction, and not all or none.
 - **What if the evaluator itself fails or hangs?** That's no score either, since the fault may be
   the machine's. The trial stays open for other workers.
+- **What makes two evaluators the same?** Only the words of their commands. So an edited script, or
+  `./evaluate` in another folder, has its scores ranked with the others', with no warning. Hashing
+  the program would catch some of that, but not a change to its libraries or data.
+- **What if `locks` is replaced during a study,** as by a tool that syncs the folder? Running trials
+  look abandoned and are started again, which falls short of rule 5. Only the new attempt can score.
+  Stopping instead would need a person whenever a study is copied or restored.
+- **What if the evaluator is stopped well before its worker?** If it prints a partial score and
+  exits with 0, that's recorded. Only the evaluator can tell, so README.md asks it not to.
 
 ## Rules that must always hold
 1. A setting is promoted from a level at most once.
@@ -31,6 +39,8 @@
 - At SIGINT, SIGTERM, SIGHUP or a timeout, the evaluator gets SIGTERM, and SIGKILL 3 s later.
 - A worker that's stopped just after its evaluator ends records an interruption, since the same
   signal may have cut the evaluator short. It waits a tenth of the run for that, from 25 ms to 1 s.
+- If a worker's log is a closed pipe, it carries on, and an evaluator that writes there fails.
+- Time for which a worker is suspended counts toward `--timeout`, even if its evaluator has ended.
 - A suspended worker keeps its trial. If it's suspended during its turn at the journal, everyone
   waits until it's resumed or killed.
 - A bad last line in the journal is taken for a torn write, unless the receipt counts it as saved.

@@ -31,10 +31,11 @@ lines that begin with `#` are skipped.
 The evaluator gets `HALVING_SETTING`, `HALVING_PARAMETERS`, `HALVING_LEVEL` (from 1) and
 `HALVING_SAMPLES` in its environment. It has to print a finite number as its last line, and exit
 with 0. Anything else is a failure, which is never a score. Other workers retry a failed trial, and
-so does any that you start later.
+so does any that you start later. An evaluator that's cut short by a signal mustn't exit with 0.
 
 A worker is refused if its command differs from those that gave the study's scores. If it does
-score the same, as when it's only installed elsewhere, pass `--equivalent`.
+score the same, as when it's only installed elsewhere, pass `--equivalent`. Only the command's words
+are compared, so don't edit the evaluator during a study.
 
 ## The shared folder
 
@@ -44,9 +45,13 @@ score the same, as when it's only installed elsewhere, pass `--equivalent`.
 - `locks` has to stay where it is. A running attempt locks one byte of it, and shares that lock
   with its evaluator. If a worker is killed, so is all that its evaluator started. The kernel then
   frees the lock, and the next worker to look retries the trial. There are no leases to expire.
-  The file's one line is a receipt, which counts the journal's saved lines. It tells a write that a
-  crash tore, which is removed, from damage to saved records, which stops every command. To go on
-  after damage, restore the journal, or delete its lines from the damaged one to the end.
+
+The one line in `locks` is a receipt, which counts the journal's saved lines. It tells a write that
+a crash tore, which is removed, from damage to saved records, which stops every command. To go on
+after damage, restore the journal, or delete its lines from the damaged one to the end.
+
+To kill a worker, leave its child `stet-exec` alone, since that's what kills the evaluator's own
+children. Otherwise they may run on, and the trial waits for any that still have its lock.
 
 Both files get the folder's group and permissions. So to share a study, first make its folder with
 something like `install -d -m 2770 -g discovery STUDY`, and not with the sticky bit. Workers on
@@ -100,10 +105,10 @@ receipt behind until a worker's next turn, and damage to lines that it doesn't c
 **Checked on every read:** each line's checksum, its order, and that its event follows the rules.
 
 **Only tested:** what those proofs leave to the system, how the command line and the settings file
-become a plan, how text is read as a number, reading a whole journal back, timeouts and signals, and
-the reports' wording, layout and other lines. The tests simulate races, kills, power cuts and
-failing disks, and compare whole studies and their reports with a plain model. test/kills.py also
-kills real workers at random, and audits the journal with code of its own.
+become a plan, how text is read as a number, reading a whole journal or its receipt back, timeouts
+and signals, and the reports' wording, layout and other lines. The tests simulate races, kills,
+power cuts and failing disks, and compare whole studies and their reports with a plain model.
+test/kills.py also kills real workers at random, and audits the journal with code of its own.
 
-With eight workers and an evaluator that does nothing, 1,000 settings took 5 seconds on four cores,
-and 10,000 took 50.
+With eight workers and an evaluator that does nothing, 1,000 settings took 6 seconds on four cores,
+and 10,000 took 56.
