@@ -427,6 +427,28 @@ test "another evaluator's scores aren't mixed in by accident" with scenarios {
   })
 }
 
+test "a script with other contents is another evaluator, though its command is the same"
+    with scenarios {
+  with_study(() => {
+    write_file("ev.py", "print(0.5)")
+    first = start_command("work study evaluate ev.py")
+    wait(15s)
+    first.signal(:term)
+    expect first.wait_for_exit(4s) == 143
+
+    write_file("ev.py", "print(20)")
+    expect run_command("work study evaluate ev.py") == edited_failure("ev.py")
+    expect scores() == ["a=-9", "", ""]
+    expect run_command("work --equivalent study evaluate ev.py").exit_code == 0
+  })
+}
+
+fn edited_failure(files: Str) -> CommandResult {
+  failure(
+    "this study's evaluator has other contents in {files}. If yours scores the same, pass --equivalent"
+  )
+}
+
 test "the board tells a running trial from a killed one, and changes nothing" with scenarios {
   with_study(() => {
     worker = start_command(work_line)
