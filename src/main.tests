@@ -449,6 +449,99 @@ fn edited_failure(files: Str) -> CommandResult {
   )
 }
 
+// What a word of an evaluator's command names. Files differ only in their last byte.
+type Named = nothing | folder | unreadable | script(is_edited: Bool)
+
+// A worker runs `evaluate ev.py data`, for long enough to get one score.
+data Shift { program: Named, script: Named, input: Named, is_equivalent: Bool }
+type Shifts = List<Shift> where it.size <= 5
+
+fn put(path: Str, named: Named) {
+  remove_file(path)
+  scenarios.main_host().edit_disk(disk => {
+    _ = disk.folders.swap_remove(path)
+    disk.denied.retain(each => each != path)
+    if named is :folder { disk.folders[path] = true }
+    if named is :unreadable { disk.denied.push(path) }
+  })
+
+  if named is :unreadable { write_file(path, "secret") }
+  if named is :script(is_edited) {
+    write_file(path, if is_edited { "print 2" } else { "print 1" })
+  }
+}
+
+// Before evaluators had files, a worker recorded a's score and began b.
+fn write_old_attempts() {
+  start = `"evaluator":["evaluate","ev.py","data"]}}`
+  events = [
+    `{"started":{"trial":{"setting":"a","level":1},"ticket":101,` + start,
+    `{"ended":{"trial":{"setting":"a","level":1},"ticket":101,"outcome":{"scored":-9}}}` + "",
+    `{"started":{"trial":{"setting":"b","level":1},"ticket":102,` + start,
+  ]
+
+  for i, event in events {
+    stamp = `{"number":` + "{i + 2}" + `,"at":"2027-01-07T09:00:02.000001Z","worker":"lab:11"}`
+    line = records.seal(`{"stamp":` + stamp + `,"event":` + event + "}")
+    write_file("study/journal", saved_journal() + line)
+  }
+}
+
+fn score_count() -> Int { saved_study().levels.sum(level => level.results.size) }
+
+test "a worker adds a score just if its files have given one, or none have, or it's equivalent" (
+  shifts: Shifts,
+  is_old_study: Bool,
+) with scenarios {
+  set_time_limit(120s)
+  with_study(() => {
+    if is_old_study { write_old_attempts() }
+    var scorers = List<List<Named>>()
+    for shift in shifts {
+      put("evaluate", shift.program)
+      put("ev.py", shift.script)
+      put("data", shift.input)
+      compared: List<Named> = [shift.program, shift.script].map(named => if named is :script(_) {
+        named
+      } else {
+        Named.nothing
+      })
+
+      had = score_count()
+      option = if shift.is_equivalent { "--equivalent" } else { "" }
+      worker = start_command("work {option} study evaluate ev.py data")
+      ended = worker.wait_for_exit(15s)
+      if shift.is_equivalent or scorers.is_empty() or scorers.has(compared) {
+        expect ended is none and score_count() == had + 1
+        scorers.push(compared)
+        worker.signal(:kill)
+        wait(1s)
+      } else {
+        expect ended == 1 and score_count() == had
+        expect worker.stderr().contains("has other contents in")
+      }
+    }
+  })
+}
+
+test "whenever its script is edited, a worker starts no further trial" (after_ms: u16)
+    with scenarios {
+  set_time_limit(120s)
+  with_study(() => {
+    // The edit keeps the file's size, and may come in the same instant as the first write.
+    write_file("ev.py", "print 1")
+    worker = start_command("work study evaluate ev.py")
+    while exec.Exec.calls.is_empty() { wait(1ms) }
+    wait(Duration.from_ms(after_ms))
+    begun = exec.Exec.calls.size
+    write_file("ev.py", "print 2")
+
+    expect worker.wait_for_exit(1m) == 1
+    expect worker.stderr().ends_with(edited_failure("ev.py").stderr)
+    expect exec.Exec.calls.size == begun
+  })
+}
+
 test "the board tells a running trial from a killed one, and changes nothing" with scenarios {
   with_study(() => {
     worker = start_command(work_line)
