@@ -7,9 +7,13 @@
   scores promotes its usual fraction, and not all or none.
 - **What if the evaluator itself fails or hangs?** That's no score either, since the fault may be
   the machine's. The trial stays open for other workers.
-- **What makes two evaluators the same?** Only the words of their commands. So an edited script, or
-  `./evaluate` in another folder, has its scores ranked with the others', with no warning. Hashing
-  the program would catch some of that, but not a change to its libraries or data.
+- **What if an evaluator's file is edited during a trial?** That trial's score is kept, as from the
+  files that it began with, and the worker is then refused. A program that reads the file late, as
+  `sh` may, could have run the new text. Dropping the score would close that gap in rule 8, but
+  would throw away sound runs of programs that read it first, such as Python.
+- **Does an old attempt let in every version of a script?** No, as that would break rule 8. One that
+  was recorded without its files matches by words alone, but only until an attempt with those words
+  and its files is running or has scored. From then on, the files have to match too.
 - **What if `locks` is replaced during a study,** as by a tool that syncs the folder? Running trials
   look abandoned and are started again, which falls short of rule 5. Only the new attempt can score.
   Stopping instead would need a person whenever a study is copied or restored.
@@ -24,6 +28,8 @@
 5. No trial is run by two workers at once, or scored twice.
 6. A recorded score or promotion is never changed or lost, so its evidence can always be shown.
 7. Workers don't finish while a setting is untried, or has earned a promotion that it hasn't had.
+8. Scores from evaluators whose words or compared files differ never share a study, unless someone
+   passed `--equivalent`.
 
 ## Other rules
 - The top fraction rounds down, so a level promotes nobody until it has `--one-in` results. `init`
@@ -34,6 +40,8 @@
   highest level, then an untried setting, and last a failed trial.
 - A worker doesn't retry a trial that failed under it, or one that has failed three times since it
   started. Interruptions don't count, and have no limit.
+- Evaluators differ if a word names a file that's compared for one of them, and none for the other.
+  100 MB is 100,000,000 bytes. If the disk fails as a file is read, the worker stops.
 - An evaluator that can't be started stops its worker, and the trial counts as interrupted.
 - An evaluator fails if it leaves a process running for over a second, and that process is killed.
 - At SIGINT, SIGTERM, SIGHUP or a timeout, the evaluator gets SIGTERM, and SIGKILL 3 s later.

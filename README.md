@@ -33,9 +33,14 @@ The evaluator gets `HALVING_SETTING`, `HALVING_PARAMETERS`, `HALVING_LEVEL` (fro
 with 0. Anything else is a failure, which is never a score. Other workers retry a failed trial, and
 so does any that you start later. An evaluator that's cut short by a signal mustn't exit with 0.
 
-A worker is refused if its command differs from those that gave the study's scores. If it does
-score the same, as when it's only installed elsewhere, pass `--equivalent`. Only the command's words
-are compared, so don't edit the evaluator during a study.
+An evaluator is known by its command's words, and by the contents of the files that the first two
+name, as paths from the worker's folder (`./ev`, `python3 ev.py`). A word that names no readable
+regular file of at most 100 MB is compared only as a word. Before every trial, a worker is refused
+if its evaluator differs from all that gave the study's scores or are running. If it does score the
+same, as when it's only installed elsewhere, pass `--equivalent`.
+
+Libraries and other data aren't compared, and nor is a program that's found through PATH. An edit
+during a trial is noticed only before the next one.
 
 ## The shared folder
 

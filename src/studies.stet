@@ -3,12 +3,12 @@ import json { Json }
 import ./levels { Level, Score, Standing, is_due, keeps_record, rank_of }
 import ./plans { Plan }
 import ./trials {
-  Attempt, History, Outcome, Stamp, Ticket, Trial, has_ended, has_started, keeps_attempts,
+  Attempt, Digests, History, Outcome, Stamp, Ticket, Trial, has_ended, has_started, keeps_attempts,
 }
 
 // `from` is the trial whose score earned the promotion.
 pub data Promotion { from: Trial, standing: Standing }
-pub data Start { trial: Trial, ticket: Ticket, evaluator: List<Text> }
+pub data Start { trial: Trial, ticket: Ticket, evaluator: List<Text>, digests: Digests? = none }
 pub data End { trial: Trial, ticket: Ticket, outcome: Outcome }
 
 pub type Event = promoted(Promotion) | started(Start) | ended(End)
@@ -140,8 +140,9 @@ pub fn Study.apply(edit self, event: Event, stamp: Stamp) {
   }
 
   // A start adds a running attempt to its trial, and an end gives that attempt its outcome.
-  claim if succeeds and event is :started(Start { trial, ticket, evaluator }) {
-    has_started((old @trials)[trial], @trials[trial], Attempt { ticket, evaluator, started: stamp })
+  claim if succeeds and event is :started(Start { trial, ticket, evaluator, digests }) {
+    attempt = Attempt { ticket, evaluator, digests, started: stamp }
+    has_started((old @trials)[trial], @trials[trial], attempt)
   }
 
   claim if succeeds and event is :ended(End { trial, outcome, .. }) {
@@ -177,9 +178,10 @@ pub fn Study.apply(edit self, event: Event, stamp: Stamp) {
 
   match event {
     :promoted(promotion) => @promote(promotion, stamp)
-    :started(start) => {
-      edit history = @trials.get(start.trial) else fail Refusal.no_such_trial
-      if not history.start(start.ticket, start.evaluator, stamp) { fail Refusal.not_open }
+    :started(Start { trial, ticket, evaluator, digests }) => {
+      edit history = @trials.get(trial) else fail Refusal.no_such_trial
+      attempt = Attempt { ticket, evaluator, digests, started: stamp }
+      if not history.start(attempt) { fail Refusal.not_open }
     }
     :ended(end) => @end(end)
   }
@@ -259,31 +261,54 @@ pub fn Study.interruptions(self) -> List<End> {
   })
 }
 
-// Returns an evaluator whose scores `command`'s would be ranked against, unless `command` has given
-// some of those itself. An attempt that ended with no score doesn't count, so a mistyped command
-// can be put right.
-pub fn Study.other_evaluator(self, command: [Text]) -> List<Text>? {
-  // A command is let in exactly if no evaluator counts yet, or it's one of those that do.
-  claim (result is none)
-    == ((every _, history in @trials { counted_evaluator(history) is none })
-      or any _, history in @trials { counted_evaluator(history) == command })
-  claim if result is some(named) {
-    any _, history in @trials { counted_evaluator(history) == named }
+// Returns an attempt by another evaluator, whose score this one's would be ranked against, unless
+// this one has given some of those itself. An attempt that ended with no score doesn't count, so a
+// mistyped command can be put right.
+//
+// An attempt with no digests matches by its words, until one with those words has digests too.
+// Otherwise it would let in every version of a script.
+pub fn Study.other_evaluator(self, command: [Text], digests: Digests) -> Attempt? {
+  claim (result is none) == admits(self, command, digests)
+  claim if result is some(other) {
+    any _, history in @trials { counted(history) == other }
   }
 
-  var other: List<Text>? = none
-  for _, history in @trials {
-    latest = history.attempts.last() else continue
-    if history.status() is not :running | :scored { continue }
-    if latest.evaluator == command { return none }
-    if other is none { other = latest.evaluator }
+  if @find_counted(each => each.evaluator == command and each.digests == digests) is not none {
+    return none
   }
 
-  other
+  edited = @find_counted(each => each.evaluator == command and each.digests is not none)
+  if edited is not none { return edited }
+  if @find_counted(each => each.evaluator == command) is not none { return none }
+  @find_counted(_ => true)
 }
 
-// The command that gave a trial its score, or that's running it.
-spec fn counted_evaluator(history: History) -> List<Text>? {
+fn Study.find_counted(self, is_wanted: fn(Attempt) -> Bool) -> Attempt? {
+  for _, history in @trials {
+    latest = history.attempts.last() else continue
+    if history.status() is :running | :scored and is_wanted(latest) { return latest }
+  }
+
+  none
+}
+
+// An evaluator is let in if none counts yet, or it's one of those that do, or its command counts
+// and no files are known for that.
+pub spec fn admits(study: Study, command: [Text], digests: Digests) -> Bool {
+  (every _, history in study.trials { counted(history) is none })
+    or (any _, history in study.trials {
+      counted(history) is some(each) and each.evaluator == command and each.digests == digests
+    })
+    or ((any _, history in study.trials {
+      counted(history) is some(each) and each.evaluator == command
+    })
+      and every _, history in study.trials {
+        if counted(history) is some(each) and each.evaluator == command { each.digests is none }
+      })
+}
+
+// The attempt that gave a trial its score, or that's running it.
+spec fn counted(history: History) -> Attempt? {
   latest = try history.attempts.last()
-  if latest.outcome is none | some(:scored(_)) { latest.evaluator } else { none }
+  if latest.outcome is none | some(:scored(_)) { latest } else { none }
 }

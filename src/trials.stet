@@ -30,8 +30,17 @@ pub Outcome is Shown {
   }
 }
 
-// `outcome` is none until the attempt's end is recorded.
-pub data Attempt { ticket: Ticket, evaluator: List<Text>, started: Stamp, outcome: Outcome? = none }
+// For each of a command's first two words, the SHA-256 of the file that it names, if any.
+pub type Digests = List<Text?>
+
+// `outcome` is none until the attempt's end is recorded. Earlier versions recorded no `digests`.
+pub data Attempt {
+  ticket: Ticket,
+  evaluator: List<Text>,
+  digests: Digests?,
+  started: Stamp,
+  outcome: Outcome? = none,
+}
 
 pub type Status = untried | running | interrupted | failed | scored
 
@@ -98,15 +107,15 @@ pub fn History.running_ticket(self) -> Ticket? {
 }
 
 // Returns false if the trial is running or has its score.
-pub fn History.start(edit self, ticket: Ticket, evaluator: [Text], started: Stamp) -> Bool {
+pub fn History.start(edit self, attempt: Attempt) -> Bool {
+  require attempt.outcome is none
+
   claim result == ((old self).status() is :untried | :interrupted | :failed)
-  claim if result { @running_ticket() == ticket } else { identical(self, old self) }
-  claim if result {
-    has_started(old self, self, Attempt { ticket, evaluator, started })
-  }
+  claim if result { @running_ticket() == attempt.ticket } else { identical(self, old self) }
+  claim if result { has_started(old self, self, attempt) }
 
   if @status() is :running | :scored { return false }
-  @attempts.push(Attempt { ticket, evaluator, started })
+  @attempts.push(attempt)
   true
 }
 
@@ -124,11 +133,15 @@ pub fn History.end(edit self, ticket: Ticket, outcome: Outcome) -> Bool {
 
 test "a trial is retried until it has a score, and a replaced attempt can't give it one" {
   stamp = Stamp { number: 1, at: Moment.epoch(), worker: "ann" }
+  attempts = List.filled_by(5, ticket => {
+    Attempt { ticket, evaluator: [], digests: none, started: stamp }
+  })
+
   var history = History.new(stamp)
   expect history.status() is :untried and not history.end(1, :scored(0.5))
-  expect history.start(1, [], stamp) and not history.start(2, [], stamp)
-  expect history.end(1, :interrupted) and history.start(2, [], stamp)
+  expect history.start(attempts[1]) and not history.start(attempts[2])
+  expect history.end(1, :interrupted) and history.start(attempts[2])
   expect not history.end(1, :scored(0.5))
-  expect history.end(2, :failed("no data")) and history.start(3, [], stamp)
-  expect history.end(3, :scored(0.5)) and not history.start(4, [], stamp)
+  expect history.end(2, :failed("no data")) and history.start(attempts[3])
+  expect history.end(3, :scored(0.5)) and not history.start(attempts[4])
 }

@@ -3,12 +3,13 @@
 import error
 import io
 import tasks
+import ./digests { Digester }
 import ./evaluators { CannotRun, Evaluator }
 import ./journals { Journal, Turn }
 import ./schedule { Worker }
-import ./studies { End, Refusal, Start, Study }
+import ./studies { End, Refusal, Start, Study, admits }
 import ./tickets { Hold }
-import ./trials { Outcome, Trial }
+import ./trials { Digests, Outcome, Trial }
 
 // An idle worker polls, since no file event tells it of a lock's release, or of a change that was
 // made on another machine.
@@ -35,9 +36,12 @@ fn run_trials(folder: Path, evaluator: Evaluator) {
   name = journals.own_name()
   var journal = Journal.open(folder, name)
   worker = Worker { name, joined: journal.replay.lines }
+  var digester = Digester.new(evaluator.command())
   while not is_stopping() {
+    // Large files are read before the turn, and again only if they change during the wait for it.
+    _ = digester.current()
     var turn = journal.begin_turn()
-    next = claim_trial(edit journal, edit turn, worker, evaluator)
+    next = claim_trial(edit journal, edit turn, worker, evaluator, digester.current())
     end_turn(edit journal, turn)
     match next {
       :claimed(trial, hold) => attempt(edit journal, evaluator, trial, hold)
@@ -60,6 +64,7 @@ fn claim_trial(
   edit turn: Turn,
   worker: Worker,
   evaluator: Evaluator,
+  digests: Digests,
 ) -> Claim {
   // It does what the scheduler chose.
   claim before Journal.record(_, _, event) {
@@ -94,6 +99,15 @@ fn claim_trial(
     }
   }
 
+  // A start says which evaluator it's for, and the study lets that one in unless it's equivalent.
+  claim before Journal.record(was, _, event) {
+    if event is :started(start) {
+      start.evaluator == evaluator.command()
+        and start.digests == digests
+        and (evaluator.is_equivalent or admits(was.replay.study, start.evaluator, digests))
+    }
+  }
+
   claim if succeeds and result is :claimed(trial, hold) {
     journal.replay.study.trials.get(trial) is some(history)
       and history.running_ticket() == hold.ticket
@@ -110,16 +124,16 @@ fn claim_trial(
     journal.record(edit turn, :ended(end))
   }
 
-  check_evaluator(journal.study(), evaluator)
   loop {
     invariant runs_only_held(journal.replay.study, [])
 
+    check_evaluator(journal.study(), evaluator, digests)
     match schedule.next_step(journal.study(), worker) {
       :promote(promotion) => journal.record(edit turn, :promoted(promotion))
       :run(trial) => {
         // The lock comes first, so that a live attempt is never recorded without it.
         hold = tickets.hold_new(journal.folder)
-        start = Start { trial, ticket: hold.ticket, evaluator: evaluator.command() }
+        start = Start { trial, ticket: hold.ticket, evaluator: evaluator.command(), digests }
         journal.record(edit turn, :started(start))
         return :claimed(trial, hold)
       }
@@ -138,11 +152,23 @@ spec fn runs_only_held(study: Study, endings: [End]) -> Bool {
   }
 }
 
-fn check_evaluator(study: Study, evaluator: Evaluator) {
+fn check_evaluator(study: Study, evaluator: Evaluator, digests: Digests) {
   if evaluator.is_equivalent { return }
-  other = study.other_evaluator(evaluator.command()) else return
+  command = evaluator.command()
+  other = study.other_evaluator(command, digests) else return
+  difference: LogLine = if other.evaluator == command and other.digests is some(theirs) {
+    var files = List<Text>()
+    for at, digest in digests {
+      if theirs.get(at) != some(digest) { files.push(command[at]) }
+    }
+
+    "has other contents in {files.join(" and ")}"
+  } else {
+    "is {other.evaluator.join(" ")}"
+  }
+
   fail error.other(
-    "this study's evaluator is {other.join(" ")}. If yours scores the same, pass --equivalent"
+    "this study's evaluator {difference}. If yours scores the same, pass --equivalent"
   )
 }
 

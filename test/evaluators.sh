@@ -1,0 +1,81 @@
+#!/bin/sh
+# Tells evaluators apart by their files, on a real disk and under the program's real limits.
+set -eu
+
+top=$PWD
+echo a > settings
+
+fresh() {
+  rm -rf study
+  "$PROGRAM" init study settings --samples 1 --in-order
+}
+
+# Each of these runs a worker from the folder $1. `refused` expects it to name the file $2.
+accepted() (
+  cd "$1"
+  shift
+  "$PROGRAM" work --timeout 1m "$top/study" -- "$@" 2> "$top/log" || { cat "$top/log"; exit 1; }
+  if grep -v '^a at level 1: ' "$top/log"; then exit 1; fi
+)
+
+refused() (
+  cd "$1"
+  file=$2
+  shift 2
+  status=0
+  "$PROGRAM" work "$top/study" -- "$@" 2> "$top/log" || status=$?
+  [ $status = 1 ]
+  grep -F -- "$file" "$top/log" | grep -q -e --equivalent
+)
+
+mkdir one same other linked
+printf '#!/bin/sh\necho 0.5\nexit\n' | tee one/ev > same/ev
+printf '#!/bin/sh\necho 20\nexit\n' > other/ev
+chmod +x one/ev same/ev other/ev
+ln -s ../one/ev linked/ev
+
+for command in ./ev 'sh ev' 'sh ././ev'; do
+  fresh
+  for folder in one same linked; do accepted $folder $command; done
+  refused other "${command#sh }" $command
+done
+
+# A link is followed even out of the study's own folder.
+fresh
+ln -s ../other/ev study/ev
+accepted other sh ev
+accepted study sh ev
+
+# None of these names a regular file, and the pipe mustn't be waited for.
+mkfifo one/pipe
+ln -s loop one/loop
+for word in pipe loop . ev/below /dev/zero '' "$(printf '%05000d' 0)"; do
+  fresh
+  accepted one ./ev "$word"
+done
+
+# The largest file is compared to its last byte, and a larger one isn't compared.
+truncate -s 99999999 one/ev same/ev
+echo >> one/ev
+printf x >> same/ev
+fresh
+accepted one ./ev
+refused same ./ev ./ev
+
+echo | tee -a one/ev >> same/ev
+fresh
+accepted one ./ev
+accepted same ./ev
+
+# A worker that has long known its script notices an edit that keeps the size and the date.
+printf 'a\nb\nc\n' > settings
+cat > one/ev <<'END'
+case $HALVING_SETTING in
+  a) sleep 2.1 ;;
+  b) cp -p ev was; sed 's/^echo 1/echo 2/' was > ev; touch -r was ev; echo 1; exit ;;
+esac
+echo 1
+END
+fresh
+refused one ev sh ev
+"$PROGRAM" board study | grep -qF '2 scored, 1 untried'
