@@ -739,6 +739,32 @@ test "whenever a study's file is removed, commands stop, and init can start agai
   })
 }
 
+fn replace_locks(contents: Str = "") {
+  remove_file("study/locks")
+  write_file("study/locks", contents)
+}
+
+test "a trial isn't run twice at once when its locks file is replaced" with scenarios {
+  with_study(() => {
+    exec.Exec.register("slow", exec.Script { steps: [:sleep(10m), :stdout("-9\n")] })
+    first = start_command("work study slow")
+    wait(1s)
+    replace_locks()
+
+    second = run_command("{work_line} --equivalent")
+    expect outcomes("a") == [none]
+    expect second.exit_code == 1 and second.stderr.ends_with(unknown_failure(["a"]))
+
+    expect first.wait_for_exit(1h) == 0
+    expect outcomes("a") == [some(:scored(-9.0))]
+  })
+}
+
+fn unknown_failure(settings: [Str]) -> Text {
+  settings.map(name => "{name} at level 1: unknown, as locks was replaced\n").join("")
+    + "halving: only unknown attempts are left. If their workers are gone, pass --reclaim\n"
+}
+
 test "a file that improves from line to line doesn't get most settings promoted" with scenarios {
   with_tool(() => {
     write_file("sweep", List.filled_by(30, i => "s{i} {i}\n").join(""))
