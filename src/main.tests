@@ -1,5 +1,6 @@
 // These tests run the real main on a simulated machine.
 import exec
+import io
 import tasks
 import unix
 import server/scenarios { CommandResult, read_file, run_command, start_command, wait, write_file }
@@ -763,6 +764,68 @@ test "a trial isn't run twice at once when its locks file is replaced" with scen
 fn unknown_failure(settings: [Str]) -> Text {
   settings.map(name => "{name} at level 1: unknown, as locks was replaced\n").join("")
     + "halving: only unknown attempts are left. If their workers are gone, pass --reclaim\n"
+}
+
+// `is_copy` keeps the old file's bytes, as a tool that syncs the folder would.
+type Upset = start_worker | kill(which: u8) | replace_locks(is_copy: Bool) | power_cut
+type Upsets = List<Upset> where it.size <= 10
+
+// A worker whose evaluator never ends. `locks` counts the replacements before it began its trial.
+data Runner { process: scenarios.HostProcess, locks: Int }
+
+test "a trial is started again just if its worker is dead and its locks file is still there" (
+  upsets: Upsets,
+) with scenarios {
+  set_time_limit(120s)
+  with_tool(() => {
+    // There are enough of these that no worker is idle.
+    write_file("settings", List.filled_by(10, i => "s{i} {i}\n").join(""))
+    expect run_command("init study settings --samples 1 --in-order") == CommandResult {}
+    exec.Exec.register("slow", exec.Script { steps: [:sleep(24h)] })
+
+    // `latest` has each begun setting's last runner, unless that was given up.
+    var latest = List<Runner?>(), attempts = List.filled(10, 0), locks = 0
+    for upset in upsets {
+      match upset {
+        :start_worker => {
+          for edit runner in latest {
+            if runner is some(had) and had.locks == locks and had.process.exit_code() is not none {
+              runner = none
+            }
+          }
+
+          setting = latest.find_where(runner => runner is none) else latest.size
+          latest.grow_to(setting + 1, none)
+          latest[setting] = Runner { process: start_command("work study slow"), locks }
+          attempts[setting] += 1
+        }
+        :kill(which) => if latest.get(Int(which) % 4) is some(some(runner)) {
+          if runner.process.exit_code() is none { runner.process.signal(:kill) }
+        }
+        :replace_locks(is_copy) => {
+          replace_locks(if is_copy { read_file("study/locks") else "" } else { "" })
+          scenarios.main_host().run_function(() => io.sync_all(["study/locks", "study"]))
+          locks += 1
+        }
+        :power_cut => scenarios.power_loss()
+      }
+
+      wait(1s)
+      expect List.filled_by(10, i => outcomes("s{i}").size) == attempts
+    }
+
+    board = run_command("board study").stdout
+    for setting, runner in latest {
+      status = match runner {
+        some(had) if had.locks != locks => "unknown, as locks was replaced"
+        some(had) if had.process.exit_code() is none => "running"
+        else => "interrupted"
+      }
+
+      expect board.lines().any(line => line.contains(" s{setting} ") and line.contains(status))
+      expect run_command("why study s{setting}").stdout.lines().last()?.contains(status) == true
+    }
+  })
 }
 
 test "a file that improves from line to line doesn't get most settings promoted" with scenarios {
