@@ -14,9 +14,6 @@
 - **Does an old attempt let in every version of a script?** No, as that would break rule 8. One that
   was recorded without its files matches by words alone, but only until an attempt with those words
   and its files is running or has scored. From then on, the files have to match too.
-- **What if `locks` is replaced during a study,** as by a tool that syncs the folder? Running trials
-  look abandoned and are started again, which falls short of rule 5. Only the new attempt can score.
-  Stopping instead would need a person whenever a study is copied or restored.
 - **What if the evaluator is stopped well before its worker?** If it prints a partial score and
   exits with 0, that's recorded. Only the evaluator can tell, so README.md asks it not to.
 
@@ -24,8 +21,10 @@
 1. A setting is promoted from a level at most once.
 2. A setting is promoted only if it ranked in the top fraction of the results then recorded.
 3. Scores from different levels are never compared.
-4. A killed worker's trial is retried, and never counts as a score.
-5. No trial is run by two workers at once, or scored twice.
+4. A killed worker's trial never counts as a score. It's retried with no help, so long as `locks`
+   wasn't replaced.
+5. No trial is started again while its attempt may be alive, unless someone passed `--reclaim`. None
+   is scored twice.
 6. A recorded score or promotion is never changed or lost, so its evidence can always be shown.
 7. Workers don't finish while a setting is untried, or has earned a promotion that it hasn't had.
 8. Scores from evaluators whose words or compared files differ never share a study, unless someone
@@ -51,6 +50,11 @@
 - Time for which a worker is suspended counts toward `--timeout`, even if its evaluator has ended.
 - A suspended worker keeps its trial. If it's suspended during its turn at the journal, everyone
   waits until it's resumed or killed.
+- `locks` is known by its inode, and its time of birth where the file system keeps one. A snapshot
+  that keeps both passes for the original. An attempt that an earlier version recorded is never
+  unknown, and is retried if its lock is free in whichever `locks` the folder has.
+- `--reclaim` takes effect even if the worker is then refused for its evaluator. If a reclaimed
+  attempt was alive after all, its outcome is discarded.
 - A bad last line in the journal is taken for a torn write, unless the receipt counts it as saved.
   Readers skip it, and a worker removes it and says so. Any other bad line stops every command, and
   is left as it is.

@@ -16,12 +16,12 @@ It's for Linux. Build it with `stet build -o tmp/halving`, and put that on your 
 | Command | What it does |
 |-|-|
 | `init STUDY SETTINGS --samples SIZES` | Creates a study, with a level for each sample size. `--one-in N` sets the fraction that's promoted (3 by default), and `--lower-is-better` the direction. Settings are tried in a shuffled order, unless you pass `--in-order`. |
-| `work STUDY -- EVALUATOR [ARGS...]` | Runs one trial at a time, until none is left and none is running elsewhere. `--timeout 2h` limits each trial. |
+| `work STUDY -- EVALUATOR [ARGS...]` | Runs one trial at a time, until none is left and none is running elsewhere. `--timeout 2h` limits each trial. `--equivalent` and `--reclaim` are described below. |
 | `board STUDY` | Ranks each level, and shows the trials that are running or have failed. |
 | `why STUDY SETTING` | Shows who ran each attempt, and the standings at the moment of each promotion. |
 
 The exit code is 2 for a wrong command line, and 1 for any other failure, including a worker that
-finishes with failed trials left.
+finishes with failed or unknown trials left.
 
 ## Settings and the evaluator
 
@@ -47,9 +47,16 @@ during a trial is noticed only before the next one.
 - `journal` is the whole study: the plan, and then each start, outcome and promotion. A line is a
   CRC-32 and a JSON record, so `cut -c10- tmp/study/journal` gives JSON Lines. Workers take turns to
   append to it, under `flock`.
-- `locks` has to stay where it is. A running attempt locks one byte of it, and shares that lock
+- `locks` should stay where it is. A running attempt locks one byte of it, and shares that lock
   with its evaluator. If a worker is killed, so is all that its evaluator started. The kernel then
   frees the lock, and the next worker to look retries the trial. There are no leases to expire.
+
+If an attempt began under another `locks` than the folder now has, as when that was replaced or the
+study was copied, nobody can tell whether it's alive. `board` and `why` show it as `unknown, as locks
+was replaced`. Other workers leave it alone, and its own can still record its outcome. A worker that
+has nothing else to run or wait for names those trials, and exits with 1. Once you know that their
+workers are gone, run `work --reclaim`, which counts the attempts that are unknown when it starts as
+interrupted. Renaming the folder within its file system, or restarting the machine, needs no option.
 
 The one line in `locks` is a receipt, which counts the journal's saved lines. It tells a write that
 a crash tore, which is removed, from damage to saved records, which stops every command. To go on

@@ -2,15 +2,19 @@
 import unicode
 import ./levels { Result, rank_of }
 import ./studies { Study }
-import ./trials { History }
+import ./trials { History, Trial, unknown_note }
 
-pub fn leaderboard(study: Study) -> Text {
+// `unknown` has the running trials whose attempts may or may not be alive.
+pub fn leaderboard(study: Study, unknown: [Trial]) -> Text {
   claim never panics
 
   rule = study.plan.rule
   best = if rule.lower_is_better { "Lower" } else { "Higher" }
   var text = "{best} scores are better. The best 1 in {rule.one_in} of a level is promoted.\n"
-  for number in reverse 1..=study.levels.size { text.add("\n{level_table(study, number)}") }
+  for number in reverse 1..=study.levels.size {
+    text.add("\n{level_table(study, number, unknown)}")
+  }
+
   text
 }
 
@@ -19,7 +23,7 @@ pub fn level_title(study: Study, number: Int) -> Text {
   "Level {number} ({samples.with_commas()} {if samples == 1 { "sample" } else { "samples" }})"
 }
 
-fn level_table(study: Study, number: Int) -> Text {
+fn level_table(study: Study, number: Int, unknown: [Trial]) -> Text {
   level = study.levels[number - 1]
   var rows: List<List<Text>> = [["RANK", "SETTING", "SCORE", "STATUS", "PARAMETERS"]]
   rows.append(scored_rows(study, number))
@@ -28,7 +32,7 @@ fn level_table(study: Study, number: Int) -> Text {
   for trial, history in study.trials {
     if trial.level != number { continue }
     if history.status() is :untried { untried += 1 }
-    note = unscored_note(history) else continue
+    note = unscored_note(history, unknown.has(trial)) else continue
     rows.push(["-", trial.setting, "-", note, study.plan.parameters(trial.setting)])
   }
 
@@ -72,7 +76,8 @@ fn promotion_note(scored: Result) -> Text {
 }
 
 // Returns none if the trial is untried or has its score.
-fn unscored_note(history: History) -> Text? {
+fn unscored_note(history: History, is_unknown: Bool) -> Text? {
+  if is_unknown { return unknown_note }
   latest = try history.attempts.last()
   outcome = latest.outcome else return "running on {latest.started.worker}"
   match outcome {

@@ -11,7 +11,7 @@ test "each level is ranked by itself, and a promotion keeps the rank that earned
   run(edit study, trial("e"), :interrupted)
   start(edit study, trial("f"))
 
-  expect leaderboard(study) == """
+  expect leaderboard(study, []) == """
     Higher scores are better. The best 1 in 2 of a level is promoted.
 
     Level 3 (4,000 samples): 0 scored, 0 untried

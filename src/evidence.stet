@@ -4,10 +4,10 @@ import unicode
 import ./board
 import ./levels { Level, Standing, rank_among }
 import ./studies { Study }
-import ./trials { Attempt, Stamp, Trial }
+import ./trials { Attempt, Stamp, Trial, unknown_note }
 
-// Returns none if the study has no such setting.
-pub fn explain(study: Study, setting: Str) -> Text? {
+// Returns none if the study has no such setting. `unknown` is as for the leaderboard.
+pub fn explain(study: Study, setting: Str, unknown: [Trial]) -> Text? {
   // The evidence can always be shown, whatever has happened since.
   claim never panics
   claim (result is none) == not study.plan.settings.has(setting)
@@ -19,7 +19,7 @@ pub fn explain(study: Study, setting: Str) -> Text? {
     history = study.trials.get(trial) else break
     text.add("\n{board.level_title(study, number)}\n")
     if history.attempts.is_empty() { text.add("Not tried yet.\n") }
-    for attempt in history.attempts { text.add(describe_attempt(attempt)) }
+    for attempt in history.attempts { text.add(describe_attempt(attempt, unknown.has(trial))) }
     text.add(verdict(study, trial))
   }
 
@@ -31,8 +31,9 @@ fn line(text: Str) -> Text { "{printf.replace_control_chars(text)}\n" }
 
 fn signature(stamp: Stamp) -> Text { "{stamp.worker} at {stamp.at} (journal line {stamp.number})" }
 
-fn describe_attempt(attempt: Attempt) -> Text {
-  outcome = attempt.outcome.map(ended => "{ended}") else "running"
+fn describe_attempt(attempt: Attempt, is_unknown: Bool) -> Text {
+  status = if is_unknown { unknown_note } else { "running" }
+  outcome = attempt.outcome.map(ended => "{ended}") else status
   line("Run by {signature(attempt.started)}") + line("  {attempt.evaluator.join(" ")}: {outcome}")
 }
 

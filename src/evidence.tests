@@ -14,7 +14,7 @@ fn overtaken() -> Study {
 }
 
 test "the evidence is what was recorded at the time, whatever came later" {
-  expect explain(overtaken(), "a") == """
+  expect explain(overtaken(), "a", []) == """
     a
 
     Level 1 (10 samples)
@@ -35,13 +35,13 @@ test "the evidence is what was recorded at the time, whatever came later" {
 }
 
 test "a setting that wasn't promoted is told where it stands" {
-  text = explain(overtaken(), "c") else panic("c is in the study")
+  text = explain(overtaken(), "c", []) else panic("c is in the study")
   expect text.ends_with("It ranks 4 of 5, and hasn't been promoted. Places so far: 2.\n")
-  expect explain(overtaken(), "z") is none
+  expect explain(overtaken(), "z", []) is none
 }
 
 test "another worker's name can't control the terminal" {
   var study = study_of("a")
   run(edit study, trial("a"), :failed("\u{1b}[2J"), stamp("\u{1b}[2J"))
-  expect explain(study, "a") is some(text) and not text.contains("\u{1b}")
+  expect explain(study, "a", []) is some(text) and not text.contains("\u{1b}")
 }

@@ -8,7 +8,7 @@ import ./receipts
 import ./records { Damaged, Replay }
 import ./studies { Event, Study }
 import ./tickets
-import ./trials { Stamp }
+import ./trials { Stamp, Trial }
 
 const journal_name = "journal"
 
@@ -72,7 +72,7 @@ fn create_shared(folder: io.Folder, name: Str, contents: [u8]) {
 pub type Journal {
   pub readonly folder: io.Folder,
   pub readonly replay: Replay,
-  locks: io.File,
+  pub readonly locks: io.File,
   worker: Text,
   bookmark: io.Bookmark? = none,
 }
@@ -108,27 +108,28 @@ fn check_nothing_lost(replay: Replay, size: Int, saved: Int) {
   )
 }
 
-// Returns the study as a worker would find it, with abandoned attempts shown as interrupted. It
-// writes nothing.
-pub fn read_study(path: Path) -> Study {
+// Returns the study as a worker would find it, with abandoned attempts shown as interrupted, and
+// the trials whose attempts are unknown. It writes nothing.
+pub fn read_study(path: Path) -> (Study, List<Trial>) {
   claim never uses files except [files.read, io.File.lock, io.File.unlock]
 
   // It looks at the locks before it lets a worker take another turn.
-  claim before tickets.abandoned(_, _) { io.File.lock returned _ and io.File.unlock never called }
+  claim before tickets.survey(_, _) { io.File.lock returned _ and io.File.unlock never called }
 
   folder = io.Folder.open_to_read(path)
   file = open_to_read(folder)
   contents = file.read_all()
   replay = Replay.of(contents)
-  saved = receipts.saved_lines(folder.open(tickets.file_name))
-  lost = tickets.abandoned(folder, replay.study)
+  locks = folder.open(tickets.file_name)
+  saved = receipts.saved_lines(locks)
+  survey = tickets.survey(locks, replay.study)
   file.unlock()
   check_nothing_lost(replay, contents.size, saved)
 
   var study = copy replay.study
   stamp = Stamp { number: replay.lines + 1, at: Clock.now(), worker: own_name() }
-  for end in lost { study.apply(:ended(end), stamp) }
-  study
+  for end in survey.abandoned { study.apply(:ended(end), stamp) }
+  (study, survey.unknown.map(end => end.trial))
 }
 
 pub fn Journal.open(path: Path, worker: Str) -> Journal {
@@ -136,9 +137,12 @@ pub fn Journal.open(path: Path, worker: Str) -> Journal {
   claim if succeeds { io.Folder.sync returned _ }
 
   folder = io.Folder.open_to_edit(path)
+  check_has_study(folder)
+
+  // This comes before any wait, so that it's the file that the folder had when the worker started.
+  locks = folder.open_to_write(tickets.file_name, create: false)
   contents = open_to_read(folder).read_all()
   folder.sync()  // As in `create`.
-  locks = folder.open_to_write(tickets.file_name, create: false)
   Journal { folder, replay: Replay.of(contents), locks, worker }
 }
 
@@ -172,6 +176,7 @@ pub fn Journal.begin_turn(edit self) -> Turn {
     :other => @replay = Replay.of(log.file.read_all())
   }
 
+  @follow_locks()
   saved = receipts.saved_lines(@locks)
   check_nothing_lost(@replay, log.size, saved)
   if log.size > @replay.size {
@@ -185,10 +190,21 @@ pub fn Journal.begin_turn(edit self) -> Turn {
   // After a restore, the old count has to be gone for good before another line can be torn.
   if saved != @replay.lines {
     receipts.write(@locks, @replay.lines)
-    @locks.sync()
+    @locks.sync() catch io.Error { reason: :missing, .. } {}  // A removed file has no count.
   }
 
   Turn { log }
+}
+
+// The receipt belongs in whichever `locks` the folder now has. If there's none that this worker can
+// write, it keeps the old one, so that it can still record its attempt's outcome.
+fn Journal.follow_locks(edit self) {
+  @locks = @folder.open_to_write(tickets.file_name, create: false) catch io.Error {
+    reason: :missing | :denied,
+    ..,
+  } {
+    return
+  }
 }
 
 // Each record is synced before the next is written, so that a crash can tear only the last.

@@ -70,6 +70,7 @@ data Init {
 data Work {
   timeout: Timeout?,  // stop an evaluator that runs for longer than this
   equivalent: Bool,   // this command scores just as the study's other evaluators do
+  reclaim: Bool,      // the workers of the attempts that are now unknown are gone
 }
 
 type Timeout = Duration where it > 0s, "has to be positive"
@@ -112,15 +113,21 @@ fn work(folder: Path, program: Str, arguments: [Text], options: Work) -> u8 {
   }
 
   (_, received) = sockets.until_signal([:int, :term, :hup], workers.time_to_stop, () => {
-    workers.work(folder, evaluator)
+    workers.work(folder, evaluator, options.reclaim)
   })
 
   if received is some(signal) { Signals.exit_with_signal(signal) }
   0
 }
 
+fn leaderboard(folder: Path) -> Text {
+  (study, unknown) = journals.read_study(folder)
+  board.leaderboard(study, unknown)
+}
+
 fn explain(folder: Path, setting: Str) -> Text {
-  evidence.explain(journals.read_study(folder), setting)
+  (study, unknown) = journals.read_study(folder)
+  evidence.explain(study, setting, unknown)
     else fail error.other("the study has no setting named {setting}")
 }
 
@@ -134,7 +141,7 @@ fn main() -> u8 {
   match command {
     :init(study, settings, options) => init(study.path(), settings.path(), options)
     :work(study, evaluator, args, options) => work(study.path(), evaluator, args, options)
-    :board(study) => print(board.leaderboard(journals.read_study(study.path())))
+    :board(study) => print(leaderboard(study.path()))
     :why(study, setting) => print(explain(study.path(), setting))
   } catch e {
     io.report(1, "halving: {e}")

@@ -766,6 +766,41 @@ fn unknown_failure(settings: [Str]) -> Text {
     + "halving: only unknown attempts are left. If their workers are gone, pass --reclaim\n"
 }
 
+test "reclaim gives up the attempts that are unknown when it starts, and no others" with scenarios {
+  with_study(() => {
+    exec.Exec.register("slow", exec.Script { steps: [:sleep(24h)] })
+    gone = start_command("work study slow")
+    wait(1s)
+    gone.signal(:kill)
+    replace_locks()
+    _ = start_command("work study slow")
+    wait(1s)
+
+    // It waits for b, until that's unknown too.
+    reclaimer = start_command("{work_line} --reclaim --equivalent")
+    expect reclaimer.wait_for_exit(5m) is none
+    expect outcomes("a") == [some(:interrupted), some(:scored(-9.0))] and outcomes("b") == [none]
+
+    replace_locks()
+    expect reclaimer.wait_for_exit(1s) == 1 and reclaimer.stderr().ends_with(unknown_failure(["b"]))
+    expect outcomes("b") == [none]
+  })
+}
+
+test "a worker keeps its receipt in the new locks file, and needs none to record a score"
+    with scenarios {
+  with_study(() => {
+    worker = start_command(work_line)
+    wait(1s)
+    replace_locks()
+    wait(15s)
+    expect read_file("study/locks") == records.seal(4.zero_pad(20))
+
+    remove_file("study/locks")
+    expect worker.wait_for_exit(1m) == 1 and scores() == ["b=-6 a=-9", "", ""]
+  })
+}
+
 // `is_copy` keeps the old file's bytes, as a tool that syncs the folder would.
 type Upset = start_worker | kill(which: u8) | replace_locks(is_copy: Bool) | power_cut
 type Upsets = List<Upset> where it.size <= 10

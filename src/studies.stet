@@ -3,12 +3,21 @@ import json { Json }
 import ./levels { Level, Score, Standing, is_due, keeps_record, rank_of }
 import ./plans { Plan }
 import ./trials {
-  Attempt, Digests, History, Outcome, Stamp, Ticket, Trial, has_ended, has_started, keeps_attempts,
+  Attempt, Digests, History, LocksId, Outcome, Stamp, Ticket, Trial, has_ended, has_started,
+  keeps_attempts,
 }
 
 // `from` is the trial whose score earned the promotion.
 pub data Promotion { from: Trial, standing: Standing }
-pub data Start { trial: Trial, ticket: Ticket, evaluator: List<Text>, digests: Digests? = none }
+
+pub data Start {
+  trial: Trial,
+  ticket: Ticket,
+  evaluator: List<Text>,
+  digests: Digests? = none,
+  locks: LocksId? = none,
+}
+
 pub data End { trial: Trial, ticket: Ticket, outcome: Outcome }
 
 pub type Event = promoted(Promotion) | started(Start) | ended(End)
@@ -140,8 +149,8 @@ pub fn Study.apply(edit self, event: Event, stamp: Stamp) {
   }
 
   // A start adds a running attempt to its trial, and an end gives that attempt its outcome.
-  claim if succeeds and event is :started(Start { trial, ticket, evaluator, digests }) {
-    attempt = Attempt { ticket, evaluator, digests, started: stamp }
+  claim if succeeds and event is :started(Start { trial, ticket, evaluator, digests, locks }) {
+    attempt = Attempt { ticket, locks, evaluator, digests, started: stamp }
     has_started((old @trials)[trial], @trials[trial], attempt)
   }
 
@@ -178,9 +187,9 @@ pub fn Study.apply(edit self, event: Event, stamp: Stamp) {
 
   match event {
     :promoted(promotion) => @promote(promotion, stamp)
-    :started(Start { trial, ticket, evaluator, digests }) => {
+    :started(Start { trial, ticket, evaluator, digests, locks }) => {
       edit history = @trials.get(trial) else fail Refusal.no_such_trial
-      attempt = Attempt { ticket, evaluator, digests, started: stamp }
+      attempt = Attempt { ticket, locks, evaluator, digests, started: stamp }
       if not history.start(attempt) { fail Refusal.not_open }
     }
     :ended(end) => @end(end)

@@ -1,14 +1,25 @@
 // Tells a running attempt from one whose worker is gone. Each attempt locks one byte of the file
 // `locks`, at the offset of its ticket. The kernel releases that however the processes end, so
 // there's no heartbeat to miss, and a slow trial is never taken for a dead one.
+//
+// A lock belongs to a file and not to its name. So if `locks` is replaced, the new one says nothing
+// of the attempts that began under the old.
 import io
+import unix
 import ./studies { End, Study, accepts }
-import ./trials { Ticket }
+import ./trials { LocksId, Ticket, Trial }
 
 pub const file_name = "locks"
 
 // The lock lasts until this is dropped, and every process that was given `file` has ended.
-pub type Hold { pub readonly ticket: Ticket, pub readonly file: io.File }
+pub type Hold {
+  pub readonly ticket: Ticket,
+  pub readonly file: io.File,
+  pub readonly locks: LocksId,
+}
+
+// The attempts that are recorded as running, each as the ending that it gets if it's given up.
+pub data Survey { held: List<End> = [], abandoned: List<End> = [], unknown: List<End> = [] }
 
 pub spec fn was_held(ticket: Ticket) -> Bool { Disk.is_locked(_, ticket, 1) returned :locked }
 pub spec fn was_free(ticket: Ticket) -> Bool { Disk.is_locked(_, ticket, 1) returned :unlocked }
@@ -24,16 +35,40 @@ pub fn hold_new(folder: io.Folder) -> Hold {
   file = folder.open_to_write(file_name, create: false)
   ticket: Ticket = Random.below(1 << 53)
   if Disk.lock(file.handle, ticket, 1, :exclusive) is :failed(reason) { fail file.error(reason) }
-  Hold { ticket, file }
+  Hold { ticket, file, locks: id_of(file) }
 }
 
-// Returns an ending for each attempt that's recorded as running, but that nobody holds. The caller
-// has to keep the journal locked, or an attempt that has just finished would look abandoned.
-pub fn abandoned(folder: io.Folder, study: Study) -> List<End> {
-  // An attempt is given up only if its lock was found free, and then it gets no score.
+fn id_of(locks: io.File) -> LocksId {
+  born = match FileInfo.id_of(locks.handle) {
+    :ok(identity) => identity.created
+    :unsupported => none
+    :failed(reason) => fail locks.error(reason)
+  }
+
+  LocksId { inode: locks.stat().inode, born }
+}
+
+// The caller has to keep the journal locked, or an attempt that has just finished would look
+// abandoned.
+pub fn survey(locks: io.File, study: Study) -> Survey {
+  // An attempt is abandoned only if its lock was found free, in the file that it began under.
   claim if succeeds {
-    every end in result {
-      end.outcome is :interrupted and accepts(study, :ended(end)) and was_free(end.ticket)
+    every end in result.abandoned {
+      end.outcome is :interrupted
+        and accepts(study, :ended(end))
+        and was_free(end.ticket)
+        and any id_of(_) returned id { not began_elsewhere(study, end.trial, id) }
+    }
+  }
+
+  claim if succeeds {
+    every end in result.held { was_held(end.ticket) }
+  }
+
+  claim if succeeds {
+    every end in result.unknown {
+      end.outcome is :interrupted
+        and any id_of(_) returned id { began_elsewhere(study, end.trial, id) }
     }
   }
 
@@ -41,20 +76,32 @@ pub fn abandoned(folder: io.Folder, study: Study) -> List<End> {
   claim if succeeds {
     every trial, history in study.trials {
       if history.running_ticket() is some(ticket) {
-        was_held(ticket) or result.any(end => end.trial == trial and end.ticket == ticket)
+        was_held(ticket)
+          or result.abandoned.any(end => end.trial == trial and end.ticket == ticket)
+          or result.unknown.any(end => end.trial == trial and end.ticket == ticket)
       }
     }
   }
 
-  file = folder.open(file_name)
-  var found = List<End>()
+  id = id_of(locks)
+  var found = Survey {}
   for end in study.interruptions() {
-    match Disk.is_locked(file.handle, end.ticket, 1) {
-      :locked => {}
-      :unlocked => found.push(end)
-      :failed(reason) => fail file.error(reason)
+    if began_elsewhere(study, end.trial, id) {
+      found.unknown.push(end)
+      continue
+    }
+
+    match Disk.is_locked(locks.handle, end.ticket, 1) {
+      :locked => found.held.push(end)
+      :unlocked => found.abandoned.push(end)
+      :failed(reason) => fail locks.error(reason)
     }
   }
 
   found
+}
+
+// Whether the trial's latest attempt is known to have begun under some other file than this one.
+fn began_elsewhere(study: Study, trial: Trial, id: LocksId) -> Bool {
+  study.trials.get(trial)?.attempts.last()?.locks is some(then) and then.differs_from(id)
 }

@@ -17,6 +17,14 @@ pub data Stamp is Json { number: Int, at: Moment, worker: Text }
 // Identifies an attempt, and the byte that's locked for as long as it runs.
 pub type Ticket = Int where 0 <= it < 1 << 53
 
+// Identifies the file in which that byte is locked. An inode's number may be used again, so its
+// time of birth is kept too, if the system has one. A device's number may change at a restart.
+pub data LocksId is Json { inode: Int, born: Int? }
+
+pub fn LocksId.differs_from(self, other: LocksId) -> Bool {
+  @inode != other.inode or (@born is not none and other.born is not none and @born != other.born)
+}
+
 pub type Outcome = scored(Score) | failed(Text) | interrupted
 pub Outcome is Json
 
@@ -33,14 +41,19 @@ pub Outcome is Shown {
 // For each of a command's first two words, the SHA-256 of the file that it names, if any.
 pub type Digests = List<Text?>
 
-// `outcome` is none until the attempt's end is recorded. Earlier versions recorded no `digests`.
+// `outcome` is none until the attempt's end is recorded. Earlier versions recorded no `locks` or
+// `digests`.
 pub data Attempt {
   ticket: Ticket,
+  locks: LocksId?,
   evaluator: List<Text>,
   digests: Digests?,
   started: Stamp,
   outcome: Outcome? = none,
 }
+
+// How a running attempt is shown if it began under another `locks` than the folder now has.
+pub const unknown_note = "unknown, as locks was replaced"
 
 pub type Status = untried | running | interrupted | failed | scored
 
@@ -134,7 +147,7 @@ pub fn History.end(edit self, ticket: Ticket, outcome: Outcome) -> Bool {
 test "a trial is retried until it has a score, and a replaced attempt can't give it one" {
   stamp = Stamp { number: 1, at: Moment.epoch(), worker: "ann" }
   attempts = List.filled_by(5, ticket => {
-    Attempt { ticket, evaluator: [], digests: none, started: stamp }
+    Attempt { ticket, locks: none, evaluator: [], digests: none, started: stamp }
   })
 
   var history = History.new(stamp)

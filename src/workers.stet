@@ -2,6 +2,7 @@
 // and records the outcome in another.
 import error
 import io
+import system
 import tasks
 import ./digests { Digester }
 import ./evaluators { CannotRun, Evaluator }
@@ -9,7 +10,7 @@ import ./journals { Journal, Turn }
 import ./schedule { Worker }
 import ./studies { End, Refusal, Start, Study, admits }
 import ./tickets { Hold }
-import ./trials { Digests, Outcome, Trial }
+import ./trials { Digests, Outcome, Trial, unknown_note }
 
 // An idle worker polls, since no file event tells it of a lock's release, or of a change that was
 // made on another machine.
@@ -18,24 +19,31 @@ const poll_interval = 250ms
 // After a signal, there's time to stop the evaluator, and then to record that.
 pub const time_to_stop = evaluators.grace + 5s
 
-type Claim = claimed(Trial, Hold) | wait | finish
+// A worker is `stuck` if all that's left is to wait for these attempts, which are unknown.
+type Claim = claimed(Trial, Hold) | wait | stuck(List<End>) | finish
 
 // Runs trials until there are none left for this worker, and none running elsewhere, or until
-// the task is canceled.
-pub fn work(folder: Path, evaluator: Evaluator) {
-  run_trials(folder, evaluator) catch io.Error { reason: :canceled, .. } {}
+// the task is canceled. `reclaims` is the operator's word that the workers of the attempts that are
+// now unknown are gone.
+pub fn work(folder: Path, evaluator: Evaluator, reclaims: Bool) {
+  run_trials(folder, evaluator, reclaims) catch io.Error { reason: :canceled, .. } {}
 }
 
-fn run_trials(folder: Path, evaluator: Evaluator) {
+fn run_trials(folder: Path, evaluator: Evaluator, reclaims: Bool) {
   // Unless it's told to stop, a worker succeeds only once the study has all of its scores.
   claim if succeeds {
     is_stopping returned true
       or any check_all_scored(study) returned _ { schedule.is_complete(study) }
   }
 
+  // It gives up unknown attempts only if it's told to, and before it has claimed anything.
+  claim before reclaim(_) { reclaims and claim_trial never called }
+
   name = journals.own_name()
   var journal = Journal.open(folder, name)
   worker = Worker { name, joined: journal.replay.lines }
+  if reclaims { reclaim(edit journal) }
+
   var digester = Digester.new(evaluator.command())
   while not is_stopping() {
     // Large files are read before the turn, and again only if they change during the wait for it.
@@ -46,6 +54,15 @@ fn run_trials(folder: Path, evaluator: Evaluator) {
     match next {
       :claimed(trial, hold) => attempt(edit journal, evaluator, trial, hold)
       :wait => _ = tasks.sleep(poll_interval)
+      :stuck(unknown) => {
+        for end in unknown {
+          Log.line("{end.trial}: {system.unquoted_line(unknown_note)}")
+        }
+
+        fail error.other(
+          "only unknown attempts are left. If their workers are gone, pass --reclaim"
+        )
+      }
       :finish => return check_all_scored(journal.study())
     }
   }
@@ -57,6 +74,23 @@ fn is_stopping() -> Bool { tasks.is_canceled() }
 // It logs only after the turn, so that a stalled terminal can't hold up the other workers.
 fn end_turn(edit journal: Journal, take turn: Turn) {
   for event in journal.end_turn(turn) { Log.line("{event}") }
+}
+
+// Gives up the attempts that were unknown when the journal was opened, and still are in its turn.
+fn reclaim(edit journal: Journal) {
+  claim before Journal.record(_, _, event) {
+    event is :ended(end)
+      and end.outcome is :interrupted
+      and every tickets.survey(_, _) returned survey { survey.unknown.has(end) }
+  }
+
+  at_start = tickets.survey(journal.locks, journal.study()).unknown
+  var turn = journal.begin_turn()
+  for end in tickets.survey(journal.locks, journal.study()).unknown {
+    if at_start.has(end) { journal.record(edit turn, :ended(end)) }
+  }
+
+  end_turn(edit journal, turn)
 }
 
 fn claim_trial(
@@ -76,26 +110,39 @@ fn claim_trial(
     }
   }
 
-  claim if succeeds and result is :wait | :finish {
+  claim if succeeds and result is :wait | :stuck(_) | :finish {
     any schedule.next_step(study, _) returned step {
       identical(study, journal.replay.study)
         and step is :wait | :finish
-        and (step is :wait) == (result is :wait)
+        and (step is :finish) == (result is :finish)
     }
   }
 
-  // It waits only for attempts whose locks it has just found held, so never for a killed worker's.
-  claim if succeeds and result is :wait { runs_only_held(journal.replay.study, []) }
+  // It waits only for attempts whose locks it has just found held, so never for a killed worker's,
+  // and never for unknown ones alone.
+  claim if succeeds and result is :wait | :stuck(_) {
+    any tickets.survey(_, _) returned survey {
+      runs_only_held(journal.replay.study, survey.unknown, [])
+        and (result is :wait) == (survey.held.size > 0)
+    }
+  }
 
-  // It ends another's attempt only if that one's lock is free, and never with a score or a failure.
+  // It ends another's attempt only if that one's lock is free in the file that it began under, and
+  // never with a score or a failure.
   claim before Journal.record(_, _, event) {
-    if event is :ended(end) { end.outcome is :interrupted and tickets.was_free(end.ticket) }
+    if event is :ended(end) {
+      end.outcome is :interrupted
+        and tickets.was_free(end.ticket)
+        and any tickets.survey(_, _) returned survey { survey.abandoned.has(end) }
+    }
   }
 
   // It records a start only once it has that attempt's lock, and returns the two together.
   claim before Journal.record(_, _, event) {
     if event is :started(start) {
-      any tickets.hold_new(_) returned hold { hold.ticket == start.ticket }
+      any tickets.hold_new(_) returned hold {
+        hold.ticket == start.ticket and start.locks == hold.locks
+      }
     }
   }
 
@@ -117,15 +164,15 @@ fn claim_trial(
     schedule.has_failure(journal.replay.study) or schedule.is_complete(journal.replay.study)
   }
 
-  lost = tickets.abandoned(journal.folder, journal.study())
-  for done, end in lost {
-    invariant runs_only_held(journal.replay.study, lost[done..])
+  survey = tickets.survey(journal.folder.open(tickets.file_name), journal.study())
+  for done, end in survey.abandoned {
+    invariant runs_only_held(journal.replay.study, survey.unknown, survey.abandoned[done..])
 
     journal.record(edit turn, :ended(end))
   }
 
   loop {
-    invariant runs_only_held(journal.replay.study, [])
+    invariant runs_only_held(journal.replay.study, survey.unknown, [])
 
     check_evaluator(journal.study(), evaluator, digests)
     match schedule.next_step(journal.study(), worker) {
@@ -133,21 +180,30 @@ fn claim_trial(
       :run(trial) => {
         // The lock comes first, so that a live attempt is never recorded without it.
         hold = tickets.hold_new(journal.folder)
-        start = Start { trial, ticket: hold.ticket, evaluator: evaluator.command(), digests }
+        start = Start {
+          trial,
+          ticket: hold.ticket,
+          evaluator: evaluator.command(),
+          digests,
+          locks: hold.locks,
+        }
+
         journal.record(edit turn, :started(start))
         return :claimed(trial, hold)
       }
-      :wait => return :wait
+      :wait => return if survey.held.is_empty() { :stuck(survey.unknown) } else { :wait }
       :finish => return :finish
     }
   }
 }
 
-// Each running attempt's lock was found held, unless its ending is one of these.
-spec fn runs_only_held(study: Study, endings: [End]) -> Bool {
+// Each running attempt's lock was found held, unless it's unknown or is about to be given up.
+spec fn runs_only_held(study: Study, unknown: [End], abandoned: [End]) -> Bool {
   every trial, history in study.trials {
     if history.running_ticket() is some(ticket) {
-      tickets.was_held(ticket) or endings.any(end => end.trial == trial)
+      tickets.was_held(ticket)
+        or unknown.any(end => end.trial == trial)
+        or abandoned.any(end => end.trial == trial)
     }
   }
 }
@@ -201,7 +257,7 @@ fn attempt(edit journal: Journal, evaluator: Evaluator, trial: Trial, hold: Hold
 fn record_end(edit journal: Journal, end: End) {
   var turn = journal.begin_turn()
   journal.record(edit turn, :ended(end)) catch Refusal(_) {
-    // This happens only if someone has replaced the study's files.
+    // This happens only if someone has replaced the study's files, or reclaimed this attempt.
     _ = journal.end_turn(turn)
     Log.line("{end.trial}: discarded, as the journal no longer has this attempt running")
     return
