@@ -47,3 +47,14 @@ count_locks='[ /dev/fd/3 -ef single/locks ] && grep -c "^lock:.*WRITE" /proc/sel
 leave_one='sleep 20 & echo $! > stray; echo 1'
 [ "$(outcome "$leave_one")" = "failed, with no score: it left a process running" ]
 if kill -0 "$(cat stray)" 2> /dev/null; then exit 1; fi
+
+# A log that's closed stops its worker, and fails no trial.
+seq 50 > fifty
+"$PROGRAM" init piped fifty --samples 1
+{
+  status=0
+  "$PROGRAM" work piped -- sh -c 'echo loading >&2; echo 1' 2>&1 || status=$?
+  echo $status > status
+} | head -3 > /dev/null
+[ "$(grep -c '"failed"' piped/journal)" = 0 ]
+[ "$(cat status)" = 1 ]
