@@ -46,7 +46,9 @@
 - At SIGINT, SIGTERM, SIGHUP or a timeout, the evaluator gets SIGTERM, and SIGKILL 3 s later.
 - A worker that's stopped just after its evaluator ends records an interruption, since the same
   signal may have cut the evaluator short. It waits a tenth of the run for that, from 25 ms to 1 s.
-- If a worker's log is a closed pipe, it carries on, and an evaluator that writes there fails.
+- An attempt that fails while its worker's log is a closed pipe or socket counts as interrupted,
+  and that worker stops with 1. One whose evaluator succeeds carries on. To find that out, a failure
+  is logged before it's recorded, so a log that's stalled holds up that trial's retry.
 - Time for which a worker is suspended counts toward `--timeout`, even if its evaluator has ended.
 - A suspended worker keeps its trial. If it's suspended during its turn at the journal, everyone
   waits until it's resumed or killed.

@@ -4,6 +4,7 @@ import error
 import io
 import system
 import tasks
+import unix
 import ./digests { Digester }
 import ./evaluators { CannotRun, Evaluator }
 import ./journals { Journal, Turn }
@@ -71,9 +72,12 @@ fn run_trials(folder: Path, evaluator: Evaluator, reclaims: Bool) {
 // This is a function of its own because a claim can't name `tasks.is_canceled`.
 fn is_stopping() -> Bool { tasks.is_canceled() }
 
-// It logs only after the turn, so that a stalled terminal can't hold up the other workers.
+// It logs only after the turn, so that a stalled terminal can't hold up the other workers. A
+// failure has been logged already, by `report_failure`.
 fn end_turn(edit journal: Journal, take turn: Turn) {
-  for event in journal.end_turn(turn) { Log.line("{event}") }
+  for event in journal.end_turn(turn) {
+    if event is not :ended(End { outcome: :failed(_), .. }) { Log.line("{event}") }
+  }
 }
 
 // Gives up the attempts that were unknown when the journal was opened, and still are in its turn.
@@ -230,7 +234,8 @@ fn check_evaluator(study: Study, evaluator: Evaluator, digests: Digests) {
 
 // If this fails before the outcome is recorded, the next worker finds the attempt abandoned.
 fn attempt(edit journal: Journal, evaluator: Evaluator, trial: Trial, hold: Hold) {
-  // All that it records is what the evaluator gave for this trial, under this study's plan.
+  // All that it records is what the evaluator gave for this trial, under this study's plan. But a
+  // failure is recorded just if the log took it, and is otherwise an interruption.
   claim Evaluator.run.calls.size <= 1
   claim before Journal.record(_, _, event) {
     event is :ended(end)
@@ -240,9 +245,19 @@ fn attempt(edit journal: Journal, evaluator: Evaluator, trial: Trial, hold: Hold
         ran == evaluator
           and identical(plan, (old journal).replay.study.plan)
           and which == trial
-          and identical(outcome, end.outcome)
+          and if outcome is :failed(_) and report_failure returned :closed {
+            end.outcome is :interrupted
+          } else {
+            identical(outcome, end.outcome)
+          }
       }
   }
+
+  claim before Journal.record(_, _, event) {
+    if event is :ended(End { outcome: :failed(_), .. }) { report_failure returned :open }
+  }
+
+  claim if report_failure returned :closed { fails }
 
   // That's on the disk when it returns, unless the study has refused it.
   claim if succeeds {
@@ -250,8 +265,25 @@ fn attempt(edit journal: Journal, evaluator: Evaluator, trial: Trial, hold: Hold
   }
 
   outcome = evaluator.run(journal.study().plan, trial, hold.file)
-  end = End { trial, ticket: hold.ticket, outcome }
+  is_log_closed = outcome is :failed(_) and report_failure(trial, outcome) is :closed
+  end = End {
+    trial,
+    ticket: hold.ticket,
+    outcome: if is_log_closed { :interrupted } else { outcome },
+  }
+
   tasks.uncanceled(forever, () => record_end(edit journal, end))
+  if is_log_closed {
+    fail error.other("the log is closed, so no failure can be trusted")
+  }
+}
+
+type LogState = open | closed
+
+// The evaluator shares this worker's log, and may have failed only because nobody reads that. It
+// takes a write to find out, so a failure is logged before it's recorded.
+fn report_failure(trial: Trial, outcome: Outcome) -> LogState {
+  if Stderr.write("{trial}: {outcome}\n") is :failed(:closed) { :closed } else { :open }
 }
 
 fn record_end(edit journal: Journal, end: End) {
