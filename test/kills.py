@@ -21,8 +21,8 @@ def init(study, count, samples):
     subprocess.run([PROGRAM, "init", study, "settings", "--samples", samples], check=True)
 
 
-def start_worker(study, script):
-    command = [PROGRAM, "work", study, "--", "sh", "-c", script]
+def start_worker(study, script, *options):
+    command = [PROGRAM, "work", *options, study, "--", "sh", "-c", script]
     started.append(subprocess.Popen(command, stderr=subprocess.DEVNULL))
     return started[-1]
 
@@ -192,10 +192,29 @@ def stop_with_its_evaluator(study):
     assert audit(study) == 1
 
 
+def suspend_past_the_timeout():
+    script = """
+        : > quick.begun
+        sleep 0.6
+        echo $((HALVING_PARAMETERS - HALVING_SAMPLES))
+    """
+    init("quick", 1, "100")
+    worker = start_worker("quick", script, "--timeout", "2s")
+    wait_until(Path("quick.begun").exists)
+
+    worker.send_signal(signal.SIGSTOP)
+    time.sleep(3)
+    worker.send_signal(signal.SIGCONT)
+
+    assert worker.wait(60) == 0
+    audit("quick")
+
+
 try:
     kill_at_random()
     kill_with_a_stray_descendant()
     stop_while_waiting_to_record()
+    suspend_past_the_timeout()
     for repeat in range(5):
         stop_with_its_evaluator(f"stopped{repeat}")
 finally:
