@@ -49,7 +49,10 @@
 - An attempt that fails while its worker's log is a closed pipe or socket counts as interrupted,
   and that worker stops with 1. One whose evaluator succeeds carries on. To find that out, a failure
   is logged before it's recorded, so a log that's stalled holds up that trial's retry.
-- Time for which a worker is suspended counts toward `--timeout`, even if its evaluator has ended.
+- A worker that was suspended as its `--timeout` passed takes a quarter of a second to catch up. If
+  the evaluator is still running then, it fails, even if it was held up by its unread output. If it
+  has ended with a score, the worker can't tell when, so the trial counts as interrupted.
+- `--timeout` is kept to within 10 ms, and a suspension of up to 30 ms may go unnoticed.
 - A suspended worker keeps its trial. If it's suspended during its turn at the journal, everyone
   waits until it's resumed or killed.
 - `locks` is known by its inode, and its time of birth where the file system keeps one. A snapshot

@@ -9,6 +9,9 @@ import ./trials { Outcome, Trial }
 // How long an evaluator has to clean up, between SIGTERM and SIGKILL.
 pub const grace = 3s
 
+// Any worker may see things this late. One that's later may have been suspended.
+const max_lag = 10ms
+
 // `is_equivalent` is the operator's word that its scores compare with those of other commands.
 pub data Evaluator { program: Text, arguments: List<Text>, timeout: Duration, is_equivalent: Bool }
 
@@ -55,7 +58,7 @@ pub fn Evaluator.run(self, plan: Plan, trial: Trial, held: io.File) -> Outcome {
 
   claim before is_stopped_soon(_) { exec.run_streaming called }
 
-  claim before outcome_of(_, ended, line) {
+  claim before outcome_of(_, ended, line, _) {
     (exec.run_streaming failed _
         or any exec.run_streaming(_) returned ran { identical(ran, ended) })
       and any LastLine.line(output) returned _ { line == last_filled(lines_of(output.printed)) }
@@ -75,22 +78,48 @@ pub fn Evaluator.run(self, plan: Plan, trial: Trial, held: io.File) -> Outcome {
 
   var output = LastLine {}
   began = Clock.monotonic()
-  ended = exec.run_streaming(
-    exec.any_program(@program, @arguments),
-    options,
-    timeout: @timeout,
-    stop: exec.StopOptions { grace },
-    chunk => {
-      claim output.printed == (old output).printed + chunk
+  ended = tasks.cancel_when(
+    () => {
+      exec.run_streaming(
+        exec.any_program(@program, @arguments),
+        options,
+        stop: exec.StopOptions { grace },
+        chunk => {
+          claim output.printed == (old output).printed + chunk
 
-      output.add(chunk)
+          output.add(chunk)
+        },
+      ) catch e {
+        e.result
+      }
     },
-  ) catch e {
-    e.result
-  }
+    () => wait_out(@timeout),
+  )
 
-  if is_stopped_soon(Clock.monotonic() - began) { return :interrupted }
-  outcome_of(@program, ended, output.line())
+  running_time = Clock.monotonic() - began
+  if is_stopped_soon(running_time) { return :interrupted }
+  outcome_of(@program, ended, output.line(), @timeout - running_time)
+}
+
+// Returns once a run that's still going has overrun. `run_streaming`'s own timeout would also stop
+// one that had ended in time, while this worker was suspended and couldn't see that.
+fn wait_out(timeout: Duration) {
+  _ = tasks.sleep(0s)  // The time counts from when the evaluator has been started.
+  began = Clock.monotonic()
+
+  // It wakes a little early too, to notice a suspension that ends just at the deadline.
+  for mark in [timeout - max_lag * 2, timeout] {
+    now = Clock.monotonic()
+    pause = max(mark - (now - began), 0s)
+    if tasks.sleep(pause) is not :woke { return }
+    if Clock.monotonic() - now - pause > max_lag { catch_up() }
+  }
+}
+
+// Gives the worker time to read the evaluator's output and see its end. Another suspension can use
+// up only one of these waits.
+fn catch_up() {
+  for _ in 0..10 { _ = tasks.sleep(25ms) }
 }
 
 // Stopping a service or a batch job signals all of its processes. The evaluator may die, or print a
@@ -124,32 +153,45 @@ fn variables(plan: Plan, trial: Trial) -> List<exec.Variable> {
   ]
 }
 
-fn outcome_of(program: Str, ended: exec.RunResult, last_line: [u8]) -> Outcome {
-  // A run that was stopped or that failed has no score, whatever it printed.
-  claim if succeeds and result is :scored(_) { ended_well(ended) }
+// `time_left` is what remained of the timeout when the worker saw the run end, and may be negative.
+fn outcome_of(
+  program: Str,
+  ended: exec.RunResult,
+  last_line: [u8],
+  time_left: Duration,
+) -> Outcome {
+  // A run that was stopped, failed or may have overrun has no score, whatever it printed.
+  claim if succeeds and result is :scored(_) { ended_well(ended) and time_left >= -10ms }
 
-  // One that ended well has a score exactly if its last line is a finite number, and that's it.
+  // One that ended well has a score exactly if its last line is a finite number, and that's it. But
+  // if its end was seen too late to tell whether it overran, it's only interrupted.
   claim if ended_well(ended) and last_line.to_float() is some(number) and number.is_finite() {
-    succeeds and result is :scored(score) and identical(score, number)
+    if time_left < -10ms {
+      succeeds and result is :interrupted
+    } else {
+      succeeds and result is :scored(score) and identical(score, number)
+    }
   } else {
     fails or result is not :scored(_)
   }
 
-  // Stopping a worker isn't held against its trial.
-  claim if ended.status is :canceled | :failed(:canceled) { succeeds and result is :interrupted }
+  // Stopping a worker isn't held against its trial, but a run that's stopped for its timeout fails.
+  claim if ended.status is :canceled | :failed(:canceled) {
+    succeeds and if time_left > 0s { result is :interrupted } else { result is :failed(_) }
+  }
 
   match ended.status {
     :exited(0) if not ended.complete => :failed("it left a process running")
     :exited(0) => {
       score = parse_score(last_line) else return :failed("its last line isn't a finite number")
-      :scored(score)
+      if time_left < -max_lag { :interrupted } else { :scored(score) }
     }
     :exited(code) => :failed("it exited with {code}")
     :killed(signal) => :failed("it was killed by signal {signal}")
-    :timed_out => :failed("it took too long")
+    :canceled | :failed(:canceled) if time_left > 0s => :interrupted
+    :canceled | :failed(:canceled) | :timed_out => :failed("it took too long")
     :needs_terminal => :failed("it needed the terminal")
     :too_large => panic("its output has no limit")
-    :canceled | :failed(:canceled) => :interrupted
     :failed(:too_large) => :failed("its parameters are too long to pass to it")
     :failed(reason) => fail CannotRun { program, reason: "{reason}" }
     :not_runnable => fail CannotRun { program, reason: "it isn't a program" }

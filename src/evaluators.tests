@@ -1,7 +1,12 @@
-fn outcome(status: exec.ExitStatus, output: Str, complete: Bool = true) -> Outcome {
+fn outcome(
+  status: exec.ExitStatus,
+  output: Str,
+  complete: Bool = true,
+  time_left: Duration = 1s,
+) -> Outcome {
   var last = LastLine {}
   for chunk in output.bytes.chunks(each(1, 3, 100)) { last.add(chunk) }
-  outcome_of("evaluate", exec.RunResult { status, complete }, last.line())
+  outcome_of("evaluate", exec.RunResult { status, complete }, last.line(), time_left)
 }
 
 test "the score is the last line that isn't blank" {
@@ -23,4 +28,11 @@ test "a run that didn't end well has no score, whatever it printed" {
   expect outcome(:failed(:too_large), "") == :failed("its parameters are too long to pass to it")
   expect outcome(:canceled, "1") == :interrupted
   expect outcome(:failed(:missing), "") fails CannotRun { .. }
+}
+
+test "past the timeout, a run that was stopped has failed, and one that ended may not have" {
+  expect outcome(:canceled, "1", time_left: each(0s, -1s)) == :failed("it took too long")
+  expect outcome(:exited(0), "1", time_left: -10ms) == :scored(1.0)
+  expect outcome(:exited(0), "1", time_left: -11ms) == :interrupted
+  expect outcome(:exited(3), "1", time_left: -11ms) == :failed("it exited with 3")
 }

@@ -210,11 +210,32 @@ def suspend_past_the_timeout():
     audit("quick")
 
 
+def overrun_while_suspended():
+    script = """
+        trap 'echo 1; exit 0' TERM
+        sleep 60 &
+        : > slow.begun
+        wait
+    """
+    init("slow", 1, "100")
+    worker = start_worker("slow", script, "--timeout", "1s")
+    wait_until(Path("slow.begun").exists)
+
+    worker.send_signal(signal.SIGSTOP)
+    time.sleep(1.5)
+    worker.send_signal(signal.SIGCONT)
+
+    assert worker.wait(60) == 1
+    _, _, ended = Path("slow/journal").read_text().splitlines()
+    assert '"failed":"it took too long"' in ended
+
+
 try:
     kill_at_random()
     kill_with_a_stray_descendant()
     stop_while_waiting_to_record()
     suspend_past_the_timeout()
+    overrun_while_suspended()
     for repeat in range(5):
         stop_with_its_evaluator(f"stopped{repeat}")
 finally:
