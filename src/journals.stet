@@ -235,6 +235,11 @@ pub fn Journal.record(edit self, edit turn: Turn, event: Event) {
     }
   }
 
+  claim if succeeds and event is :started(start) {
+    @replay.study.trials.get(start.trial) is some(history)
+      and history.running_ticket() == start.ticket
+  }
+
   turn.log.add(@replay.add(event, Clock.now(), @worker))
   turn.log.sync()
   receipts.write(@locks, @replay.lines)

@@ -293,6 +293,13 @@ pub fn Study.other_evaluator(self, command: [Text], digests: Digests) -> Attempt
 }
 
 fn Study.find_counted(self, is_wanted: fn(Attempt) -> Bool) -> Attempt? {
+  claim match result {
+    some(found) => is_wanted(found) and any _, history in @trials { counted(history) == found }
+    none => every _, history in @trials {
+      if counted(history) is some(each) { not is_wanted(each) }
+    }
+  }
+
   for _, history in @trials {
     latest = history.attempts.last() else continue
     if history.status() is :running | :scored and is_wanted(latest) { return latest }
