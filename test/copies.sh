@@ -1,0 +1,66 @@
+#!/bin/sh
+# Carries on with a study that was copied during a trial, and with one from an earlier version.
+set -eu
+
+# Expects a command to exit with 1, print nothing, and name the option $1.
+needs() {
+  option=$1
+  shift
+  status=0
+  "$PROGRAM" "$@" > out 2> log || status=$?
+  [ $status = 1 ]
+  [ ! -s out ]
+  grep -q -e "$option" log
+}
+
+printf 'a 1\nb 2\nc 3\n' > settings
+cat > ev.sh <<'END'
+if [ "$HALVING_SETTING" = b ] && [ ! -e copy ]; then cp -r s copy; fi
+echo "0.$HALVING_PARAMETERS"
+END
+"$PROGRAM" init s settings --samples 10,30 --in-order
+"$PROGRAM" work s -- sh ev.sh 2> log
+
+needs --reclaim work copy -- sh ev.sh
+"$PROGRAM" board copy > board
+diff - board <<'END'
+Higher scores are better. The best 1 in 3 of a level is promoted.
+
+Level 2 (30 samples): 0 scored, 0 untried
+
+Level 1 (10 samples): 2 scored, 0 untried
+RANK  SETTING  SCORE  STATUS                          PARAMETERS
+   1  c          0.3                                  3
+   2  a          0.1                                  1
+   -  b            -  unknown, as locks was replaced  2
+END
+
+echo 'echo "0.$HALVING_PARAMETERS"' > ev.sh
+needs --equivalent work --reclaim copy -- sh ev.sh
+"$PROGRAM" work --reclaim --equivalent copy -- sh ev.sh 2> log
+cat > finished <<'END'
+Higher scores are better. The best 1 in 3 of a level is promoted.
+
+Level 2 (30 samples): 1 scored, 0 untried
+RANK  SETTING  SCORE  STATUS  PARAMETERS
+   1  c          0.3          3
+
+Level 1 (10 samples): 3 scored, 0 untried
+RANK  SETTING  SCORE  STATUS                   PARAMETERS
+   1  c          0.3  promoted at rank 1 of 3  3
+   2  b          0.2                           2
+   3  a          0.1                           1
+END
+"$PROGRAM" board copy | diff finished -
+
+# Its attempts name no files and no locks, so b is retried, and the script is taken to be the same.
+mkdir old
+echo 'c3e8863a 00000000000000000004' > old/locks
+cat > old/journal <<'END'
+96cb45ce {"stamp":{"number":1,"at":"2027-01-07T09:00:01.000001Z","worker":"lab:10"},"plan":{"rule":{"one_in":3,"lower_is_better":false},"samples":[10,30],"settings":{"a":"1","b":"2","c":"3"}}}
+6eeb55d2 {"stamp":{"number":2,"at":"2027-01-07T09:00:02.000001Z","worker":"lab:11"},"event":{"started":{"trial":{"setting":"a","level":1},"ticket":101,"evaluator":["sh","ev.sh"]}}}
+fb54fa40 {"stamp":{"number":3,"at":"2027-01-07T09:00:03.000001Z","worker":"lab:11"},"event":{"ended":{"trial":{"setting":"a","level":1},"ticket":101,"outcome":{"scored":0.1}}}}
+b1fdc867 {"stamp":{"number":4,"at":"2027-01-07T09:00:04.000001Z","worker":"lab:11"},"event":{"started":{"trial":{"setting":"b","level":1},"ticket":102,"evaluator":["sh","ev.sh"]}}}
+END
+"$PROGRAM" work old -- sh ev.sh 2> log
+"$PROGRAM" board old | diff finished -
