@@ -1,12 +1,6 @@
 # Notes
 
 ## Open questions about the spec
-- **Who supplies the evaluator?** Each worker names it on its own command line. If the shared folder
-  named it, anyone who can write there could run code as everybody else.
-- **How do ties rank?** The score that was recorded first ranks higher. So a level full of equal
-  scores promotes its usual fraction, and not all or none.
-- **What if the evaluator itself fails or hangs?** That's no score either, since the fault may be
-  the machine's. The trial stays open for other workers.
 - **What if an evaluator's file is edited during a trial?** That trial's score is kept, as from the
   files that it began with, and the worker is then refused. A program that reads the file late, as
   `sh` may, could have run the new text. Dropping the score would close that gap in rule 8, but
@@ -14,8 +8,6 @@
 - **Does an old attempt let in every version of a script?** No, as that would break rule 8. One that
   was recorded without its files matches by words alone, but only until an attempt with those words
   and its files is running or has scored. From then on, the files have to match too.
-- **What if the evaluator is stopped well before its worker?** If it prints a partial score and
-  exits with 0, that's recorded. Only the evaluator can tell, so README.md asks it not to.
 
 ## Rules that must always hold
 1. A setting is promoted from a level at most once.
@@ -31,6 +23,14 @@
    passed `--equivalent`.
 
 ## Other rules
+- Each worker names its evaluator on its own command line. If the shared folder named it, anyone who
+  can write there could run code as everybody else.
+- In a tie, the score that was recorded first ranks higher. So a level full of equal scores promotes
+  its usual fraction, and not all or none.
+- An evaluator that fails or hangs gives no score, since the fault may be the machine's. The trial
+  stays open for other workers.
+- An evaluator that exits with 0 well before its worker is stopped is believed, even if a signal cut
+  it short.
 - The top fraction rounds down, so a level promotes nobody until it has `--one-in` results. `init`
   warns if there are too few settings to be sure of reaching the last level.
 - A promotion isn't taken back when better results arrive, so a level may promote more than its
