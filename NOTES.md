@@ -46,9 +46,9 @@
 - At SIGINT, SIGTERM, SIGHUP or a timeout, the evaluator gets SIGTERM, and SIGKILL 3 s later.
 - A worker that's stopped just after its evaluator ends records an interruption, since the same
   signal may have cut the evaluator short. It waits a tenth of the run for that, from 25 ms to 1 s.
-- An attempt that fails while its worker's log is a closed pipe or socket counts as interrupted,
-  and that worker stops with 1. One whose evaluator succeeds carries on. To find that out, a failure
-  is logged before it's recorded, so a log that's stalled holds up that trial's retry.
+- A worker whose log is a closed pipe carries on for as long as its evaluator succeeds. A closed
+  socket counts as a closed pipe. To find out, a failure is logged before it's recorded, so a log
+  that's stalled holds up that trial's retry.
 - A worker that was suspended as its `--timeout` passed takes a quarter of a second to catch up. If
   the evaluator is still running then, it fails, even if it was held up by its unread output. If it
   has ended with a score, the worker can't tell when, so the trial counts as interrupted.

@@ -33,6 +33,9 @@ The evaluator gets `HALVING_SETTING`, `HALVING_PARAMETERS`, `HALVING_LEVEL` (fro
 with 0. Anything else is a failure, which is never a score. Other workers retry a failed trial, and
 so does any that you start later. An evaluator that's cut short by a signal mustn't exit with 0.
 
+The evaluator shares its worker's standard error. If it fails while that's a closed pipe, as after
+`2>&1 | head`, the trial only counts as interrupted, and the worker exits with 1.
+
 An evaluator is known by its command's words, and by the contents of the files that the first two
 name, as paths from the worker's folder (`./ev`, `python3 ev.py`). A word that names no readable
 regular file of at most 100 MB is compared only as a word. Before every trial, a worker is refused
@@ -52,15 +55,19 @@ during a trial is noticed only before the next one.
   frees the lock, and the next worker to look retries the trial. There are no leases to expire.
 
 If an attempt began under another `locks` than the folder now has, as when that was replaced or the
-study was copied, nobody can tell whether it's alive. `board` and `why` show it as `unknown, as locks
-was replaced`. Other workers leave it alone, and its own can still record its outcome. A worker that
-has nothing else to run or wait for names those trials, and exits with 1. Once you know that their
-workers are gone, run `work --reclaim`, which counts the attempts that are unknown when it starts as
-interrupted. Renaming the folder within its file system, or restarting the machine, needs no option.
+study was copied, nobody can tell whether it's alive. `board` and `why` show it as `unknown, as
+locks was replaced`. Other workers leave it alone, and its own can still record its outcome. A
+worker that has nothing else to run or wait for names those trials, and exits with 1. Once you know
+that their workers are gone, run `work --reclaim`, which counts the attempts that are unknown when
+it starts as interrupted. Renaming the folder within its file system, or restarting the machine,
+needs no option.
 
 The one line in `locks` is a receipt, which counts the journal's saved lines. It tells a write that
 a crash tore, which is removed, from damage to saved records, which stops every command. To go on
 after damage, restore the journal, or delete its lines from the damaged one to the end.
+
+A study that an earlier version began opens and goes on. But upgrade all of its workers together,
+since an earlier version takes this one's records for damage, and stops. Don't delete those lines.
 
 To kill a worker, leave its child `stet-exec` alone, since that's what kills the evaluator's own
 children. Otherwise they may run on, and the trial waits for any that still have its lock.
@@ -88,14 +95,21 @@ have workers of different users.
 **A worker's choices** are proved for the study as it has read it, and the answers that the system
 gives it.
 - It takes trials in the order that NOTES.md gives, and the study accepts each promotion it picks.
-- It gives up another's attempt only if it found that one's lock free, and records no score or
-  failure for it. It waits only if every running attempt's lock was found held.
+- It gives up another's attempt only if it found that one's lock free and the attempt isn't unknown,
+  or if it was given `--reclaim` and the attempt was unknown both at its start and in its first
+  turn. It records no score or failure for it. It waits only if some attempt's lock was found held,
+  and every other running one is held too, or unknown. Telling which are unknown is only tested.
+- Without `--equivalent`, it starts a trial only if its words and its files' digests match an
+  attempt that has scored or is running, or there's none, or those with its words are all from a
+  version that kept no digests. It records its own with the start. Working them out is only tested.
 - It waits or finishes only if no trial is untried or interrupted, and no promotion is due. If it
   finishes with no trial failed, every setting has a score, and each level's top fraction has one at
   the next.
 - It runs the evaluator with the trial's own setting, parameters, level and sample size. The score
   that it records for that trial is the number on the last line of the output that isn't blank, and
   there's one only if the evaluator exited with 0 and its output was complete.
+- It records a failure only if its check of the log didn't find that closed. If it did, the worker
+  records an interruption and stops. The check itself is only tested.
 - Each line that it appends holds an event that the rules have just accepted, and is synced before
   the next. Its only other change to the journal is to cut it where its reading stopped, and reading
   leaves one line at most, which is incomplete or has a wrong checksum. It never cuts off a line
@@ -119,8 +133,9 @@ receipt behind until a worker's next turn, and damage to lines that it doesn't c
 **Only tested:** what those proofs leave to the system, how the command line and the settings file
 become a plan, how text is read as a number, reading a whole journal or its receipt back, timeouts
 and signals, and the reports' wording, layout and other lines. The tests simulate races, kills,
-power cuts and failing disks, and compare whole studies and their reports with a plain model.
-test/kills.py also kills real workers at random, and audits the journal with code of its own.
+suspensions, power cuts and failing disks, and compare whole studies and their reports with a plain
+model. The scripts in test/ copy real studies and close real logs. test/kills.py also kills real
+workers at random, and audits the journal with code of its own.
 
 With eight workers and an evaluator that does nothing, 1,000 settings took 6 seconds on four cores,
-and 10,000 took 56.
+and 10,000 took 59.
