@@ -839,6 +839,51 @@ test "reclaim gives up the attempts that are unknown when it starts, and no othe
   })
 }
 
+// Someone else has the journal for two seconds, and `meanwhile` happens halfway through.
+fn hold_journal(first: fn(), meanwhile: fn()) {
+  scenarios.main_host().run_function(() => {
+    _lock = io.lock("study/journal")
+    first()
+    wait(1s)
+    meanwhile()
+    wait(1s)
+  })
+}
+
+test "reclaim spares an attempt that became unknown while it waited for the journal"
+    with scenarios {
+  with_study(() => {
+    exec.Exec.register("slow", exec.Script { steps: [:sleep(24h)] })
+    _ = start_command("work study slow")
+    wait(1s)
+    hold_journal(
+      () => { _ = start_command("{work_line} --reclaim --equivalent") },
+      () => replace_locks(),
+    )
+    wait(5m)
+    expect outcomes("a") == [none] and outcomes("b") == [some(:scored(-6.0))]
+  })
+}
+
+test "a script that's edited while its worker waits for the journal isn't run" with scenarios {
+  with_study(() => {
+    write_file("ev.py", "print 1")
+    exec.Exec.register("slow", exec.Script { steps: [:sleep(24h)] })
+    busy = start_command("work study slow")
+    wait(1s)
+    idle = start_command("work --equivalent study evaluate ev.py")
+    wait(5m)
+    idle.signal(:kill)
+
+    // This one is idle too, until a's trial is given up.
+    worker = start_command("work study evaluate ev.py")
+    wait(1s)
+    hold_journal(() => busy.signal(:kill), () => write_file("ev.py", "print 2"))
+    expect worker.wait_for_exit(1m) == 1 and worker.stderr() == edited_failure("ev.py").stderr
+    expect outcomes("a") == [some(:interrupted)]
+  })
+}
+
 test "a worker keeps its receipt in the new locks file, and needs none to record a score"
     with scenarios {
   with_study(() => {

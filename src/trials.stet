@@ -144,6 +144,12 @@ pub fn History.end(edit self, ticket: Ticket, outcome: Outcome) -> Bool {
   true
 }
 
+test "a file's time of birth counts only where both machines know it" {
+  locks = LocksId { inode: 1, born: 5 }
+  expect locks.differs_from(each(LocksId { inode: 2, born: 5 }, LocksId { inode: 1, born: 6 }))
+  expect not locks.differs_from(each(locks, LocksId { inode: 1, born: none }))
+}
+
 test "a trial is retried until it has a score, and a replaced attempt can't give it one" {
   stamp = Stamp { number: 1, at: Moment.epoch(), worker: "ann" }
   attempts = List.filled_by(5, ticket => {
