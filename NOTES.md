@@ -56,8 +56,10 @@
 - A suspended worker keeps its trial. If it's suspended during its turn at the journal, everyone
   waits until it's resumed or killed.
 - `locks` is known by its inode, and its time of birth where the file system keeps one. A snapshot
-  that keeps both passes for the original. An attempt that an earlier version recorded is never
-  unknown, and is retried if its lock is free in whichever `locks` the folder has.
+  that keeps both passes for the original. Where there's no time of birth, so does a new file with
+  the old one's inode, which its file system gives out only once the attempts under it have died.
+- An attempt that an earlier version recorded is never unknown, and is retried if its lock is free
+  in whichever `locks` the folder has.
 - `--reclaim` takes effect even if the worker is then refused for its evaluator. If a reclaimed
   attempt was alive after all, its outcome is discarded.
 - A bad last line in the journal is taken for a torn write, unless the receipt counts it as saved.

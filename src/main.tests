@@ -902,8 +902,14 @@ test "a worker keeps its receipt in the new locks file, and needs none to record
 type Upset = start_worker | kill(which: u8) | replace_locks(is_copy: Bool) | power_cut
 type Upsets = List<Upset> where it.size <= 10
 
-// A worker whose evaluator never ends. `locks` counts the replacements before it began its trial.
+// A worker whose evaluator never ends. `locks` is the inode of the file that its trial began under.
 data Runner { process: scenarios.HostProcess, locks: Int }
+
+// A simulated disk keeps no time of birth, so a file that gets an old one's inode can't be told
+// from it. test/locks.sh tries that on a real disk.
+fn locks_inode() -> Int {
+  scenarios.main_host().run_function(() => io.stat("study/locks"))?.inode else panic("it's missing")
+}
 
 test "a trial is started again just if its worker is dead and its locks file is still there" (
   upsets: Upsets,
@@ -916,7 +922,7 @@ test "a trial is started again just if its worker is dead and its locks file is 
     exec.Exec.register("slow", exec.Script { steps: [:sleep(24h)] })
 
     // `latest` has each begun setting's last runner, unless that was given up.
-    var latest = List<Runner?>(), attempts = List.filled(10, 0), locks = 0
+    var latest = List<Runner?>(), attempts = List.filled(10, 0), locks = locks_inode()
     for upset in upsets {
       match upset {
         :start_worker => {
@@ -937,7 +943,14 @@ test "a trial is started again just if its worker is dead and its locks file is 
         :replace_locks(is_copy) => {
           replace_locks(if is_copy { read_file("study/locks") else "" } else { "" })
           scenarios.main_host().run_function(() => io.sync_all(["study/locks", "study"]))
-          locks += 1
+          locks = locks_inode()
+
+          // An inode is used again only once every attempt under it has died.
+          for runner in latest {
+            if runner is some(had) and had.locks == locks {
+              expect had.process.exit_code() is not none
+            }
+          }
         }
         :power_cut => scenarios.power_loss()
       }
