@@ -2,9 +2,9 @@
 
 ## Open questions about the spec
 - **What if an evaluator's file is edited during a trial?** That trial's score is kept, as from the
-  files that it began with, and the worker is then refused. A program that reads the file late, as
-  `sh` may, could have run the new text. Dropping the score would close that gap in rule 8, but
-  would throw away sound runs of programs that read it first, such as Python.
+  files that it began with, and the worker is then refused. The new text could have run, if the edit
+  came as the program was starting, or it reads the file late, as `sh` may. Dropping the score would
+  close that gap in rule 8, but would throw away sound runs of programs that read it first.
 - **Does an old attempt let in every version of a script?** No, as that would break rule 8. One that
   was recorded without its files matches by words alone, but only until an attempt with those words
   and its files is running or has scored. From then on, the files have to match too.

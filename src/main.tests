@@ -586,12 +586,27 @@ test "whenever its script is edited, a worker starts no further trial" (after_ms
     worker = start_command("work study evaluate ev.py")
     while exec.Exec.calls.is_empty() { wait(1ms) }
     wait(Duration.from_ms(after_ms))
-    begun = exec.Exec.calls.size
+    begun = worker.stderr().count(": started\n")
     write_file("ev.py", "print 2")
 
     expect worker.wait_for_exit(1m) == 1
     expect worker.stderr().ends_with(edited_failure("ev.py").stderr)
     expect exec.Exec.calls.size == begun
+  })
+}
+
+test "a script that's edited while its trial's start is being saved isn't run" with scenarios {
+  with_study(() => {
+    write_file("ev.py", "print 1")
+    scenarios.set_disk_fault(:slow(1s))
+    worker = start_command("work study evaluate ev.py")
+    while outcomes("a").is_empty() { wait(100ms) }
+    write_file("ev.py", "print 2")
+
+    expect worker.wait_for_exit(1m) == 1 and exec.Exec.calls.is_empty()
+    expect worker.stderr().ends_with(edited_failure("ev.py").stderr)
+    expect run_command("work study evaluate ev.py").exit_code == 0
+    expect outcomes("a") == [some(:interrupted), some(:scored(-9.0))]
   })
 }
 

@@ -53,7 +53,11 @@ fn run_trials(folder: Path, evaluator: Evaluator, reclaims: Bool) {
     next = claim_trial(edit journal, edit turn, worker, evaluator, digester.current())
     end_turn(edit journal, turn)
     match next {
-      :claimed(trial, hold) => attempt(edit journal, evaluator, trial, hold)
+      :claimed(trial, hold) => {
+        // Saving and logging the start may have taken long enough for someone to edit a file.
+        check_evaluator(journal.study(), evaluator, digester.current())
+        attempt(edit journal, evaluator, trial, hold)
+      }
       :wait => _ = tasks.sleep(poll_interval)
       :stuck(unknown) => {
         for end in unknown {
