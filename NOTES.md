@@ -1,26 +1,30 @@
 # Notes
 
 ## Open questions about the spec
-- **What if an evaluator's file is edited during a trial?** That trial's score is kept, as from the
-  files that it began with, and the worker is then refused. The new text could have run, if the edit
-  came as the program was starting, or it reads the file late, as `sh` may. Dropping the score would
-  close that gap in rule 8, but would throw away sound runs of programs that read it first.
-- **Does an old attempt let in every version of a script?** No, as that would break rule 8. One that
-  was recorded without its files matches by words alone, but only until an attempt with those words
-  and its files is running or has scored. From then on, the files have to match too.
+- **Does an attempt have to carry on if its setting is restored before its worker notices?** The
+  ticket says that it may, which is taken as a choice. Here it never does: it's stopped, counts as
+  interrupted and is retried. A worker that was suspended can't tell whether its run ended during
+  the withdrawal. And another evaluator may have been let in meanwhile, so that a score would
+  break rule 8.
 
 ## Rules that must always hold
 1. A setting is promoted from a level at most once.
 2. A setting is promoted only if it ranked in the top fraction of the results then recorded.
 3. Scores from different levels are never compared.
 4. A killed worker's trial never counts as a score. It's retried with no help, so long as `locks`
-   wasn't replaced.
+   wasn't replaced and its setting isn't withdrawn.
 5. No trial is started again while its attempt may be alive, unless someone passed `--reclaim`. None
    is scored twice.
 6. A recorded score or promotion is never changed or lost, so its evidence can always be shown.
-7. Workers don't finish while a setting is untried, or has earned a promotion that it hasn't had.
-8. Scores from evaluators whose words or compared files differ never share a study, unless someone
-   passed `--equivalent`.
+7. Workers don't finish while a setting is untried, or has earned a promotion that it hasn't had,
+   unless it's withdrawn.
+8. Scores never share a study if their evaluators differ in their words, or in the compared files
+   that their trials began with, unless someone passed `--equivalent`.
+9. While a setting is withdrawn, it gets no new attempt, score or promotion.
+10. No amendment changes a recorded score or promotion, the standings behind it, a setting's
+    parameters or a level's sample size.
+11. An amendment happens whole or not at all, even if it's killed or races with workers or another
+    amendment. Once its command succeeds, it's saved.
 
 ## Other rules
 - Each worker names its evaluator on its own command line. If the shared folder named it, anyone who
@@ -41,6 +45,10 @@
   started. Interruptions don't count, and have no limit.
 - Evaluators differ if a word names a file that's compared for one of them, and none for the other.
   100 MB is 100,000,000 bytes. If the disk fails as a file is read, the worker stops.
+- If an evaluator's file is edited during a trial, that trial's score is kept, and the worker is
+  then refused. That's so even if the new text ran, as it may under `sh`.
+- An attempt that was recorded without its files matches by words alone, but only until an attempt
+  with those words and its files is running or has scored. From then on, the files have to match.
 - An evaluator that can't be started stops its worker, and the trial counts as interrupted.
 - An evaluator fails if it leaves a process running for over a second, and that process is killed.
 - At SIGINT, SIGTERM, SIGHUP or a timeout, the evaluator gets SIGTERM, and SIGKILL 3 s later.
@@ -68,4 +76,17 @@
 - If the journal has fewer whole lines than were saved, as after a restore, commands warn of that
   until a worker has carried on from there.
 - `init` refuses a folder in which some other file is named `journal` or `locks`, unless it's empty.
-- A study's plan can't change. To add settings or levels, create another study.
+- Added settings are tried after those already untried. A restored one has its old place in that
+  order, and its old failures.
+- `add` compares parameters as text, without the space around them. If it finds nothing new, it
+  records nothing.
+- `extend` counts withdrawn settings too, when it decides whether to warn of too few.
+- A withdrawn setting's trials never make another worker wait, or any worker exit with 1. But its
+  scores still count, so by rule 8 they still keep out an evaluator that differs from theirs.
+- An attempt whose setting was withdrawn keeps out no other evaluator, since it can't score. By rule
+  5, a restored trial still waits for that attempt to end, or to be reclaimed.
+- If a setting is withdrawn after its evaluator ends, but before the outcome is recorded, that's an
+  interruption too. So the log may show a failure, and then the interruption that replaces it.
+- A name that's given twice to `withdraw` or `restore` counts once. Withdrawing a setting again
+  doesn't change its reason.
+- Whoever amends a study is named as a worker is, by host and process id.
