@@ -1,7 +1,7 @@
 // Builds studies for the tests of other modules.
 import ./levels { Rule }
 import ./plans { Plan, Samples, parse_settings }
-import ./studies { End, Promotion, Start, Study }
+import ./studies { Amendment, End, Promotion, Start, Study }
 import ./trials { Outcome, Stamp, Trial }
 
 pub fn stamp(worker: Str = "ann", number: Int = 1) -> Stamp {
@@ -34,4 +34,8 @@ pub fn promote(edit study: Study, from: Trial, by: Stamp = stamp()) {
   level = study.levels[from.level - 1]
   standing = level.standing(level.find(from.setting) else panic("it has no score"))
   study.apply(:promoted(Promotion { from, standing }), by)
+}
+
+pub fn amend(edit study: Study, amendment: Amendment, by: Stamp = stamp()) {
+  study.apply(:amended(amendment), by)
 }

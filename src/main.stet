@@ -4,6 +4,7 @@ import error
 import exec
 import io
 import sockets
+import ./amendments
 import ./board
 import ./evaluators { Evaluator }
 import ./evidence
@@ -59,6 +60,7 @@ type Halving =
   | work(study: cli.File, evaluator: Text, args: List<Text>, Work)  // run trials to the end
   | board(study: cli.File)  // print the leaderboard
   | why(study: cli.File, setting: Text)  // print the evidence for a setting
+  | add(study: cli.File, settings: cli.File, Add)  // add settings to a study
 
 data Init {
   samples: Text,          // each level's sample size, as in 100,300,900
@@ -73,6 +75,10 @@ data Work {
   reclaim: Bool,      // the workers of the attempts that are now unknown are gone
 }
 
+data Add {
+  in_order: Bool,  // try the new settings in the file's order, and not shuffled
+}
+
 type Timeout = Duration where it > 0s, "has to be positive"
 
 Halving is cli.Cli
@@ -84,11 +90,7 @@ fn init(folder: Path, settings_file: Path, options: Init) -> u8 {
     return cli.report(cli.invalid("halving", problem))
   }
 
-  listing = io.read_text(settings_file)
-  settings = plans.parse_settings(listing) catch e {
-    fail error.other("{settings_file.display()}: {e}")
-  }
-
+  settings = read_settings(settings_file)
   rule = Rule { one_in: options.one_in, lower_is_better: options.lower_is_better }
   plan = Plan {
     rule,
@@ -102,6 +104,17 @@ fn init(folder: Path, settings_file: Path, options: Init) -> u8 {
   }
 
   0
+}
+
+fn read_settings(file: Path) -> Map<Text, Text> {
+  listing = io.read_text(file)
+  plans.parse_settings(listing) catch e { fail error.other("{file.display()}: {e}") }
+}
+
+fn add_settings(folder: Path, settings_file: Path, options: Add) -> u8 {
+  listed = read_settings(settings_file)
+  added = amendments.add(folder, listed, options.in_order)
+  print("Added {added}, skipped {listed.size - added}.\n")
 }
 
 fn work(folder: Path, program: Str, arguments: [Text], options: Work) -> u8 {
@@ -143,6 +156,7 @@ fn main() -> u8 {
     :work(study, evaluator, args, options) => work(study.path(), evaluator, args, options)
     :board(study) => print(leaderboard(study.path()))
     :why(study, setting) => print(explain(study.path(), setting))
+    :add(study, settings, options) => add_settings(study.path(), settings.path(), options)
   } catch e {
     io.report(1, "halving: {e}")
   }

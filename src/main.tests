@@ -1004,7 +1004,56 @@ test "the help describes each command" with scenarios {
       ("work", "run trials"),
       ("board", "print the leaderboard"),
       ("why", "print the evidence"),
+      ("add", "add settings"),
     )
     expect run_command("{command} --help").stdout.contains(purpose)
+  })
+}
+
+// Lists the settings whose first trials a worker's log shows starting.
+fn first_tries(log: Str) -> Text {
+  log.lines().filter_map(line => line.strip_suffix(" at level 1: started")).join(" ")
+}
+
+test "a running worker tries added settings after the untried ones, and ranks them together"
+    with scenarios {
+  with_study(() => {
+    worker = start_command(work_line)
+    wait(1s)
+    write_file("more", "# grown\nf 0\n b\t4 \ne 9\n")
+    expect run_command("add study more --in-order")
+      == CommandResult { stdout: "Added 2, skipped 1.\n" }
+
+    expect worker.wait_for_exit(5m) == 0 and first_tries(worker.stderr()) == "a b c d f e"
+    expect scores() == ["e=-1 b=-6 c=-7 d=-8 a=-9 f=-10", "e=-11 b=-16 c=-17", "e=-31 b=-36"]
+  })
+}
+
+test "added settings are shuffled among themselves, as init would shuffle them" with scenarios {
+  with_study(() => {
+    sweep = List.filled_by(10, i => "s{i} {i}\n").join("")
+    write_file("sweep", sweep)
+    write_file("grown", "a 1\nb 4\n{sweep}")
+    expect run_command("add study grown").stdout == "Added 10, skipped 2.\n"
+
+    shuffled = plans.shuffled(plans.parse_settings(sweep)).keys()
+    expect not shuffled.is_sorted()
+    expect first_tries(run_command(quick_line).stderr) == "a b c d {shuffled.join(" ")}"
+  })
+}
+
+test "a file that's refused, or has nothing new, leaves the journal as it was" with scenarios {
+  with_study(() => {
+    journal = saved_journal()
+    (listing, expected) = each(
+      ("a 1\nd 2\n", CommandResult { stdout: "Added 0, skipped 2.\n" }),
+      ("e 5\nb 5\n", failure("the study already has a setting named b, with other parameters")),
+      ("e 5\nb\n", failure("the study already has a setting named b, with other parameters")),
+      ("e 5\ne 5\n", failure(`"more": line 2: there's already a setting named e`)),
+      ("# none\n", failure(`"more": there are no settings in it`)),
+    )
+    write_file("more", listing)
+    expect run_command("add study more") == expected and saved_journal() == journal
+    expect run_command("add . settings") == failure(`"." has no study in it`)
   })
 }

@@ -1,4 +1,4 @@
-// What a study compares, and how. It's fixed when the study is created.
+// What a study compares, and how. It can grow, but what it has never changes.
 import json { Json }
 import random
 import ./levels { Rule }
@@ -8,6 +8,12 @@ pub type Samples = List<Int> where is_rising(it), "has to be positive and rising
 
 // `settings` has each setting's parameters by its name, in the order in which they're tried.
 pub data Plan is Json { rule: Rule, samples: Samples, settings: Map<Text, Text> }
+
+pub spec fn keeps_plan(was: Plan, now: Plan) -> Bool {
+  now.rule == was.rule
+    and (every i, size in was.samples { now.samples.get(i) == size })
+    and every setting, parameters in was.settings { now.settings.get(setting) == parameters }
+}
 
 pub type BadSettings = empty | repeated(line: Int, name: Text) | unprintable(line: Int)
 

@@ -1,7 +1,7 @@
 // The state of a study, and the only events that can change it.
 import json { Json }
 import ./levels { Level, Score, Standing, is_due, keeps_record, rank_of }
-import ./plans { Plan }
+import ./plans { Plan, keeps_plan }
 import ./trials {
   Attempt, Digests, History, LocksId, Outcome, Stamp, Ticket, Trial, has_ended, has_started,
   keeps_attempts,
@@ -20,7 +20,10 @@ pub data Start {
 
 pub data End { trial: Trial, ticket: Ticket, outcome: Outcome }
 
-pub type Event = promoted(Promotion) | started(Start) | ended(End)
+// Settings are added in the order in which they're to be tried.
+pub type Amendment = added(settings: Map<Text, Text>)
+
+pub type Event = promoted(Promotion) | started(Start) | ended(End) | amended(Amendment)
 pub Event is Json
 
 pub Event is Shown {
@@ -30,6 +33,7 @@ pub Event is Shown {
         "{from}: promoted at rank {standing.rank} of {standing.among}"
       :started(start) => "{start.trial}: started"
       :ended(end) => "{end.trial}: {end.outcome}"
+      :amended(_) => "the study was amended"
     }
   }
 }
@@ -40,6 +44,7 @@ pub table Refusal | message: LogLine {
   not_due         | "the promotion wasn't due"
   not_open        | "the trial is running or has its score"
   not_running     | "that attempt isn't running"
+  not_new         | "the study already has that setting"
 }
 
 pub Refusal is Shown {
@@ -116,14 +121,15 @@ pub fn Study.apply(edit self, event: Event, stamp: Stamp) {
   claim never panics
   claim succeeds == accepts(old self, event)
   claim if fails { identical(self, old self) }
-  claim identical(@plan, old @plan)
+  claim keeps_plan(old @plan, @plan)
+  claim event is :amended(_) or identical(@plan, old @plan)
   claim every i, level in old @levels { keeps_record(level, @levels[i]) }
 
-  // A level is changed only by its own scores and promotions. So a failure or an interruption
-  // changes none.
+  // A level is changed only by its own scores and promotions. So a failure, an interruption or an
+  // amendment changes none.
   claim every i, level in old @levels { concerns(event, i + 1) or identical(@levels[i], level) }
 
-  // An event changes one trial at most. Even that one loses no attempt, and no outcome.
+  // An event changes one trial at most, or opens new ones. None loses an attempt or an outcome.
   claim every trial: Trial {
     is_subject(event, trial) or identical(@trials.get(trial), (old @trials).get(trial))
   }
@@ -185,6 +191,15 @@ pub fn Study.apply(edit self, event: Event, stamp: Stamp) {
     succeeds and @trials.get(trial) is some(now) and now.status() is :interrupted
   }
 
+  // An added setting has its parameters, and is untried.
+  claim if succeeds and event is :amended(:added(settings)) {
+    every setting, parameters in settings {
+      @plan.settings.get(setting) == parameters
+        and @trials.get(Trial { setting, level: 1 }) is some(opened)
+        and opened.status() is :untried
+    }
+  }
+
   match event {
     :promoted(promotion) => @promote(promotion, stamp)
     :started(Start { trial, ticket, evaluator, digests, locks }) => {
@@ -193,6 +208,7 @@ pub fn Study.apply(edit self, event: Event, stamp: Stamp) {
       if not history.start(attempt) { fail Refusal.not_open }
     }
     :ended(end) => @end(end)
+    :amended(amendment) => @amend(amendment, stamp)
   }
 }
 
@@ -205,6 +221,9 @@ pub spec fn accepts(study: Study, event: Event) -> Bool {
       and history.status() is :untried | :interrupted | :failed
     :ended(end) =>
       study.trials.get(end.trial) is some(history) and history.running_ticket() == end.ticket
+    :amended(:added(settings)) => every setting, _ in settings {
+      not study.plan.settings.has(setting)
+    }
   }
 }
 
@@ -217,20 +236,21 @@ spec fn is_earned(level: Level, setting: Str, standing: Standing) -> Bool {
   }
 }
 
-// The trial that an accepted event opens, starts or ends.
+// Whether an accepted event opens, starts or ends this trial.
 spec fn is_subject(event: Event, trial: Trial) -> Bool {
   match event {
     :promoted(Promotion { from, .. }) =>
       trial.setting == from.setting and trial.level == from.level + 1
     :started(start) => trial == start.trial
     :ended(end) => trial == end.trial
+    :amended(:added(settings)) => settings.has(trial.setting) and trial.level == 1
   }
 }
 
 spec fn concerns(event: Event, level: Int) -> Bool {
   match event {
     :promoted(promotion) => promotion.from.level == level
-    :started(_) => false
+    :started(_) | :amended(_) => false
     :ended(end) => end.outcome is :scored(_) and end.trial.level == level
   }
 }
@@ -252,6 +272,20 @@ fn Study.end(edit self, end: End) {
   if end.outcome is :scored(score) {
     is_new = @levels[end.trial.level - 1].record(end.trial.setting, score)
     if not is_new { panic("a running trial has no score") }
+  }
+}
+
+fn Study.amend(edit self, amendment: Amendment, stamp: Stamp) {
+  match amendment {
+    :added(settings) => @add(settings, stamp)
+  }
+}
+
+fn Study.add(edit self, settings: Map<Text, Text>, stamp: Stamp) {
+  if settings.any((setting, _) => @plan.settings.has(setting)) { fail Refusal.not_new }
+  for setting, parameters in settings {
+    @plan.settings[setting] = parameters
+    @trials[Trial { setting, level: 1 }] = History.new(stamp)
   }
 }
 

@@ -1,4 +1,4 @@
-import ./helpers { run, stamp, start, study_of, trial }
+import ./helpers { amend, run, stamp, start, study_of, trial }
 
 fn Study.try_promotion(edit self, from: Trial, rank: Int, among: Int) {
   @apply(:promoted(Promotion { from, standing: Standing { rank, among } }), stamp())
@@ -47,4 +47,10 @@ test "an event for a level or a setting that doesn't exist is refused" {
   unknown = each(trial("z"), trial("a", 0), trial("a", 3), trial("a", Int.min_value()))
   expect start(edit study, unknown) fails Refusal.no_such_trial
   expect study.try_promotion(unknown, 1, 2) fails Refusal.no_such_trial
+}
+
+test "an addition that names one of the study's settings adds nothing" {
+  var study = study_of("a b")
+  expect amend(edit study, :added(Map.of_pairs([("c", ""), ("a", "1")]))) fails Refusal.not_new
+  expect study.plan == study_of("a b").plan and study.trials.size == 2
 }

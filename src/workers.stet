@@ -115,6 +115,7 @@ fn claim_trial(
         last schedule.next_step returned :promote(chosen) and chosen == promotion
       :started(start) => last schedule.next_step returned :run(chosen) and chosen == start.trial
       :ended(_) => true
+      :amended(_) => false
     }
   }
 

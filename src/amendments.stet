@@ -1,0 +1,48 @@
+// The commands that amend a study. Each decides and records in one turn at the journal, as a worker
+// does, and adds one line at most. So it happens whole or not at all.
+import error
+import ./journals { Journal }
+import ./plans
+import ./studies { Amendment, Study }
+
+// Returns how many of the listed settings were new.
+pub fn add(folder: Path, listed: Map<Text, Text>, in_order: Bool) -> Int {
+  var count = 0
+  amend(folder, study => {
+    added = new_settings(study, listed)
+    count = added.size
+    if added.is_empty() { return none }
+    :added(if in_order { added } else { plans.shuffled(added) })
+  })
+
+  count
+}
+
+fn new_settings(study: Study, listed: Map<Text, Text>) -> Map<Text, Text> {
+  // A file is refused exactly if it gives other parameters to one of the study's settings.
+  claim fails == any name, parameters in listed {
+    study.plan.settings.get(name) is some(had) and had != parameters
+  }
+
+  claim if succeeds {
+    every name: Text {
+      result.get(name) == if study.plan.settings.has(name) { none } else { listed.get(name) }
+    }
+  }
+
+  for name, parameters in listed {
+    if study.plan.settings.get(name) is some(had) and had != parameters {
+      fail error.other("the study already has a setting named {name}, with other parameters")
+    }
+  }
+
+  listed.filter((name, _) => not study.plan.settings.has(name))
+}
+
+// `decide` returns none if there's nothing to record. The turn has then synced what it went by.
+fn amend<E>(folder: Path, decide: fn(Study) -> Amendment? fails E) {
+  var journal = Journal.open(folder, journals.own_name())
+  var turn = journal.begin_turn()
+  if decide(journal.study()) is some(amendment) { journal.record(edit turn, :amended(amendment)) }
+  _ = journal.end_turn(turn)
+}
