@@ -2,13 +2,13 @@
 // does, and adds one line at most. So it happens whole or not at all.
 import error
 import ./journals { Journal }
-import ./plans
+import ./plans { Plan, Samples }
 import ./studies { Amendment, Study }
 
 // Returns how many of the listed settings were new.
 pub fn add(folder: Path, listed: Map<Text, Text>, in_order: Bool) -> Int {
   var count = 0
-  amend(folder, study => {
+  _ = amend(folder, study => {
     added = new_settings(study, listed)
     count = added.size
     if added.is_empty() { return none }
@@ -39,10 +39,24 @@ fn new_settings(study: Study, listed: Map<Text, Text>) -> Map<Text, Text> {
   listed.filter((name, _) => not study.plan.settings.has(name))
 }
 
+// Returns the plan with its new levels.
+pub fn extend(folder: Path, samples: Samples) -> Plan {
+  amend(folder, study => {
+    largest = study.plan.largest_sample()
+    if samples[0] <= largest {
+      fail error.other("--samples has to start above {largest}, the study's largest size")
+    }
+
+    :extended(samples)
+  })
+}
+
 // `decide` returns none if there's nothing to record. The turn has then synced what it went by.
-fn amend<E>(folder: Path, decide: fn(Study) -> Amendment? fails E) {
+// Either way, this returns the plan as the turn left it.
+fn amend<E>(folder: Path, decide: fn(Study) -> Amendment? fails E) -> Plan {
   var journal = Journal.open(folder, journals.own_name())
   var turn = journal.begin_turn()
   if decide(journal.study()) is some(amendment) { journal.record(edit turn, :amended(amendment)) }
   _ = journal.end_turn(turn)
+  journal.study().plan
 }

@@ -61,6 +61,7 @@ type Halving =
   | board(study: cli.File)  // print the leaderboard
   | why(study: cli.File, setting: Text)  // print the evidence for a setting
   | add(study: cli.File, settings: cli.File, Add)  // add settings to a study
+  | extend(study: cli.File, Extend)  // append levels to a study
 
 data Init {
   samples: Text,          // each level's sample size, as in 100,300,900
@@ -79,17 +80,18 @@ data Add {
   in_order: Bool,  // try the new settings in the file's order, and not shuffled
 }
 
+data Extend {
+  samples: Text,  // each new level's sample size, as in 2700,8100
+}
+
 type Timeout = Duration where it > 0s, "has to be positive"
 
 Halving is cli.Cli
 Init is cli.Cli { samples as "--samples SIZES" }
+Extend is cli.Cli { samples as "--samples SIZES" }
 
 fn init(folder: Path, settings_file: Path, options: Init) -> u8 {
-  samples = plans.parse_samples(options.samples) else {
-    problem: LogLine = "--samples has to be positive and rising, as in 100,300,900"
-    return cli.report(cli.invalid("halving", problem))
-  }
-
+  samples = plans.parse_samples(options.samples) else return report_bad_samples()
   settings = read_settings(settings_file)
   rule = Rule { one_in: options.one_in, lower_is_better: options.lower_is_better }
   plan = Plan {
@@ -99,11 +101,19 @@ fn init(folder: Path, settings_file: Path, options: Init) -> u8 {
   }
 
   journals.create(folder, plan)
-  if plan.reachable_levels() < samples.size {
+  warn_of_few_settings(plan)
+  0
+}
+
+fn report_bad_samples() -> u8 {
+  problem: LogLine = "--samples has to be positive and rising, as in 100,300,900"
+  cli.report(cli.invalid("halving", problem))
+}
+
+fn warn_of_few_settings(plan: Plan) {
+  if plan.reachable_levels() < plan.samples.size {
     Log.line("halving: so few settings may not get beyond level {plan.reachable_levels()}")
   }
-
-  0
 }
 
 fn read_settings(file: Path) -> Map<Text, Text> {
@@ -115,6 +125,12 @@ fn add_settings(folder: Path, settings_file: Path, options: Add) -> u8 {
   listed = read_settings(settings_file)
   added = amendments.add(folder, listed, options.in_order)
   print("Added {added}, skipped {listed.size - added}.\n")
+}
+
+fn extend(folder: Path, options: Extend) -> u8 {
+  samples = plans.parse_samples(options.samples) else return report_bad_samples()
+  warn_of_few_settings(amendments.extend(folder, samples))
+  0
 }
 
 fn work(folder: Path, program: Str, arguments: [Text], options: Work) -> u8 {
@@ -157,6 +173,7 @@ fn main() -> u8 {
     :board(study) => print(leaderboard(study.path()))
     :why(study, setting) => print(explain(study.path(), setting))
     :add(study, settings, options) => add_settings(study.path(), settings.path(), options)
+    :extend(study, options) => extend(study.path(), options)
   } catch e {
     io.report(1, "halving: {e}")
   }

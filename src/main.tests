@@ -1005,6 +1005,7 @@ test "the help describes each command" with scenarios {
       ("board", "print the leaderboard"),
       ("why", "print the evidence"),
       ("add", "add settings"),
+      ("extend", "append levels"),
     )
     expect run_command("{command} --help").stdout.contains(purpose)
   })
@@ -1055,5 +1056,38 @@ test "a file that's refused, or has nothing new, leaves the journal as it was" w
     write_file("more", listing)
     expect run_command("add study more") == expected and saved_journal() == journal
     expect run_command("add . settings") == failure(`"." has no study in it`)
+  })
+}
+
+test "a study that's extended, running or finished, promotes from the scores that it has"
+    with scenarios {
+  with_tool(() => {
+    expect run_command("init study settings --samples 10 --one-in 2 --in-order") == CommandResult {}
+    worker = start_command(work_line)
+    is_finished = worker.wait_for_exit(each(35s, 5m)) == 0
+    expect run_command("extend study --samples 20,40") == CommandResult {}
+
+    if is_finished { expect run_command(work_line).exit_code == 0 }
+    expect worker.wait_for_exit(5m) == 0 and scores() == final_scores
+    expect exec.Exec.calls.count(call => call[0] == "evaluate") == 7
+  })
+}
+
+test "extend refuses sizes that don't go on rising, and warns as init does" with scenarios {
+  with_study(() => {
+    journal = saved_journal()
+    for sizes in ["90,80", "0", "x", "80,", "20,10"] {
+      expect run_command("extend study --samples {sizes}")
+        == run_command("init other settings --samples {sizes}")
+      expect run_command("extend study --samples {sizes}").exit_code == 2
+    }
+
+    expect run_command("extend study --samples {each(30, 40)},80")
+      == failure("--samples has to start above 40, the study's largest size")
+    expect saved_journal() == journal
+
+    expect run_command("extend study --samples 41")
+      == CommandResult { stderr: "halving: so few settings may not get beyond level 3\n" }
+    expect saved_study().plan.samples == [10, 20, 40, 41]
   })
 }

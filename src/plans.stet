@@ -70,6 +70,8 @@ pub fn Plan.parameters(self, setting: Str) -> Str {
   @settings.get(setting) else panic("a trial's setting is in the plan")
 }
 
+pub fn Plan.largest_sample(self) -> Int { @samples[@samples.size - 1] }
+
 // How many levels are sure to be reached, if every trial gets a score.
 pub fn Plan.reachable_levels(self) -> Int {
   var entrants = @settings.size

@@ -1,7 +1,7 @@
 // The state of a study, and the only events that can change it.
 import json { Json }
 import ./levels { Level, Score, Standing, is_due, keeps_record, rank_of }
-import ./plans { Plan, keeps_plan }
+import ./plans { Plan, Samples, keeps_plan }
 import ./trials {
   Attempt, Digests, History, LocksId, Outcome, Stamp, Ticket, Trial, has_ended, has_started,
   keeps_attempts,
@@ -21,7 +21,7 @@ pub data Start {
 pub data End { trial: Trial, ticket: Ticket, outcome: Outcome }
 
 // Settings are added in the order in which they're to be tried.
-pub type Amendment = added(settings: Map<Text, Text>)
+pub type Amendment = added(settings: Map<Text, Text>) | extended(samples: Samples)
 
 pub type Event = promoted(Promotion) | started(Start) | ended(End) | amended(Amendment)
 pub Event is Json
@@ -45,6 +45,7 @@ pub table Refusal | message: LogLine {
   not_open        | "the trial is running or has its score"
   not_running     | "that attempt isn't running"
   not_new         | "the study already has that setting"
+  not_larger      | "a new level needs a larger sample than the last"
 }
 
 pub Refusal is Shown {
@@ -200,6 +201,12 @@ pub fn Study.apply(edit self, event: Event, stamp: Stamp) {
     }
   }
 
+  // Appended levels come last, and have no results yet.
+  claim if succeeds and event is :amended(:extended(samples)) {
+    @plan.samples == old @plan.samples + samples
+      and every i in old @levels.size..@levels.size { @levels[i].results.is_empty() }
+  }
+
   match event {
     :promoted(promotion) => @promote(promotion, stamp)
     :started(Start { trial, ticket, evaluator, digests, locks }) => {
@@ -224,6 +231,7 @@ pub spec fn accepts(study: Study, event: Event) -> Bool {
     :amended(:added(settings)) => every setting, _ in settings {
       not study.plan.settings.has(setting)
     }
+    :amended(:extended(samples)) => every size in study.plan.samples { size < samples[0] }
   }
 }
 
@@ -244,6 +252,7 @@ spec fn is_subject(event: Event, trial: Trial) -> Bool {
     :started(start) => trial == start.trial
     :ended(end) => trial == end.trial
     :amended(:added(settings)) => settings.has(trial.setting) and trial.level == 1
+    :amended(_) => false
   }
 }
 
@@ -278,6 +287,7 @@ fn Study.end(edit self, end: End) {
 fn Study.amend(edit self, amendment: Amendment, stamp: Stamp) {
   match amendment {
     :added(settings) => @add(settings, stamp)
+    :extended(samples) => @extend(samples)
   }
 }
 
@@ -287,6 +297,12 @@ fn Study.add(edit self, settings: Map<Text, Text>, stamp: Stamp) {
     @plan.settings[setting] = parameters
     @trials[Trial { setting, level: 1 }] = History.new(stamp)
   }
+}
+
+fn Study.extend(edit self, samples: Samples) {
+  if samples[0] <= @plan.largest_sample() { fail Refusal.not_larger }
+  @plan.samples = @plan.samples + samples
+  @levels.grow_by(samples.size, Level.new(@plan.rule))
 }
 
 // Returns the ending that each running attempt gets if its worker is gone.

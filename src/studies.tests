@@ -54,3 +54,15 @@ test "an addition that names one of the study's settings adds nothing" {
   expect amend(edit study, :added(Map.of_pairs([("c", ""), ("a", "1")]))) fails Refusal.not_new
   expect study.plan == study_of("a b").plan and study.trials.size == 2
 }
+
+test "an appended level lets the one that was last promote, if its sample is larger" {
+  var study = study_of("a b", [10])
+  run(edit study, trial("a"), :scored(2.0))
+  run(edit study, trial("b"), :scored(1.0))
+  expect amend(edit study, :extended([each(9, 10), 20])) fails Refusal.not_larger
+  expect study.try_promotion(trial("a"), 1, 2) fails Refusal.last_level
+
+  amend(edit study, :extended([11, 20]))
+  study.try_promotion(trial("a"), 1, 2)
+  expect study.plan.samples == [10, 11, 20]
+}
