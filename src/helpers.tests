@@ -39,3 +39,15 @@ pub fn promote(edit study: Study, from: Trial, by: Stamp = stamp()) {
 pub fn amend(edit study: Study, amendment: Amendment, by: Stamp = stamp()) {
   study.apply(:amended(amendment), by)
 }
+
+fn set_of(names: Str) -> Set<Text> {
+  var settings = Set<Text>()
+  for name in names.words() { settings.add(name) }
+  settings
+}
+
+pub fn withdraw(edit study: Study, names: Str) {
+  amend(edit study, :withdrawn(set_of(names), none))
+}
+
+pub fn restore(edit study: Study, names: Str) { amend(edit study, :restored(set_of(names))) }

@@ -151,14 +151,18 @@ pub fn Level.promote(edit self, at: Int, standing: Standing) -> Bool {
   true
 }
 
-// Returns the position of the best result that's due a promotion.
-pub fn Level.next_promotion(self) -> Int? {
-  claim if result is some(at) { 0 <= at < @results.size and is_due(self, at) }
-  claim if result is none {
-    every at in 0..@results.size { not is_due(self, at) }
+// Returns the position of the best result that's due a promotion, and whose setting isn't
+// withdrawn. Those that are keep their ranks, so nobody moves up.
+pub fn Level.next_promotion(self, withdrawn: Set<Text>) -> Int? {
+  claim if result is some(at) {
+    0 <= at < @results.size and is_due(self, at) and not withdrawn.has(@results[at].setting)
   }
 
-  best = try @best_unpromoted()
+  claim if result is none {
+    every at, each in @results { not is_due(self, at) or withdrawn.has(each.setting) }
+  }
+
+  best = try @best_candidate(withdrawn)
 
   // If the best of those that are left isn't due, none of them is.
   prove every at in 0..@results.size {
@@ -168,17 +172,21 @@ pub fn Level.next_promotion(self) -> Int? {
   if @standing(best).rank <= @rule.places(@results.size) { best } else { none }
 }
 
-spec fn is_best_unpromoted(level: Level, best: Int?, among: Int) -> Bool {
+spec fn is_candidate(each: Result, withdrawn: Set<Text>) -> Bool {
+  each.promotion is none and not withdrawn.has(each.setting)
+}
+
+spec fn is_best_candidate(level: Level, withdrawn: Set<Text>, best: Int?, among: Int) -> Bool {
   require 0 <= among <= level.results.size
 
-  at = best else return every i in 0..among { level.results[i].promotion is not none }
-  0 <= at < among and level.results[at].promotion is none and every i in 0..among {
-    i == at or level.results[i].promotion is not none or is_ahead(level, at, i)
+  at = best else return every i in 0..among { not is_candidate(level.results[i], withdrawn) }
+  0 <= at < among and is_candidate(level.results[at], withdrawn) and every i in 0..among {
+    i == at or not is_candidate(level.results[i], withdrawn) or is_ahead(level, at, i)
   }
 }
 
-fn Level.best_unpromoted(self) -> Int? {
-  claim is_best_unpromoted(self, result, @results.size)
+fn Level.best_candidate(self, withdrawn: Set<Text>) -> Int? {
+  claim is_best_candidate(self, withdrawn, result, @results.size)
 
   var best: Int? = none
   for at, candidate in @results {
@@ -187,7 +195,7 @@ fn Level.best_unpromoted(self) -> Int? {
       continue
     }
 
-    best = at
+    if not withdrawn.has(candidate.setting) { best = at }
   }
 
   best

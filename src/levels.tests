@@ -7,7 +7,7 @@ fn level_of(scores: [Score], one_in: OneIn = 3, lower_is_better: Bool = false) -
 // Makes every promotion that's due, and returns the settings in the order of their promotion.
 fn Level.promote_all(edit self) -> List<Text> {
   var promoted = List<Text>()
-  while @next_promotion() is some(at) {
+  while @next_promotion(Set()) is some(at) {
     expect @promote(at, @standing(at))
     promoted.push(@results[at].setting)
   }

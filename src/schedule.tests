@@ -1,4 +1,4 @@
-import ./helpers { run, stamp, start, study_of, trial }
+import ./helpers { promote, restore, run, stamp, start, study_of, trial, withdraw }
 import ./studies { End }
 
 fn step_for(study: Study, name: Str = "ann", joined: Int = 0) -> Step {
@@ -48,6 +48,41 @@ test "a trial is retried however often it's interrupted, and that isn't held aga
 
   run(edit study, trial("a"), :failed("no data"), stamp("bob", 11))
   expect step_for(study, "ann") == :run(trial("a"))
+}
+
+test "a withdrawn setting is owed nothing, and has its trial back when it's restored" {
+  var study = study_of("a")
+  match each("untried", "running", "interrupted", "failed") {
+    "running" => start(edit study, trial("a"))
+    "interrupted" => run(edit study, trial("a"), :interrupted)
+    "failed" => run(edit study, trial("a"), :failed("no data"))
+    else => {}
+  }
+
+  step = step_for(study, "bob")
+  withdraw(edit study, "a")
+  expect step != :finish and step_for(study, "bob") == :finish
+  restore(edit study, "a")
+  expect step_for(study, "bob") == step
+}
+
+test "a withdrawn setting keeps its place, and once restored is judged by the new standings" {
+  var study = study_of("a b c d")
+  run(edit study, trial("a"), :scored(2.0))
+  run(edit study, trial("b"), :scored(1.0))
+  withdraw(edit study, "a")
+  expect step_for(study) == :run(trial("c"))
+
+  run(edit study, trial("c"), :scored(3.0))
+  run(edit study, trial("d"), :scored(4.0))
+  withdraw(edit study, "d")
+  promote(edit study, trial("c"))
+  run(edit study, trial("c", 2), :scored(3.0))
+  restore(edit study, "a")
+  expect step_for(study) == :finish
+
+  restore(edit study, "d")
+  expect step_for(study) is :promote(promotion) and promotion.from == trial("d")
 }
 
 type Move = claim_next | score(which: u8, points: u8) | kill(which: u8)

@@ -21,7 +21,11 @@ pub data Start {
 pub data End { trial: Trial, ticket: Ticket, outcome: Outcome }
 
 // Settings are added in the order in which they're to be tried.
-pub type Amendment = added(settings: Map<Text, Text>) | extended(samples: Samples)
+pub type Amendment =
+  | added(settings: Map<Text, Text>)
+  | extended(samples: Samples)
+  | withdrawn(settings: Set<Text>, reason: Text?)
+  | restored(settings: Set<Text>)
 
 pub type Event = promoted(Promotion) | started(Start) | ended(End) | amended(Amendment)
 pub Event is Json
@@ -46,6 +50,9 @@ pub table Refusal | message: LogLine {
   not_running     | "that attempt isn't running"
   not_new         | "the study already has that setting"
   not_larger      | "a new level needs a larger sample than the last"
+  withdrawn       | "the setting was withdrawn"
+  not_active      | "the study lacks that setting, or it's withdrawn already"
+  not_withdrawn   | "the setting isn't withdrawn"
 }
 
 pub Refusal is Shown {
@@ -53,11 +60,16 @@ pub Refusal is Shown {
 }
 
 // `trials` has every setting at the first level, and at each level that it was promoted to.
+// `recalled` has the settings that have been withdrawn since their latest attempts began, even if
+// they've been restored. Such an attempt can only end as interrupted.
 pub type Study {
   pub readonly plan: Plan,
   pub readonly levels: List<Level>,
   pub readonly trials: Map<Trial, History>,
+  pub readonly withdrawn: Set<Text> = Set(),
+  pub readonly recalled: Set<Text> = Set(),
 }
+  claim every setting in @withdrawn { @recalled.has(setting) }
   claim @levels.size == @plan.samples.size
   claim every level in @levels { level.rule == @plan.rule }
   claim every trial, _ in @trials { 1 <= trial.level <= @levels.size }
@@ -207,12 +219,45 @@ pub fn Study.apply(edit self, event: Event, stamp: Stamp) {
       and every i in old @levels.size..@levels.size { @levels[i].results.is_empty() }
   }
 
+  // A setting is withdrawn or restored only by an amendment that names it.
+  claim if succeeds {
+    every setting: Text {
+      @withdrawn.has(setting) == match event {
+        :amended(:withdrawn(named, _)) => (old @withdrawn).has(setting) or named.has(setting)
+        :amended(:restored(named)) => (old @withdrawn).has(setting) and not named.has(setting)
+        else => (old @withdrawn).has(setting)
+      }
+    }
+  }
+
+  // It's recalled from its withdrawal until its next attempt starts, and at no other time.
+  claim if succeeds {
+    every setting: Text {
+      @recalled.has(setting) == match event {
+        :amended(:withdrawn(named, _)) => (old @recalled).has(setting) or named.has(setting)
+        :started(start) => (old @recalled).has(setting) and setting != start.trial.setting
+        else => (old @recalled).has(setting)
+      }
+    }
+  }
+
+  // Whatever happens, a withdrawn setting gets no new trial, attempt, score or promotion.
+  claim every trial, now in @trials {
+    if (old @withdrawn).has(trial.setting) {
+      (old @trials).get(trial) is some(was)
+        and now.attempts.size == was.attempts.size
+        and (now.status() is :scored) == (was.status() is :scored)
+    }
+  }
+
   match event {
     :promoted(promotion) => @promote(promotion, stamp)
     :started(Start { trial, ticket, evaluator, digests, locks }) => {
+      if @withdrawn.has(trial.setting) { fail Refusal.withdrawn }
       edit history = @trials.get(trial) else fail Refusal.no_such_trial
       attempt = Attempt { ticket, locks, evaluator, digests, started: stamp }
       if not history.start(attempt) { fail Refusal.not_open }
+      @recalled.swap_remove(trial.setting)
     }
     :ended(end) => @end(end)
     :amended(amendment) => @amend(amendment, stamp)
@@ -224,14 +269,21 @@ pub spec fn accepts(study: Study, event: Event) -> Bool {
   match event {
     :promoted(Promotion { from, standing }) => 1 <= from.level < study.levels.size
       and is_earned(study.levels[from.level - 1], from.setting, standing)
+      and not study.withdrawn.has(from.setting)
     :started(start) => study.trials.get(start.trial) is some(history)
       and history.status() is :untried | :interrupted | :failed
-    :ended(end) =>
-      study.trials.get(end.trial) is some(history) and history.running_ticket() == end.ticket
+      and not study.withdrawn.has(start.trial.setting)
+    :ended(end) => study.trials.get(end.trial) is some(history)
+      and history.running_ticket() == end.ticket
+      and (end.outcome is :interrupted or not study.recalled.has(end.trial.setting))
     :amended(:added(settings)) => every setting, _ in settings {
       not study.plan.settings.has(setting)
     }
     :amended(:extended(samples)) => every size in study.plan.samples { size < samples[0] }
+    :amended(:withdrawn(settings, _)) => every setting in settings {
+      study.plan.settings.has(setting) and not study.withdrawn.has(setting)
+    }
+    :amended(:restored(settings)) => every setting in settings { study.withdrawn.has(setting) }
   }
 }
 
@@ -268,6 +320,7 @@ fn Study.promote(edit self, promotion: Promotion, stamp: Stamp) {
   from = promotion.from
   if not @trials.has(from) { fail Refusal.no_such_trial }
   if from.level == @levels.size { fail Refusal.last_level }
+  if @withdrawn.has(from.setting) { fail Refusal.withdrawn }
 
   edit level = @levels[from.level - 1]
   at = level.find(from.setting) else fail Refusal.not_due
@@ -276,6 +329,7 @@ fn Study.promote(edit self, promotion: Promotion, stamp: Stamp) {
 }
 
 fn Study.end(edit self, end: End) {
+  if end.outcome is not :interrupted and @recalled.has(end.trial.setting) { fail Refusal.withdrawn }
   edit history = @trials.get(end.trial) else fail Refusal.no_such_trial
   if not history.end(end.ticket, end.outcome) { fail Refusal.not_running }
   if end.outcome is :scored(score) {
@@ -288,6 +342,8 @@ fn Study.amend(edit self, amendment: Amendment, stamp: Stamp) {
   match amendment {
     :added(settings) => @add(settings, stamp)
     :extended(samples) => @extend(samples)
+    :withdrawn(settings, _) => @withdraw(settings)
+    :restored(settings) => @restore(settings)
   }
 }
 
@@ -303,6 +359,20 @@ fn Study.extend(edit self, samples: Samples) {
   if samples[0] <= @plan.largest_sample() { fail Refusal.not_larger }
   @plan.samples = @plan.samples + samples
   @levels.grow_by(samples.size, Level.new(@plan.rule))
+}
+
+fn Study.withdraw(edit self, settings: Set<Text>) {
+  if settings.any(setting => not @plan.settings.has(setting) or @withdrawn.has(setting)) {
+    fail Refusal.not_active
+  }
+
+  @withdrawn.add_all(settings)
+  @recalled.add_all(settings)
+}
+
+fn Study.restore(edit self, settings: Set<Text>) {
+  if not @withdrawn.has_all(settings) { fail Refusal.not_withdrawn }
+  @withdrawn.remove_all(settings)
 }
 
 // Returns the ending that each running attempt gets if its worker is gone.

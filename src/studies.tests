@@ -1,4 +1,4 @@
-import ./helpers { amend, run, stamp, start, study_of, trial }
+import ./helpers { amend, restore, run, stamp, start, study_of, trial, withdraw }
 
 fn Study.try_promotion(edit self, from: Trial, rank: Int, among: Int) {
   @apply(:promoted(Promotion { from, standing: Standing { rank, among } }), stamp())
@@ -65,4 +65,31 @@ test "an appended level lets the one that was last promote, if its sample is lar
   amend(edit study, :extended([11, 20]))
   study.try_promotion(trial("a"), 1, 2)
   expect study.plan.samples == [10, 11, 20]
+}
+
+test "a withdrawn setting gets no attempt or promotion until it's restored" {
+  var study = study_of("a b c")
+  run(edit study, trial("a"), :scored(2.0))
+  run(edit study, trial("b"), :scored(1.0))
+  withdraw(edit study, "a c")
+  expect start(edit study, trial("c")) fails Refusal.withdrawn
+  expect study.try_promotion(trial("a"), 1, 2) fails Refusal.withdrawn
+  expect withdraw(edit study, each("b a", "b z")) fails Refusal.not_active
+  expect restore(edit study, each("a b", "a z")) fails Refusal.not_withdrawn
+
+  restore(edit study, "a c")
+  study.try_promotion(trial("a"), 1, 2)
+  run(edit study, trial("c"), :scored(3.0))
+}
+
+test "an attempt whose setting was withdrawn can only be interrupted, even after a restore" {
+  var study = study_of("a")
+  start(edit study, trial("a"))
+  withdraw(edit study, "a")
+  if each(false, true) { restore(edit study, "a") }
+
+  [end] = study.interruptions() else panic("it's still running")
+  outcome = each(Outcome.scored(1.0), Outcome.failed("no data"))
+  expect study.apply(:ended(End { ..end, outcome }), stamp()) fails Refusal.withdrawn
+  study.apply(:ended(end), stamp())
 }
