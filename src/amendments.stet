@@ -51,6 +51,28 @@ pub fn extend(folder: Path, samples: Samples) -> Plan {
   })
 }
 
+pub fn withdraw(folder: Path, names: [Text], reason: Text?) {
+  _ = amend(folder, study => {
+    settings = settings_named(study, names).difference(study.withdrawn)
+    if settings.is_empty() { none } else { :withdrawn(settings, reason) }
+  })
+}
+
+pub fn restore(folder: Path, names: [Text]) {
+  _ = amend(folder, study => {
+    settings = settings_named(study, names).intersection(study.withdrawn)
+    if settings.is_empty() { none } else { :restored(settings) }
+  })
+}
+
+fn settings_named(study: Study, names: [Text]) -> Set<Text> {
+  if names.first_where(name => not study.plan.settings.has(name)) is some(name) {
+    fail error.other("the study has no setting named {name}")
+  }
+
+  Set.of(names)
+}
+
 // `decide` returns none if there's nothing to record. The turn has then synced what it went by.
 // Either way, this returns the plan as the turn left it.
 fn amend<E>(folder: Path, decide: fn(Study) -> Amendment? fails E) -> Plan {

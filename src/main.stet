@@ -62,6 +62,8 @@ type Halving =
   | why(study: cli.File, setting: Text)  // print the evidence for a setting
   | add(study: cli.File, settings: cli.File, Add)  // add settings to a study
   | extend(study: cli.File, Extend)  // append levels to a study
+  | withdraw(study: cli.File, settings: Names, Withdraw)  // take settings out of the running
+  | restore(study: cli.File, settings: Names)  // undo a withdrawal
 
 data Init {
   samples: Text,          // each level's sample size, as in 100,300,900
@@ -84,11 +86,17 @@ data Extend {
   samples: Text,  // each new level's sample size, as in 2700,8100
 }
 
+data Withdraw {
+  reason: Text?,  // what `why` should give as the reason
+}
+
+type Names = List<Text> where it.size > 0
 type Timeout = Duration where it > 0s, "has to be positive"
 
 Halving is cli.Cli
 Init is cli.Cli { samples as "--samples SIZES" }
 Extend is cli.Cli { samples as "--samples SIZES" }
+Withdraw is cli.Cli { reason as "--reason TEXT" }
 
 fn init(folder: Path, settings_file: Path, options: Init) -> u8 {
   samples = plans.parse_samples(options.samples) else return report_bad_samples()
@@ -174,6 +182,14 @@ fn main() -> u8 {
     :why(study, setting) => print(explain(study.path(), setting))
     :add(study, settings, options) => add_settings(study.path(), settings.path(), options)
     :extend(study, options) => extend(study.path(), options)
+    :withdraw(study, settings, options) => {
+      amendments.withdraw(study.path(), settings, options.reason)
+      0
+    }
+    :restore(study, settings) => {
+      amendments.restore(study.path(), settings)
+      0
+    }
   } catch e {
     io.report(1, "halving: {e}")
   }

@@ -1006,6 +1006,8 @@ test "the help describes each command" with scenarios {
       ("why", "print the evidence"),
       ("add", "add settings"),
       ("extend", "append levels"),
+      ("withdraw", "take settings out"),
+      ("restore", "undo a withdrawal"),
     )
     expect run_command("{command} --help").stdout.contains(purpose)
   })
@@ -1089,5 +1091,75 @@ test "extend refuses sizes that don't go on rising, and warns as init does" with
     expect run_command("extend study --samples 41")
       == CommandResult { stderr: "halving: so few settings may not get beyond level 3\n" }
     expect saved_study().plan.samples == [10, 20, 40, 41]
+  })
+}
+
+fn amend(line: Str) { expect run_command(line) == CommandResult {} }
+
+test "withdraw and restore record only what changes, and nothing if a name is unknown"
+    with scenarios {
+  with_study(() => {
+    amend("withdraw study a b a")
+    journal = saved_journal()
+    amend("withdraw study b --reason again")
+    amend("restore study c")
+    for command in ["withdraw", "restore"] {
+      expect run_command("{command} study a c z") == failure("the study has no setting named z")
+      expect run_command("{command} study").exit_code == 2
+    }
+
+    expect run_command("add study settings").stdout == "Added 0, skipped 4.\n"
+    expect saved_journal() == journal
+
+    amend("withdraw study b c")
+    amend("restore study a d")
+    expect first_tries(run_command(work_line).stderr) == "a d"
+  })
+}
+
+test "however its trial stands, a withdrawn setting makes no worker wait or fail" with scenarios {
+  with_study(() => {
+    amend("withdraw study b c d")
+    exec.Exec.register("slow", exec.Script { steps: [:sleep(24h)], ignores_signals: true })
+    state = each("running", "killed", "unknown", "failed")
+    first = start_command(if state == "failed" { "work study broken" } else { "work study slow" })
+    wait(1m)
+    if state is "killed" | "unknown" { first.signal(:kill) }
+    if state == "unknown" { replace_locks() }
+
+    // This evaluator differs from the first, and is done before that could be stopped.
+    amend("withdraw study a")
+    amend("restore study b")
+    expect start_command(quick_line).wait_for_exit(1s) == 0 and scores() == ["b=-6", "", ""]
+    expect (outcomes("a") == [none]) == (state is "running" | "unknown")
+  })
+}
+
+test "a worker that's left with an unknown trial neither waits for a withdrawn one nor names it"
+    with scenarios {
+  with_study(() => {
+    exec.Exec.register("slow", exec.Script { steps: [:sleep(24h)], ignores_signals: true })
+    for i in 0..3 {
+      if i == 2 { replace_locks() }
+      _ = start_command("work study slow")
+      wait(1s)
+    }
+
+    amend("withdraw study b c d")
+    expect run_command("work study slow")
+      == CommandResult { exit_code: 1, stderr: unknown_failure(["a"]) }
+    expect outcomes("b") == [none] and outcomes("c") == [none]
+  })
+}
+
+test "an outcome that isn't yet recorded when its setting is withdrawn is an interruption"
+    with scenarios {
+  with_study(() => {
+    // Its evaluator ends after 10 s, and the worker then waits a second for any signal.
+    worker = start_command("work study {each("evaluate", "broken")}")
+    wait(10950ms)
+    expect outcomes("a") == [none]
+    amend("withdraw study a b c d")
+    expect worker.wait_for_exit(1s) == 0 and outcomes("a") == [some(:interrupted)]
   })
 }

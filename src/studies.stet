@@ -392,14 +392,14 @@ pub fn Study.interruptions(self) -> List<End> {
 
 // Returns an attempt by another evaluator, whose score this one's would be ranked against, unless
 // this one has given some of those itself. An attempt that ended with no score doesn't count, so a
-// mistyped command can be put right.
+// mistyped command can be put right. Nor does a recalled one, which will end with none.
 //
 // An attempt with no digests matches by its words, until one with those words has digests too.
 // Otherwise it would let in every version of a script.
 pub fn Study.other_evaluator(self, command: [Text], digests: Digests) -> Attempt? {
   claim (result is none) == admits(self, command, digests)
   claim if result is some(other) {
-    any _, history in @trials { counted(history) == other }
+    any trial, history in @trials { counted(self, trial, history) == other }
   }
 
   if @find_counted(each => each.evaluator == command and each.digests == digests) is not none {
@@ -414,15 +414,18 @@ pub fn Study.other_evaluator(self, command: [Text], digests: Digests) -> Attempt
 
 fn Study.find_counted(self, is_wanted: fn(Attempt) -> Bool) -> Attempt? {
   claim match result {
-    some(found) => is_wanted(found) and any _, history in @trials { counted(history) == found }
-    none => every _, history in @trials {
-      if counted(history) is some(each) { not is_wanted(each) }
+    some(found) => is_wanted(found)
+      and any trial, history in @trials { counted(self, trial, history) == found }
+    none => every trial, history in @trials {
+      if counted(self, trial, history) is some(each) { not is_wanted(each) }
     }
   }
 
-  for _, history in @trials {
+  for trial, history in @trials {
     latest = history.attempts.last() else continue
-    if history.status() is :running | :scored and is_wanted(latest) { return latest }
+    status = history.status()
+    counts = status is :scored or (status is :running and not @recalled.has(trial.setting))
+    if counts and is_wanted(latest) { return latest }
   }
 
   none
@@ -431,20 +434,25 @@ fn Study.find_counted(self, is_wanted: fn(Attempt) -> Bool) -> Attempt? {
 // An evaluator is let in if none counts yet, or it's one of those that do, or its command counts
 // and no files are known for that.
 pub spec fn admits(study: Study, command: [Text], digests: Digests) -> Bool {
-  (every _, history in study.trials { counted(history) is none })
-    or (any _, history in study.trials {
-      counted(history) is some(each) and each.evaluator == command and each.digests == digests
+  (every trial, history in study.trials { counted(study, trial, history) is none })
+    or (any trial, history in study.trials {
+      counted(study, trial, history) is some(each)
+        and each.evaluator == command
+        and each.digests == digests
     })
-    or ((any _, history in study.trials {
-      counted(history) is some(each) and each.evaluator == command
+    or ((any trial, history in study.trials {
+      counted(study, trial, history) is some(each) and each.evaluator == command
     })
-      and every _, history in study.trials {
-        if counted(history) is some(each) and each.evaluator == command { each.digests is none }
+      and every trial, history in study.trials {
+        if counted(study, trial, history) is some(each) and each.evaluator == command {
+          each.digests is none
+        }
       })
 }
 
-// The attempt that gave a trial its score, or that's running it.
-spec fn counted(history: History) -> Attempt? {
+// The attempt that gave a trial its score, or that's running it and still may.
+spec fn counted(study: Study, trial: Trial, history: History) -> Attempt? {
   latest = try history.attempts.last()
+  if latest.outcome is none and study.recalled.has(trial.setting) { return none }
   if latest.outcome is none | some(:scored(_)) { latest } else { none }
 }

@@ -128,11 +128,12 @@ fn claim_trial(
   }
 
   // It waits only for attempts whose locks it has just found held, so never for a killed worker's,
-  // and never for unknown ones alone.
+  // and never for unknown or withdrawn ones alone.
   claim if succeeds and result is :wait | :stuck(_) {
     any tickets.survey(_, _) returned survey {
       runs_only_held(journal.replay.study, survey.unknown, [])
-        and (result is :wait) == (survey.held.size > 0)
+        and (result is :wait)
+          == any end in survey.held { not journal.replay.study.withdrawn.has(end.trial.setting) }
     }
   }
 
@@ -200,7 +201,11 @@ fn claim_trial(
         journal.record(edit turn, :started(start))
         return :claimed(trial, hold)
       }
-      :wait => return if survey.held.is_empty() { :stuck(survey.unknown) } else { :wait }
+      :wait => {
+        withdrawn = journal.study().withdrawn
+        if survey.held.any(end => not withdrawn.has(end.trial.setting)) { return :wait }
+        return :stuck(survey.unknown.filter(end => not withdrawn.has(end.trial.setting)))
+      }
       :finish => return :finish
     }
   }
@@ -240,9 +245,9 @@ fn check_evaluator(study: Study, evaluator: Evaluator, digests: Digests) {
 // If this fails before the outcome is recorded, the next worker finds the attempt abandoned.
 fn attempt(edit journal: Journal, evaluator: Evaluator, trial: Trial, hold: Hold) {
   // All that it records is what the evaluator gave for this trial, under this study's plan. But a
-  // failure is recorded just if the log took it, and is otherwise an interruption.
+  // failure that the log didn't take is an interruption, and so is any end of a recalled attempt.
   claim Evaluator.run.calls.size <= 1
-  claim before Journal.record(_, _, event) {
+  claim before Journal.record(was, _, event) {
     event is :ended(end)
       and end.trial == trial
       and end.ticket == hold.ticket
@@ -250,11 +255,12 @@ fn attempt(edit journal: Journal, evaluator: Evaluator, trial: Trial, hold: Hold
         ran == evaluator
           and identical(plan, (old journal).replay.study.plan)
           and which == trial
-          and if outcome is :failed(_) and report_failure returned :closed {
-            end.outcome is :interrupted
-          } else {
-            identical(outcome, end.outcome)
-          }
+          and if was.replay.study.recalled.has(trial.setting)
+              or (outcome is :failed(_) and report_failure returned :closed) {
+                end.outcome is :interrupted
+              } else {
+                identical(outcome, end.outcome)
+              }
       }
   }
 
@@ -291,8 +297,9 @@ fn report_failure(trial: Trial, outcome: Outcome) -> LogState {
   if Stderr.write("{trial}: {outcome}\n") is :failed(:closed) { :closed } else { :open }
 }
 
-fn record_end(edit journal: Journal, end: End) {
+fn record_end(edit journal: Journal, take end: End) {
   var turn = journal.begin_turn()
+  if journal.study().recalled.has(end.trial.setting) { end.outcome = :interrupted }
   journal.record(edit turn, :ended(end)) catch Refusal(_) {
     // This happens only if someone has replaced the study's files, or reclaimed this attempt.
     _ = journal.end_turn(turn)
@@ -306,7 +313,10 @@ fn record_end(edit journal: Journal, end: End) {
 fn check_all_scored(study: Study) {
   claim fails == schedule.has_failure(study)
 
-  failed = study.trials.count((_, history) => history.status() is :failed)
+  failed = study.trials.count((trial, history) => {
+    history.status() is :failed and not study.withdrawn.has(trial.setting)
+  })
+
   if failed > 0 {
     fail error.other("{failed} of the trials failed, and a new worker would try them again")
   }
