@@ -2,6 +2,7 @@
 import error
 import file_details
 import io
+import tasks
 import unix
 import ./plans { Plan }
 import ./receipts
@@ -14,6 +15,9 @@ const journal_name = "journal"
 
 // init writes over what a killed run left here, so this mustn't be a name that a user would choose.
 const draft_name = ".halving-draft"
+
+// How often a worker looks for a withdrawal while its evaluator runs.
+const look_interval = 250ms
 
 // Names this process in the records that it adds.
 pub fn own_name() -> Text {
@@ -147,6 +151,36 @@ pub fn Journal.open(path: Path, worker: Str) -> Journal {
 }
 
 pub fn Journal.study(self) -> read Study { @replay.study }
+
+// Returns once the setting has been withdrawn since the last turn, or the task is canceled. It
+// takes no lock, so it neither waits for a suspended worker nor holds anyone up. What it reads may
+// yet be cut off, so it's only grounds for an interruption.
+pub fn Journal.wait_for_withdrawal(self, setting: Str) {
+  claim never uses files except [files.read]
+
+  var read_to = @replay.size
+  while tasks.sleep(look_interval) is :woke {
+    // A journal that can't be read is no reason to stop a run. The next turn will report it.
+    added = @lines_after(edit read_to) catch io.Error(_) { continue }
+    if records.has_withdrawal(added, setting) { return }
+  }
+}
+
+// Returns the whole lines that follow `read_to`, and moves that to their end.
+fn Journal.lines_after(self, edit read_to: Size) -> List<u8> {
+  file = @folder.open(journal_name)
+
+  // If no line ends there any more, a write has been undone, or the journal has been restored.
+  if not ends_line(file, read_to) { read_to = @replay.size }
+  if not ends_line(file, read_to) { read_to = 0 }
+
+  var added = file.reader(at: read_to).read_all()
+  added.truncate(added.find_last('\n').map(at => at + 1) else 0)
+  read_to += added.size
+  added
+}
+
+fn ends_line(file: io.File, at: Size) -> Bool { at > 0 and file.read_exact(at - 1, 1) == ['\n'] }
 
 // Waits for the other workers, and catches up with what they've added.
 pub fn Journal.begin_turn(edit self) -> Turn {

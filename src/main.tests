@@ -1163,3 +1163,67 @@ test "an outcome that isn't yet recorded when its setting is withdrawn is an int
     expect worker.wait_for_exit(1s) == 0 and outcomes("a") == [some(:interrupted)]
   })
 }
+
+test "whenever its setting is withdrawn, an evaluator is stopped, and its worker goes on" (
+  after_ms: u16,
+  ignores_signals: Bool,
+  is_restored: Bool,
+) with scenarios {
+  set_time_limit(120s)
+  with_study(() => {
+    steps: List<exec.ScriptStep> = [:stdout("1\n"), :sleep(24h)]
+    exec.Exec.register("slow", exec.Script { steps, ignores_signals })
+    worker = start_command("work study slow")
+    while exec.Exec.calls.is_empty() { wait(1ms) }
+    wait(Duration.from_ms(after_ms))
+    amend("withdraw study b")
+    wait(1s)
+    amend("withdraw study a")
+    if is_restored { amend("restore study a") }
+
+    if ignores_signals {
+      wait(2900ms)
+      expect outcomes("a") == [none]
+    }
+
+    wait(500ms)
+    expect outcomes("a")[0] == some(:interrupted) and worker.exit_code() is none
+    expect first_tries(worker.stderr()) == if is_restored { "a a" } else { "a c" }
+  })
+}
+
+test "only a withdrawal of its own setting, since it began, stops an attempt" with scenarios {
+  with_study(() => {
+    amend("withdraw study a")
+    amend("restore study a")
+    worker = start_command(work_line)
+    wait(1s)
+    amend("withdraw study b")
+    expect run_command("extend study --samples 50").exit_code == 0
+
+    // The worker sees this line, and then sees it go.
+    journal = saved_journal()
+    write_file("study/journal", journal + "0badf00d\n")
+    wait(1s)
+    write_file("study/journal", journal)
+    expect worker.wait_for_exit(5m) == 0 and outcomes("a") == [some(:scored(-9.0))]
+  })
+}
+
+test "a withdrawal is noticed after a torn write, a restored journal or a missing one"
+    with scenarios {
+  with_study(() => {
+    backup = saved_journal()
+    exec.Exec.register("slow", exec.Script { steps: [:sleep(24h)] })
+    worker = start_command("work study slow")
+    wait(1s)
+    journal = saved_journal()
+    remove_file("study/journal")
+    wait(1s)
+    write_file("study/journal", each(backup, journal, journal + "0bad", journal + "0badf00d\n"))
+    wait(each(0s, 1s))
+
+    expect run_command("withdraw study a b c d").exit_code == 0
+    expect worker.wait_for_exit(2s) == 0
+  })
+}

@@ -83,6 +83,15 @@ pub fn Replay.read_on(edit self, added: [u8]) {
   }
 }
 
+// Whether any of these lines withdraws the setting. It passes over those that aren't whole records.
+pub fn has_withdrawal(lines: [u8], setting: Str) -> Bool {
+  lines.split('\n').any(line => {
+    record = unseal(line) else return false
+    entry = json.decode_saved<Entry>(record) catch _ { return false }
+    entry.event is :amended(:withdrawn(settings, _)) and settings.has(setting)
+  })
+}
+
 // Whether a crash could have left this after the last whole record.
 spec fn is_torn(tail: [u8]) -> Bool {
   (line, some(rest)) = tail.cut('\n') else return true

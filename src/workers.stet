@@ -275,7 +275,11 @@ fn attempt(edit journal: Journal, evaluator: Evaluator, trial: Trial, hold: Hold
     Journal.record returned _ or Journal.record failed Refusal(_)
   }
 
-  outcome = evaluator.run(journal.study().plan, trial, hold.file)
+  outcome = tasks.cancel_when(
+    () => evaluator.run(journal.study().plan, trial, hold.file),
+    () => journal.wait_for_withdrawal(trial.setting),
+  )
+
   is_log_closed = outcome is :failed(_) and report_failure(trial, outcome) is :closed
   end = End {
     trial,

@@ -6,6 +6,7 @@ import json
 import os
 import random
 import signal
+import stat
 import subprocess
 import time
 import zlib
@@ -34,9 +35,10 @@ def wait_until(condition):
         time.sleep(0.01)
 
 
-def has_open(process, path):
+def has_open_to_write(process, path):
     try:
-        return any(fd.samefile(path) for fd in Path(f"/proc/{process.pid}/fd").iterdir())
+        descriptors = Path(f"/proc/{process.pid}/fd").iterdir()
+        return any(fd.samefile(path) and fd.lstat().st_mode & stat.S_IWUSR for fd in descriptors)
     except FileNotFoundError:  # It closed a file meanwhile.
         return False
 
@@ -153,7 +155,7 @@ def stop_while_waiting_to_record():
     with open("held/journal") as journal:
         fcntl.flock(journal, fcntl.LOCK_EX)
         Path("go").touch()
-        wait_until(lambda: has_open(worker, "held/journal"))
+        wait_until(lambda: has_open_to_write(worker, "held/journal"))
         worker.terminate()
         time.sleep(0.5)
 
