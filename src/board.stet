@@ -31,8 +31,12 @@ fn level_table(study: Study, number: Int, unknown: [Trial]) -> Text {
   var untried = 0
   for trial, history in study.trials {
     if trial.level != number { continue }
-    if history.status() is :untried { untried += 1 }
-    note = unscored_note(history, unknown.has(trial)) else continue
+    if history.status() is :untried and not study.withdrawn.has(trial.setting) {
+      untried += 1
+      continue
+    }
+
+    note = status(study, trial.setting, unscored_note(history, unknown.has(trial)) else continue)
     rows.push(["-", trial.setting, "-", note, study.plan.parameters(trial.setting)])
   }
 
@@ -50,7 +54,7 @@ fn scored_rows(study: Study, number: Int) -> List<List<Text>> {
     any at, each in study.levels[number - 1].results {
       rank_of(study.levels[number - 1], at) == index + 1
         and shows(row, index + 1, each)
-        and row[3] == promotion_note(each)
+        and row[3] == status(study, each.setting, promotion_note(each))
     }
   }
 
@@ -59,7 +63,8 @@ fn scored_rows(study: Study, number: Int) -> List<List<Text>> {
   List.filled_by(ranking.size, index => {
     scored = level.results[ranking[index]]
     parameters = study.plan.parameters(scored.setting)
-    ["{index + 1}", scored.setting, "{scored.score}", promotion_note(scored), parameters]
+    note = status(study, scored.setting, promotion_note(scored))
+    ["{index + 1}", scored.setting, "{scored.score}", note, parameters]
   })
 }
 
@@ -71,14 +76,19 @@ pub spec fn shows(row: [Text], rank: Int, scored: Result) -> Bool {
     and row[2] == "{scored.score}"
 }
 
+fn status(study: Study, setting: Str, note: Str) -> Text {
+  if not study.withdrawn.has(setting) { return note }
+  if note.is_empty() { "withdrawn" } else { "{note}, withdrawn" }
+}
+
 fn promotion_note(scored: Result) -> Text {
   scored.promotion.map(then => "promoted at rank {then.rank} of {then.among}") else ""
 }
 
-// Returns none if the trial is untried or has its score.
+// Returns none if the trial has its score.
 fn unscored_note(history: History, is_unknown: Bool) -> Text? {
   if is_unknown { return unknown_note }
-  latest = try history.attempts.last()
+  latest = history.attempts.last() else return ""
   outcome = latest.outcome else return "running on {latest.started.worker}"
   match outcome {
     :scored(_) => none

@@ -14,6 +14,7 @@ pub fn explain(study: Study, setting: Str, unknown: [Trial]) -> Text? {
 
   parameters = try study.plan.settings.get(setting)
   var text = line("{setting} {parameters}".trim())
+  text.add(describe_amendments(study, setting))
   for number in 1..=study.levels.size {
     trial = Trial { setting, level: number }
     history = study.trials.get(trial) else break
@@ -30,6 +31,30 @@ pub fn explain(study: Study, setting: Str, unknown: [Trial]) -> Text? {
 fn line(text: Str) -> Text { "{printf.replace_control_chars(text)}\n" }
 
 fn signature(stamp: Stamp) -> Text { "{stamp.worker} at {stamp.at} (journal line {stamp.number})" }
+
+// Lists those that name the setting, and each appended level, whether or not it has got that far.
+fn describe_amendments(study: Study, setting: Str) -> Text {
+  var text = ""
+  for (amendment, stamp) in study.amendments {
+    by = signature(stamp)
+    match amendment {
+      :added(settings) => if settings.has(setting) { text.add(line("Added by {by}")) }
+      :extended(samples) => for index, size in study.plan.samples {
+        if samples.has(size) {
+          text.add(line("{board.level_title(study, index + 1)} was appended by {by}"))
+        }
+      }
+      :withdrawn(settings, reason) => if settings.has(setting) {
+        text.add(line("Withdrawn by {by}"))
+        if reason is some(given) { text.add(line("  Reason: {given}")) }
+      }
+      :restored(settings) => if settings.has(setting) { text.add(line("Restored by {by}")) }
+    }
+  }
+
+  if study.withdrawn.has(setting) { text.add("It's withdrawn now.\n") }
+  text
+}
 
 fn describe_attempt(attempt: Attempt, is_unknown: Bool) -> Text {
   status = if is_unknown { unknown_note } else { "running" }

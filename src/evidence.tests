@@ -1,4 +1,4 @@
-import ./helpers { promote, run, stamp, study_of, trial }
+import ./helpers { amend, promote, run, stamp, study_of, trial }
 
 // a is promoted, and then overtaken by d and e.
 fn overtaken() -> Study {
@@ -40,8 +40,46 @@ test "a setting that wasn't promoted is told where it stands" {
   expect explain(overtaken(), "z", []) is none
 }
 
-test "another worker's name can't control the terminal" {
+test "another worker's name or reason can't control the terminal" {
   var study = study_of("a")
   run(edit study, trial("a"), :failed("\u{1b}[2J"), stamp("\u{1b}[2J"))
+  amend(edit study, :withdrawn(Set.of(["a"]), "\u{1b}[2J"), stamp("\u{1b}[2J"))
   expect explain(study, "a", []) is some(text) and not text.contains("\u{1b}")
+}
+
+test "the evidence has each amendment that concerns a setting, and says if it's withdrawn" {
+  var study = study_of("a", [10])
+  b = Set<Text>.of(["b"])
+  amend(edit study, :added(Map.of_pairs([("b", "x=1")])), stamp("ann", 2))
+  amend(edit study, :withdrawn(b, "under review"), stamp("bob", 3))
+  amend(edit study, :extended([20, 40]), stamp("cy", 4))
+  amend(edit study, :restored(b), stamp("di", 5))
+  expect explain(study, "b", [])?.contains("withdrawn now") == false
+
+  amend(edit study, :withdrawn(b, none), stamp("ed", 6))
+  expect explain(study, "b", []) == """
+    b x=1
+    Added by ann at 1970-01-01T00:00:00.000Z (journal line 2)
+    Withdrawn by bob at 1970-01-01T00:00:00.000Z (journal line 3)
+      Reason: under review
+    Level 2 (20 samples) was appended by cy at 1970-01-01T00:00:00.000Z (journal line 4)
+    Level 3 (40 samples) was appended by cy at 1970-01-01T00:00:00.000Z (journal line 4)
+    Restored by di at 1970-01-01T00:00:00.000Z (journal line 5)
+    Withdrawn by ed at 1970-01-01T00:00:00.000Z (journal line 6)
+    It's withdrawn now.
+
+    Level 1 (10 samples)
+    Not tried yet.
+
+    """
+
+  expect explain(study, "a", []) == """
+    a
+    Level 2 (20 samples) was appended by cy at 1970-01-01T00:00:00.000Z (journal line 4)
+    Level 3 (40 samples) was appended by cy at 1970-01-01T00:00:00.000Z (journal line 4)
+
+    Level 1 (10 samples)
+    Not tried yet.
+
+    """
 }

@@ -68,6 +68,7 @@ pub type Study {
   pub readonly trials: Map<Trial, History>,
   pub readonly withdrawn: Set<Text> = Set(),
   pub readonly recalled: Set<Text> = Set(),
+  pub readonly amendments: List<(Amendment, Stamp)> = [],
 }
   claim every setting in @withdrawn { @recalled.has(setting) }
   claim @levels.size == @plan.samples.size
@@ -345,6 +346,8 @@ fn Study.amend(edit self, amendment: Amendment, stamp: Stamp) {
     :withdrawn(settings, _) => @withdraw(settings)
     :restored(settings) => @restore(settings)
   }
+
+  @amendments.push((amendment, stamp))
 }
 
 fn Study.add(edit self, settings: Map<Text, Text>, stamp: Stamp) {
