@@ -1340,3 +1340,74 @@ test "a withdrawal is noticed after a torn write, a restored journal or a missin
     expect worker.wait_for_exit(2s) == 0
   })
 }
+
+const amendment_lines: List<Text> = [
+  "add study more --in-order",
+  "extend study --samples 50,60",
+  "withdraw study a b c --reason why",
+  "restore study c d",
+]
+
+fn with_study_to_amend(scene: fn()) {
+  with_study(() => {
+    write_file("more", "a 1\ne 0\nf -1\n")
+    amend("withdraw study c d")
+    scene()
+  })
+}
+
+test "whatever fails, an amendment is whole or absent, and one that succeeded is saved"
+    with scenarios {
+  set_time_limit(120s)
+  with_study_to_amend(() => {
+    line = amendment_lines[each(0..4)]
+    before = run_command("board study").stdout
+    write_file("twin/journal", saved_journal())
+    write_file("twin/locks", "")
+    expect run_command(line.replace("study", "twin")).exit_code == 0
+    after = run_command("board twin").stdout
+
+    // A second run may find the first one's line, which a kill has left unsynced.
+    var is_reported = simulate(() => run_command(line)).exit_code == 0
+    if each(false, true) and run_command(line).exit_code == 0 { is_reported = true }
+    seed = each(0..3)
+    scenarios.main_host().edit_disk(disk => disk.restart(seed))
+    board = run_command("board study")
+    expect board.exit_code == 0 and before != after
+    expect board.stdout == after or (board.stdout == before and not is_reported)
+
+    _ = run_command(line)
+    expect run_command("board study").stdout == after and saved_study().amendments.size == 2
+  })
+}
+
+test "two amendments at once act as one after the other" with scenarios {
+  set_time_limit(120s)
+  with_study_to_amend(() => {
+    write_file("rival", "g 5\nf 2\n")
+    first = amendment_lines[each(0..4)]
+    second = each(first, "add study rival", "extend study --samples 55", "withdraw study d e")
+    scenarios.check_concurrent(first, second, reads: ["board study"])
+  })
+}
+
+test "however amendments race with workers, each is kept, and the study is finished"
+    with scenarios {
+  set_time_limit(120s)
+  with_study_to_amend(() => {
+    lines: List<Text> = [quick_line, quick_line] + amendment_lines
+    ended = simulate(only: [], () => tasks.map_index(lines.size, i => {
+      if i >= 2 { wait(Duration.from_ms(i * 70)) }
+      run_command(lines[i])
+    }))
+
+    expect ended.all(each => each.exit_code == 0) and saved_study().amendments.size == 5
+    expect saved_study().withdrawn.has_all(Set.of(["a", "b"]))
+
+    // Reading the journal also shows that no withdrawn setting got an attempt, score or promotion.
+    amend("restore study a b c")
+    expect run_command(quick_line).exit_code == 0
+    expect saved_study().trials.all((_, history) => history.status() is :scored)
+    expect scores()[0] == "{final_scores[0]} e=-10 f=-11" and scores()[2].starts_with("b=-36")
+  })
+}
