@@ -3,7 +3,7 @@
 import error
 import ./journals { Journal }
 import ./plans { Plan, Samples }
-import ./studies { Amendment, Study }
+import ./studies { Amendment, Study, Withdrawal }
 
 // Returns how many of the listed settings were new.
 pub fn add(folder: Path, listed: Map<Text, Text>, in_order: Bool) -> Int {
@@ -54,7 +54,7 @@ pub fn extend(folder: Path, samples: Samples) -> Plan {
 pub fn withdraw(folder: Path, names: [Text], reason: Text?) {
   _ = amend(folder, study => {
     settings = settings_named(study, names).difference(study.withdrawn)
-    if settings.is_empty() { none } else { :withdrawn(settings, reason) }
+    if settings.is_empty() { none } else { :withdrawn(Withdrawal { settings, reason }) }
   })
 }
 

@@ -3,7 +3,7 @@ import printf
 import unicode
 import ./board
 import ./levels { Level, Standing, rank_among }
-import ./studies { Study }
+import ./studies { Study, Withdrawal }
 import ./trials { Attempt, Stamp, Trial, unknown_note }
 
 // Returns none if the study has no such setting. `unknown` is as for the leaderboard.
@@ -44,7 +44,7 @@ fn describe_amendments(study: Study, setting: Str) -> Text {
           text.add(line("{board.level_title(study, index + 1)} was appended by {by}"))
         }
       }
-      :withdrawn(settings, reason) => if settings.has(setting) {
+      :withdrawn(Withdrawal { settings, reason }) => if settings.has(setting) {
         text.add(line("Withdrawn by {by}"))
         if reason is some(given) { text.add(line("  Reason: {given}")) }
       }

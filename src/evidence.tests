@@ -43,7 +43,11 @@ test "a setting that wasn't promoted is told where it stands" {
 test "another worker's name or reason can't control the terminal" {
   var study = study_of("a")
   run(edit study, trial("a"), :failed("\u{1b}[2J"), stamp("\u{1b}[2J"))
-  amend(edit study, :withdrawn(Set.of(["a"]), "\u{1b}[2J"), stamp("\u{1b}[2J"))
+  amend(
+    edit study,
+    :withdrawn(Withdrawal { settings: Set.of(["a"]), reason: "\u{1b}[2J" }),
+    stamp("\u{1b}[2J"),
+  )
   expect explain(study, "a", []) is some(text) and not text.contains("\u{1b}")
 }
 
@@ -51,12 +55,12 @@ test "the evidence has each amendment that concerns a setting, and says if it's 
   var study = study_of("a", [10])
   b = Set<Text>.of(["b"])
   amend(edit study, :added(Map.of_pairs([("b", "x=1")])), stamp("ann", 2))
-  amend(edit study, :withdrawn(b, "under review"), stamp("bob", 3))
+  amend(edit study, :withdrawn(Withdrawal { settings: b, reason: "under review" }), stamp("bob", 3))
   amend(edit study, :extended([20, 40]), stamp("cy", 4))
   amend(edit study, :restored(b), stamp("di", 5))
   expect explain(study, "b", [])?.contains("withdrawn now") == false
 
-  amend(edit study, :withdrawn(b, none), stamp("ed", 6))
+  amend(edit study, :withdrawn(Withdrawal { settings: b }), stamp("ed", 6))
   expect explain(study, "b", []) == """
     b x=1
     Added by ann at 1970-01-01T00:00:00.000Z (journal line 2)

@@ -1,7 +1,7 @@
 // Builds studies for the tests of other modules.
 import ./levels { Rule }
 import ./plans { Plan, Samples, parse_settings }
-import ./studies { Amendment, End, Promotion, Start, Study }
+import ./studies { Amendment, End, Promotion, Start, Study, Withdrawal }
 import ./trials { Outcome, Stamp, Trial }
 
 pub fn stamp(worker: Str = "ann", number: Int = 1) -> Stamp {
@@ -47,7 +47,7 @@ fn set_of(names: Str) -> Set<Text> {
 }
 
 pub fn withdraw(edit study: Study, names: Str) {
-  amend(edit study, :withdrawn(set_of(names), none))
+  amend(edit study, :withdrawn(Withdrawal { settings: set_of(names) }))
 }
 
 pub fn restore(edit study: Study, names: Str) { amend(edit study, :restored(set_of(names))) }

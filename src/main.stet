@@ -62,8 +62,8 @@ type Halving =
   | why(study: cli.File, setting: Text)  // print the evidence for a setting
   | add(study: cli.File, settings: cli.File, Add)  // add settings to a study
   | extend(study: cli.File, Extend)  // append levels to a study
-  | withdraw(study: cli.File, settings: Names, Withdraw)  // take settings out of the running
-  | restore(study: cli.File, settings: Names)  // undo a withdrawal
+  | withdraw(study: cli.File, setting: Names, Withdraw)  // take settings out of the running
+  | restore(study: cli.File, setting: Names)  // undo a withdrawal
 
 data Init {
   samples: Text,          // each level's sample size, as in 100,300,900

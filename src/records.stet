@@ -3,7 +3,7 @@
 import crc
 import json { Json }
 import ./plans { Plan }
-import ./studies { Event, Study, accepts }
+import ./studies { Event, Study, Withdrawal, accepts }
 import ./trials { Stamp }
 
 data Header { stamp: Stamp, plan: Plan }
@@ -88,7 +88,7 @@ pub fn has_withdrawal(lines: [u8], setting: Str) -> Bool {
   lines.split('\n').any(line => {
     record = unseal(line) else return false
     entry = json.decode_saved<Entry>(record) catch _ { return false }
-    entry.event is :amended(:withdrawn(settings, _)) and settings.has(setting)
+    entry.event is :amended(:withdrawn(Withdrawal { settings, .. })) and settings.has(setting)
   })
 }
 

@@ -20,11 +20,13 @@ pub data Start {
 
 pub data End { trial: Trial, ticket: Ticket, outcome: Outcome }
 
+pub data Withdrawal { settings: Set<Text>, reason: Text? = none }
+
 // Settings are added in the order in which they're to be tried.
 pub type Amendment =
   | added(settings: Map<Text, Text>)
   | extended(samples: Samples)
-  | withdrawn(settings: Set<Text>, reason: Text?)
+  | withdrawn(Withdrawal)
   | restored(settings: Set<Text>)
 
 pub type Event = promoted(Promotion) | started(Start) | ended(End) | amended(Amendment)
@@ -224,8 +226,9 @@ pub fn Study.apply(edit self, event: Event, stamp: Stamp) {
   claim if succeeds {
     every setting: Text {
       @withdrawn.has(setting) == match event {
-        :amended(:withdrawn(named, _)) => (old @withdrawn).has(setting) or named.has(setting)
-        :amended(:restored(named)) => (old @withdrawn).has(setting) and not named.has(setting)
+        :amended(:withdrawn(Withdrawal { settings, .. })) =>
+          (old @withdrawn).has(setting) or settings.has(setting)
+        :amended(:restored(settings)) => (old @withdrawn).has(setting) and not settings.has(setting)
         else => (old @withdrawn).has(setting)
       }
     }
@@ -235,7 +238,8 @@ pub fn Study.apply(edit self, event: Event, stamp: Stamp) {
   claim if succeeds {
     every setting: Text {
       @recalled.has(setting) == match event {
-        :amended(:withdrawn(named, _)) => (old @recalled).has(setting) or named.has(setting)
+        :amended(:withdrawn(Withdrawal { settings, .. })) =>
+          (old @recalled).has(setting) or settings.has(setting)
         :started(start) => (old @recalled).has(setting) and setting != start.trial.setting
         else => (old @recalled).has(setting)
       }
@@ -281,7 +285,7 @@ pub spec fn accepts(study: Study, event: Event) -> Bool {
       not study.plan.settings.has(setting)
     }
     :amended(:extended(samples)) => every size in study.plan.samples { size < samples[0] }
-    :amended(:withdrawn(settings, _)) => every setting in settings {
+    :amended(:withdrawn(Withdrawal { settings, .. })) => every setting in settings {
       study.plan.settings.has(setting) and not study.withdrawn.has(setting)
     }
     :amended(:restored(settings)) => every setting in settings { study.withdrawn.has(setting) }
@@ -343,7 +347,7 @@ fn Study.amend(edit self, amendment: Amendment, stamp: Stamp) {
   match amendment {
     :added(settings) => @add(settings, stamp)
     :extended(samples) => @extend(samples)
-    :withdrawn(settings, _) => @withdraw(settings)
+    :withdrawn(Withdrawal { settings, .. }) => @withdraw(settings)
     :restored(settings) => @restore(settings)
   }
 
