@@ -28,6 +28,10 @@ def start_worker(study, script, *options):
     return started[-1]
 
 
+def amend(*arguments):
+    subprocess.run([PROGRAM, *arguments], check=True, stdout=subprocess.DEVNULL, timeout=60)
+
+
 def wait_until(condition):
     deadline = time.monotonic() + 60
     while not condition():
@@ -60,15 +64,32 @@ def audit(study):
     plan = records[0]["plan"]
     scores = [{} for _ in plan["samples"]]
     entrants = [set(plan["settings"])] + [set() for _ in plan["samples"][1:]]
-    running, interrupted = set(), 0
+    running, withdrawn, interrupted = set(), set(), 0
 
     def top_third(level):
         return sorted(scores[level], key=lambda name: -scores[level][name])[: len(scores[level]) // 3]
 
     for record in records[1:]:
         [(kind, event)] = record["event"].items()
+        if kind == "amended":
+            [(how, what)] = event.items()
+            if how == "added":
+                assert not entrants[0] & set(what), "added twice"
+                plan["settings"].update(what)
+                entrants[0].update(what)
+            elif how == "extended":
+                plan["samples"] += what
+                scores += [{} for _ in what]
+                entrants += [set() for _ in what]
+            elif how == "withdrawn":
+                withdrawn.update(what["settings"])
+            else:
+                withdrawn.difference_update(what)
+            continue
+
         trial = event.get("trial") or event["from"]
         name, level = trial["setting"], trial["level"] - 1
+        assert name not in withdrawn or event.get("outcome") == "interrupted", event
         if kind == "promoted":
             assert name not in entrants[level + 1], "promoted twice"
             assert top_third(level)[event["standing"]["rank"] - 1] == name
@@ -232,8 +253,90 @@ def overrun_while_suspended():
     assert '"failed":"it took too long"' in ended
 
 
+def amend_at_random():
+    script = """
+        exec 9> "amended.$HALVING_SETTING.$HALVING_LEVEL"
+        flock -n 9 || exit 1
+        sleep 0.1
+        echo $((HALVING_PARAMETERS - HALVING_SAMPLES))
+    """
+    init("amended", 60, "100,300")
+    workers = [start_worker("amended", script) for _ in range(4)]
+    dice = random.Random(2)
+    for turn in range(40):
+        time.sleep(dice.uniform(0, 0.06))
+        names = [f"s{i}" for i in dice.sample(range(60), 15)]
+        amend(dice.choice(["withdraw", "restore"]), "amended", *names)
+        if turn % 10 == 5:
+            Path("grown").write_text("".join(f"t{i} {i * 37 % 50}\n" for i in range(turn)))
+            amend("add", "amended", "grown")
+            amend("extend", "amended", "--samples", str(turn * 100))
+
+    amend("restore", "amended", *(f"s{i}" for i in range(60)))
+    workers.append(start_worker("amended", script))
+    assert [worker.wait(120) for worker in workers] == [0] * 5
+    audit("amended")
+
+
+def withdraw_while_running(study, busy):
+    # At SIGTERM the first attempt prints a score, and exits with 0.
+    script = f"""
+        if [ ! -e {study}.begun ]; then
+            trap ': > {study}.stopped; echo -9999; exit 0' TERM
+            {busy} &
+            : > {study}.begun
+            wait
+        fi
+        echo $((HALVING_PARAMETERS - HALVING_SAMPLES))
+    """
+    init(study, 1, "100")
+    worker = start_worker(study, script)
+    wait_until(Path(f"{study}.begun").exists)
+
+    # It's stopped even while someone else has the journal.
+    amend("withdraw", study, "s0")
+    withdrawn_at = time.monotonic()
+    with open(f"{study}/journal") as journal:
+        fcntl.flock(journal, fcntl.LOCK_EX)
+        wait_until(Path(f"{study}.stopped").exists)
+        assert time.monotonic() - withdrawn_at < 2
+
+    assert worker.wait(60) == 0
+    amend("restore", study, "s0")
+    assert start_worker(study, script).wait(60) == 0
+    assert audit(study) == 1
+
+
+def withdraw_while_suspended():
+    script = """
+        : > away.begun
+        until [ -e away.go ]; do sleep 0.01; done
+        echo $((HALVING_PARAMETERS - HALVING_SAMPLES))
+        : > away.ended
+    """
+    init("away", 1, "100")
+    worker = start_worker("away", script)
+    wait_until(Path("away.begun").exists)
+
+    # Nobody waits for the suspended worker, and its run ends before the setting is restored.
+    worker.send_signal(signal.SIGSTOP)
+    amend("withdraw", "away", "s0")
+    assert start_worker("away", "exit 1").wait(60) == 0
+    Path("away.go").touch()
+    wait_until(Path("away.ended").exists)
+    amend("restore", "away", "s0")
+    worker.send_signal(signal.SIGCONT)
+
+    assert worker.wait(60) == 0
+    assert audit("away") == 1
+
+
 try:
     kill_at_random()
+    amend_at_random()
+    withdraw_while_running("silent", "sleep 60")
+    withdraw_while_running("chatty", "yes")
+    withdraw_while_suspended()
     kill_with_a_stray_descendant()
     stop_while_waiting_to_record()
     suspend_past_the_timeout()

@@ -17,3 +17,15 @@ best=$(awk '$2 == 1999 { print $1 }' settings)
 grep -qF 'Level 1 (1 sample): 2000 scored, 0 untried' board
 sed -n 5p board | grep -q "^ *1  $best "
 [ "$("$PROGRAM" why study "$best" | grep -c '^Promoted by')" = 4 ]
+
+# The finished study grows tenfold, and all but one of the new settings are withdrawn at once.
+seq 20000 | awk '$1 > 2000 { print "s" $1, $1 }' >> settings
+[ "$("$PROGRAM" add study settings)" = 'Added 18000, skipped 2000.' ]
+"$PROGRAM" extend study --samples 243
+"$PROGRAM" withdraw study $(seq -f 's%g' 2001 20000)
+"$PROGRAM" restore study s20000
+"$PROGRAM" work study -- sh -c 'echo "$HALVING_PARAMETERS"' 2> /dev/null
+"$PROGRAM" board study > board
+grep -qF 'Level 1 (1 sample): 2001 scored, 0 untried' board
+[ "$(grep -c withdrawn board)" = 17999 ]
+[ "$("$PROGRAM" why study s20000 | grep -c '^Promoted by')" = 5 ]
