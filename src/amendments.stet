@@ -76,6 +76,11 @@ fn settings_named(study: Study, names: [Text]) -> Set<Text> {
 // `decide` returns none if there's nothing to record. The turn has then synced what it went by.
 // Either way, this returns the plan as the turn left it.
 fn amend<E>(folder: Path, decide: fn(Study) -> Amendment? fails E) -> Plan {
+  // It records one event at most, which is an amendment, and succeeds only once that's on the disk.
+  claim Journal.record.calls.size <= 1 except [decide]
+  claim before Journal.record(_, _, event) { event is :amended(_) } except [decide]
+  claim if succeeds { Journal.record never failed } except [decide]
+
   var journal = Journal.open(folder, journals.own_name())
   var turn = journal.begin_turn()
   if decide(journal.study()) is some(amendment) { journal.record(edit turn, :amended(amendment)) }

@@ -72,7 +72,6 @@ pub type Study {
   pub readonly recalled: Set<Text> = Set(),
   pub readonly amendments: List<(Amendment, Stamp)> = [],
 }
-  claim every setting in @withdrawn { @recalled.has(setting) }
   claim @levels.size == @plan.samples.size
   claim every level in @levels { level.rule == @plan.rule }
   claim every trial, _ in @trials { 1 <= trial.level <= @levels.size }
@@ -85,6 +84,9 @@ pub type Study {
   // Every setting of the plan has a trial at the first level, and no other has a trial.
   claim every setting, _ in @plan.settings { @trials.has(Trial { setting, level: 1 }) }
   claim every trial, _ in @trials { @plan.settings.has(trial.setting) }
+
+  // A withdrawn setting is one of the plan's, and is recalled.
+  claim every setting in @withdrawn { @plan.settings.has(setting) and @recalled.has(setting) }
 
   // A trial has a score exactly if its level has a result for it, and the two are the same. So a
   // trial that can still be scored has no result, and no setting is scored twice.
@@ -364,6 +366,8 @@ fn Study.add(edit self, settings: Map<Text, Text>, stamp: Stamp) {
 
 fn Study.extend(edit self, samples: Samples) {
   if samples[0] <= @plan.largest_sample() { fail Refusal.not_larger }
+
+  // allow(slow-guard): a study has few levels, and is seldom extended.
   @plan.samples = @plan.samples + samples
   @levels.grow_by(samples.size, Level.new(@plan.rule))
 }
