@@ -18,10 +18,47 @@ It's for Linux. Build it with `stet build -o tmp/halving`, and put that on your 
 | `init STUDY SETTINGS --samples SIZES` | Creates a study, with a level for each sample size. `--one-in N` sets the fraction that's promoted (3 by default), and `--lower-is-better` the direction. Settings are tried in a shuffled order, unless you pass `--in-order`. |
 | `work STUDY -- EVALUATOR [ARGS...]` | Runs one trial at a time, until none is left and none is running elsewhere. `--timeout 2h` limits each trial. `--equivalent` and `--reclaim` are described below. |
 | `board STUDY` | Ranks each level, and shows the trials that are running or have failed. |
-| `why STUDY SETTING` | Shows who ran each attempt, and the standings at the moment of each promotion. |
+| `why STUDY SETTING` | Shows who ran each attempt, and the standings at the moment of each promotion. It also shows who amended what, and when. |
+| `add STUDY SETTINGS` | Adds the file's new settings. They're tried after those already untried, shuffled among themselves unless you pass `--in-order`. |
+| `extend STUDY --samples SIZES` | Appends a level for each size. They have to start above the study's largest. |
+| `withdraw STUDY SETTING...` | Takes settings out of the running. `--reason TEXT` is kept for `why`. |
+| `restore STUDY SETTING...` | Undoes a withdrawal. |
 
-The exit code is 2 for a wrong command line, and 1 for any other failure, including a worker that
-finishes with failed or unknown trials left.
+The exit code is 2 for a wrong command line, and 1 for any other failure, including an amendment
+that's refused, and a worker that finishes with failed or unknown trials left.
+
+## Amending a study
+
+A study can be amended while it runs, or once it has finished. Running workers follow from their
+next choice of trial. If they've all exited, start another. To go on with the study above:
+
+    cp example/settings.txt tmp/grown.txt
+    echo 'f6-d2 freshness=0.6 diversity=0.2' >> tmp/grown.txt
+    halving add tmp/study tmp/grown.txt    # Added 1, skipped 27.
+    halving extend tmp/study --samples 81000
+    halving withdraw tmp/study f6-d3 --reason 'under review'
+    halving work tmp/study -- example/evaluate.py
+    halving restore tmp/study f6-d3
+    halving work tmp/study -- example/evaluate.py
+    halving why tmp/study f6-d3
+
+Added settings compete with the existing scores. A name that the study has with the same parameters
+is skipped, and stays withdrawn if it was. With other parameters, the whole file is refused. After
+`extend`, the level that was last promotes by the usual rule, from the scores that it has. As `init`
+does, it warns if there are too few settings to be sure of reaching the new levels.
+
+A withdrawn setting gets no trial, retry or promotion, and `board` marks its rows `withdrawn`. Its
+trials never make another worker wait, or count as failed or unknown ones that are left. A worker
+that's running it begins to stop the evaluator within two seconds, as at a timeout, and goes on to
+other work. That attempt counts as interrupted, whatever it prints. `withdraw` doesn't wait for it.
+
+**Its scores stay,** and still count in every rank and in each level's number of results. So a
+withdrawn setting keeps any place in the top fraction, and nobody moves up into it. That can leave a
+higher level empty.
+
+A restored setting goes on where it left off, and any further promotion is judged by the standings
+at that later moment. Withdrawing a withdrawn setting, or restoring one that isn't, succeeds and
+records nothing. A name that the study lacks refuses the whole command.
 
 ## Settings and the evaluator
 
@@ -39,7 +76,7 @@ The evaluator shares its worker's standard error. If it fails while that's a clo
 An evaluator is known by its command's words, and by the contents of the files that the first two
 name, as paths from the worker's folder (`./ev`, `python3 ev.py`). A word that names no readable
 regular file of at most 100 MB is compared only as a word. Before every trial, a worker is refused
-if its evaluator differs from all that gave the study's scores or are running. If it does score the
+if its evaluator differs from all that gave the study's scores or still may. If it does score the
 same, as when it's only installed elsewhere, pass `--equivalent`.
 
 Libraries and other data aren't compared, and nor is a program that's found through PATH. An edit
@@ -47,9 +84,9 @@ during a trial is noticed only before the next one.
 
 ## The shared folder
 
-- `journal` is the whole study: the plan, and then each start, outcome and promotion. A line is a
-  CRC-32 and a JSON record, so `cut -c10- tmp/study/journal` gives JSON Lines. Workers take turns to
-  append to it, under `flock`.
+- `journal` is the whole study: the plan, and then each start, outcome, promotion and amendment. A
+  line is a CRC-32 and a JSON record, so `cut -c10- tmp/study/journal` gives JSON Lines. Workers and
+  amendments take turns to append to it, under `flock`.
 - `locks` should stay where it is. A running attempt locks one byte of it, and shares that lock
   with its evaluator. If a worker is killed, so is all that its evaluator started. The kernel then
   frees the lock, and the next worker to look retries the trial. There are no leases to expire.
@@ -66,8 +103,9 @@ The one line in `locks` is a receipt, which counts the journal's saved lines. It
 a crash tore, which is removed, from damage to saved records, which stops every command. To go on
 after damage, restore the journal, or delete its lines from the damaged one to the end.
 
-A study that an earlier version began opens and goes on. But upgrade all of its workers together,
-since an earlier version takes this one's records for damage, and stops. Don't delete those lines.
+A study that an earlier version began opens, goes on and can be amended. But upgrade all of its
+workers first, since an earlier version takes this one's records for damage, and stops. Don't delete
+those lines.
 
 To kill a worker, leave its child `stet-exec` alone, since that's what kills the evaluator's own
 children. Otherwise they may run on, and the trial waits for any that still have its lock.
@@ -89,22 +127,28 @@ have workers of different users.
 - A failure or an interruption changes no level's results. An interrupted trial is open again.
 - A trial has one open attempt at a time, and only that one can score it, once.
 - A due promotion, the start of an open trial and the end of a running attempt are always accepted,
-  and nothing else is. An event changes one trial at most, and never a recorded score, outcome or
-  promotion.
+  with two exceptions. While a setting is withdrawn, it gets no new attempt, score or promotion. And
+  an attempt can only end as interrupted if its setting has been withdrawn since it began.
+- An amendment is accepted just if it adds new names, appends larger sizes, withdraws settings that
+  are in the running, or restores withdrawn ones. It changes no level's results, no existing trial,
+  no setting's parameters and no level's sample size. No other event is accepted.
+- An event that's refused changes nothing. None changes a recorded score, outcome or promotion.
 
 **A worker's choices** are proved for the study as it has read it, and the answers that the system
 gives it.
 - It takes trials in the order that NOTES.md gives, and the study accepts each promotion it picks.
+  It picks nothing of a withdrawn setting's. That added settings come last is only tested.
 - It gives up another's attempt only if it found that one's lock free and the attempt isn't unknown,
   or if it was given `--reclaim` and the attempt was unknown both at its start and in its first
-  turn. It records no score or failure for it. It waits only if some attempt's lock was found held,
-  and every other running one is held too, or unknown. Telling which are unknown is only tested.
+  turn. It records no score or failure for it. It waits only if it found the lock held of an attempt
+  whose setting isn't withdrawn, and every other running one is held too, or unknown. Telling which
+  are unknown is only tested.
 - Without `--equivalent`, it starts a trial only if its words and its files' digests match an
-  attempt that has scored or is running, or there's none, or those with its words are all from a
+  attempt that has scored or still may, or there's none, or those with its words are all from a
   version that kept no digests. It records its own with the start. Working them out is only tested.
-- It waits or finishes only if no trial is untried or interrupted, and no promotion is due. If it
-  finishes with no trial failed, every setting has a score, and each level's top fraction has one at
-  the next.
+- Withdrawn settings aside, it waits or finishes only if no trial is untried or interrupted, and no
+  promotion is due. If it finishes with none of the others' trials failed, each of them has a score,
+  and each that's in a level's top fraction has one at the next.
 - It runs the evaluator with the trial's own setting, parameters, level and sample size. The score
   that it records for that trial is the number on the last line of the output that isn't blank, and
   there's one only if the evaluator exited with 0 and its output was complete.
@@ -114,6 +158,10 @@ gives it.
   the next. Its only other change to the journal is to cut it where its reading stopped, and reading
   leaves one line at most, which is incomplete or has a wrong checksum. It never cuts off a line
   that the receipt counts, and adds each of its own lines to that count once the line is synced.
+
+**An amending command** is proved to record one event at most, which is an amendment, and not to
+succeed if saving that fails. `add` is proved to pick out just the new settings, and to refuse a
+file that gives an old one other parameters. That a command records what was asked is only tested.
 
 These proofs stop at the system's calls. They don't show that a lock is free just when its processes
 are gone, that workers take turns and see each other's lines, that a sync lasts, that the output and
@@ -132,10 +180,11 @@ receipt behind until a worker's next turn, and damage to lines that it doesn't c
 
 **Only tested:** what those proofs leave to the system, how the command line and the settings file
 become a plan, how text is read as a number, reading a whole journal or its receipt back, timeouts
-and signals, and the reports' wording, layout and other lines. The tests simulate races, kills,
-suspensions, power cuts and failing disks, and compare whole studies and their reports with a plain
-model. The scripts in test/ copy real studies and close real logs. test/kills.py also kills real
-workers at random, and audits the journal with code of its own.
+and signals, stopping a withdrawn setting's evaluator, and the reports' wording, layout and other
+lines. The tests simulate races, kills, suspensions, power cuts and failing disks, for workers and
+amendments alike, and compare whole studies and their reports with a plain model. The scripts in
+test/ copy real studies and close real logs. test/kills.py also kills real workers and amends their
+studies at random, and audits the journal with code of its own.
 
 With eight workers and an evaluator that does nothing, 1,000 settings took 6 seconds on four cores,
 and 10,000 took 59.
