@@ -1301,7 +1301,13 @@ test "whenever its setting is withdrawn, an evaluator is stopped, and its worker
 
     wait(500ms)
     expect outcomes("a")[0] == some(:interrupted) and worker.exit_code() is none
-    expect first_tries(worker.stderr()) == if is_restored { "a a" } else { "a c" }
+
+    // The worker may have chosen its next trial before the restore was recorded.
+    order = saved_journal().lines().filter(line => {
+      line.contains(`{"started":`) or line.contains(`{"restored":`)
+    })
+
+    expect first_tries(worker.stderr()) == if order[1].contains("restored") { "a a" } else { "a c" }
   })
 }
 
