@@ -1,11 +1,12 @@
 # Notes
 
 ## Open questions about the spec
-- **Does an attempt have to carry on if its setting is restored before its worker notices?** The
-  ticket says that it may, which is taken as a choice. Here it never does: it's stopped, counts as
-  interrupted and is retried. A worker that was suspended can't tell whether its run ended during
-  the withdrawal. And another evaluator may have been let in meanwhile, so that a score would
-  break rule 8.
+- **Should `best` put a better score on a small sample above a worse one on a larger sample?** Its
+  ticket orders settings by their latest scores, whatever the sample. That would compare scores from
+  different levels, which SPEC.md and rule 3 forbid. So here the larger sample comes first, and
+  scores and ties only order the settings within a level: 0.7 on 20,000 samples is listed above 0.9
+  on 500. The two orders differ only if a score on a smaller sample beats one on a larger, or equals
+  it and was recorded first. To have the ticket's order there, rule 3 would need an exception.
 
 ## Rules that must always hold
 1. A setting is promoted from a level at most once.
@@ -25,6 +26,9 @@
     parameters or a level's sample size.
 11. An amendment happens whole or not at all, even if it's killed or races with workers or another
     amendment. Once its command succeeds, it's saved.
+12. `best` never lists a withdrawn setting, or any setting twice.
+13. Each score that `best` prints was recorded for that setting on that sample size.
+14. `best` changes nothing in the study.
 
 ## Other rules
 - Each worker names its evaluator on its own command line. If the shared folder named it, anyone who
@@ -83,6 +87,8 @@
 - `extend` counts withdrawn settings too, when it decides whether to warn of too few.
 - A withdrawn setting's trials never make another worker wait, or any worker exit with 1. But its
   scores still count, so by rule 8 they still keep out an evaluator that differs from theirs.
+- An attempt never survives its setting's withdrawal, even if that's restored at once. It's stopped,
+  counts as interrupted, and is retried once the setting is restored.
 - An attempt whose setting was withdrawn keeps out no other evaluator, since it can't score. By rule
   5, a restored trial still waits for that attempt to end, or to be reclaimed.
 - If a setting is withdrawn after its evaluator ends, but before the outcome is recorded, that's an
@@ -90,3 +96,5 @@
 - A name that's given twice to `withdraw` or `restore` counts once. Withdrawing a setting again
   doesn't change its reason.
 - Whoever amends a study is named as a worker is, by host and process id.
+- `best` writes names and parameters as `board` does, so a tab or another control character in them
+  becomes U+FFFD, and a line always has four fields.
