@@ -11,6 +11,7 @@ It's for Linux. Build it with `stet build -o tmp/halving`, and put that on your 
     halving init tmp/study example/settings.txt --samples 1000,3000,9000,27000
     for i in 1 2 3 4; do halving work tmp/study -- example/evaluate.py & done; wait
     halving board tmp/study
+    halving best tmp/study --top 3
     halving why tmp/study f6-d3
 
 | Command | What it does |
@@ -18,6 +19,7 @@ It's for Linux. Build it with `stet build -o tmp/halving`, and put that on your 
 | `init STUDY SETTINGS --samples SIZES` | Creates a study, with a level for each sample size. `--one-in N` sets the fraction that's promoted (3 by default), and `--lower-is-better` the direction. Settings are tried in a shuffled order, unless you pass `--in-order`. |
 | `work STUDY -- EVALUATOR [ARGS...]` | Runs one trial at a time, until none is left and none is running elsewhere. `--timeout 2h` limits each trial. `--equivalent` and `--reclaim` are described below. |
 | `board STUDY` | Ranks each level, and shows the trials that are running or have failed. |
+| `best STUDY` | Prints the ten best settings, or `--top N` of them, in lines that a script can read. |
 | `why STUDY SETTING` | Shows who ran each attempt, and the standings at the moment of each promotion. It also shows who amended what, and when. |
 | `add STUDY SETTINGS` | Adds the file's new settings. They're tried after those already untried, shuffled among themselves unless you pass `--in-order`. |
 | `extend STUDY --samples SIZES` | Appends a level for each size. They have to start above the study's largest. |
@@ -26,6 +28,17 @@ It's for Linux. Build it with `stet build -o tmp/halving`, and put that on your 
 
 The exit code is 2 for a wrong command line, and 1 for any other failure, including an amendment
 that's refused, and a worker that finishes with failed or unknown trials left.
+
+## The short list
+
+`best` prints a line for each setting, with no heading. It has four fields, with a tab between them:
+the name, the latest score, that score's sample size, and the parameters, which may be empty. The
+latest score is the one on the largest sample that the setting has been scored on so far. Withdrawn
+settings and those with no score are left out, so the list may be short, or empty.
+
+**Settings that were scored on a larger sample come first,** whatever their scores, since scores
+from different levels are never compared. Those with the same sample size are in `board`'s order:
+the better score first, and in a tie the one that was recorded first.
 
 ## Amending a study
 

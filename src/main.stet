@@ -13,6 +13,7 @@ import ./levels { OneIn, Rule }
 import ./plans { Plan }
 import ./receipts
 import ./records
+import ./shortlist
 import ./studies { End }
 import ./tickets
 import ./workers
@@ -59,6 +60,7 @@ type Halving =
   | init(study: cli.File, settings: cli.File, Init)  // create a study in a shared folder
   | work(study: cli.File, evaluator: Text, args: List<Text>, Work)  // run trials to the end
   | board(study: cli.File)  // print the leaderboard
+  | best(study: cli.File, Best)  // print a short list of the best settings
   | why(study: cli.File, setting: Text)  // print the evidence for a setting
   | add(study: cli.File, settings: cli.File, Add)  // add settings to a study
   | extend(study: cli.File, Extend)  // append levels to a study
@@ -78,6 +80,10 @@ data Work {
   reclaim: Bool,      // the workers of the attempts that are now unknown are gone
 }
 
+data Best {
+  top: Text = "10",  // how many settings to list
+}
+
 data Add {
   in_order: Bool,  // try the new settings in the file's order, and not shuffled
 }
@@ -95,6 +101,7 @@ type Timeout = Duration where it > 0s, "has to be positive"
 
 Halving is cli.Cli
 Init is cli.Cli { samples as "--samples SIZES" }
+Best is cli.Cli { top as "--top N" }
 Extend is cli.Cli { samples as "--samples SIZES" }
 Withdraw is cli.Cli { reason as "--reason TEXT" }
 
@@ -162,6 +169,18 @@ fn leaderboard(folder: Path) -> Text {
   board.leaderboard(study, unknown)
 }
 
+fn best(folder: Path, options: Best) -> u8 {
+  // A number that's too large for a Size asks for every setting, as the largest Size does.
+  top = options.top.bytes.parse_size_clamped(10)
+  if top is some(count) and count >= 1 {
+    (study, _) = journals.read_study(folder)
+    return print(shortlist.listing(study, count))
+  }
+
+  problem: LogLine = "--top has to be a whole number of 1 or more"
+  cli.report(cli.invalid("halving", problem))
+}
+
 fn explain(folder: Path, setting: Str) -> Text {
   (study, unknown) = journals.read_study(folder)
   evidence.explain(study, setting, unknown)
@@ -179,6 +198,7 @@ fn main() -> u8 {
     :init(study, settings, options) => init(study.path(), settings.path(), options)
     :work(study, evaluator, args, options) => work(study.path(), evaluator, args, options)
     :board(study) => print(leaderboard(study.path()))
+    :best(study, options) => best(study.path(), options)
     :why(study, setting) => print(explain(study.path(), setting))
     :add(study, settings, options) => add_settings(study.path(), settings.path(), options)
     :extend(study, options) => extend(study.path(), options)

@@ -737,6 +737,46 @@ test "the board tells a running trial from a killed one, and changes nothing" wi
   })
 }
 
+test "best goes by what a busy or killed worker has recorded, and changes nothing" with scenarios {
+  with_study(() => {
+    expect run_command("best study") == CommandResult {}
+
+    // It's running b at the second level.
+    worker = start_command(work_line)
+    wait(25s)
+    state = each("running", "killed", "unknown", "torn")
+    if state != "running" { worker.signal(:kill) }
+    if state == "unknown" { replace_locks() }
+    if state == "torn" { write_file("study/journal", saved_journal() + "0badf00d") }
+    wait(1s)
+
+    before = (saved_journal(), read_file("study/locks"))
+    expect run_command("best study") == CommandResult { stdout: "b\t-6\t10\t4\na\t-9\t10\t1\n" }
+    expect (saved_journal(), read_file("study/locks")) == before
+  })
+}
+
+test "best takes any whole number of 1 or more, and needs a study as board does" with scenarios {
+  with_study(() => {
+    expect run_command(quick_line).exit_code == 0
+    expect run_command("best study --top 1").stdout == "b\t-36\t40\t4\n"
+    for top in ["4", "5", "99999999999999999999"] {
+      expect run_command("best study --top {top}")
+        == CommandResult { stdout: "b\t-36\t40\t4\nc\t-17\t20\t3\nd\t-8\t10\t2\na\t-9\t10\t1\n" }
+    }
+
+    for top in ["0", "00", "-1", "1.5", "1e3", "ten", "", "99999999999999999999x"] {
+      refused = run_command("best study --top={top}")
+      expect refused.exit_code == 2 and refused.stdout == "" and refused.stderr.contains("--top")
+    }
+
+    for folder in [".", "lost"] {
+      expect run_command("best {folder}").exit_code == 1
+      expect run_command("best {folder}") == run_command("board {folder}")
+    }
+  })
+}
+
 test "why follows a setting to the last level" with scenarios {
   with_study(() => {
     expect run_command(work_line).exit_code == 0
@@ -788,7 +828,7 @@ test "a torn last line is removed, and other damage is left for a person" with s
 
     damaged = saved_journal().replace(`"scored":-9`, `"scored":99`)
     write_file("study/journal", damaged)
-    expect run_command(each(work_line, "board study", "why study a"))
+    expect run_command(each(work_line, "board study", "best study", "why study a"))
       == failure("the journal is damaged at line 3: its checksum is wrong")
     expect saved_journal() == damaged
   })
@@ -838,7 +878,7 @@ test "whatever happens to saved records, no command passes over it or removes th
     if left == whole.bytes { return }
 
     write_file("study/journal", left)
-    ran = run_command(each(quick_line, "board study", "why study a"))
+    ran = run_command(each(quick_line, "board study", "best study", "why study a"))
     if left.ends_with("\n") and whole.bytes.starts_with(left) {
       // This is what restoring a backup leaves, so the study goes on from there.
       lines = left.count(byte => byte == '\n')
@@ -906,7 +946,7 @@ test "whenever a study's file is removed, commands stop, and init can start agai
     path = each("study/journal", "study/locks")
     remove_file(path)
     for worker in running { expect worker.wait_for_exit(5m) is not none }
-    for line in [work_line, "board study", "why study a"] {
+    for line in [work_line, "board study", "best study", "why study a"] {
       expect run_command(line).exit_code == 1
     }
 
@@ -1116,6 +1156,7 @@ test "the help describes each command" with scenarios {
       ("init", "create a study"),
       ("work", "run trials"),
       ("board", "print the leaderboard"),
+      ("best", "print a short list"),
       ("why", "print the evidence"),
       ("add", "add settings"),
       ("extend", "append levels"),
