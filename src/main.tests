@@ -266,7 +266,34 @@ fn init_with_model(qualities: [u8], lower_is_better: Bool) -> Model {
   model
 }
 
+// Each setting goes by its score at the highest level where it has one. A level's number is its
+// sample size, and a larger sample comes first.
+fn Model.shortlist(self) -> List<Text> {
+  var latest = List<(Int, Int)>()
+  for setting in 0..@qualities.size {
+    if @withdrawn.has(setting) { continue }
+    for index, results in reverse @ranked {
+      place = results.find_where(each => each.setting == setting) else continue
+      latest.push((index + 1, place))
+      break
+    }
+  }
+
+  latest.sorted_by(((level, place)) => (-level, place)).map(((level, place)) => {
+    scored = @ranked[level - 1][place]
+    "s{scored.setting}\t{scored.score}\t{level}\t{@qualities[scored.setting]}\n"
+  })
+}
+
+fn expect_shortlist(model: Model) {
+  lines = model.shortlist()
+  expect run_command("best study") == CommandResult { stdout: lines.first_items(10).join("") }
+  expect run_command("best study --top 3").stdout == lines.first_items(3).join("")
+}
+
 fn expect_reports(model: Model) {
+  expect_shortlist(model)
+
   var rows = List<Text>()
   for results in reverse model.ranked {
     for at, each in results {
@@ -367,6 +394,7 @@ test "however a study is amended, running or finished, it agrees with the plain 
       while worker.stderr().size < model.log.size and worker.exit_code() is none { wait(1s) }
       if model.running is none { expect worker.wait_for_exit(1s) == 0 }
       expect worker.stderr() == model.log
+      expect_shortlist(model)
     }
 
     expect_reports(model)
@@ -800,6 +828,30 @@ test "however three workers interleave, each trial is run once" with scenarios {
     expect ended.all(worker => worker.exit_code == 0)
     expect_finished()
     expect exec.Exec.calls.count(call => call[0] == "quick") == saved_study().trials.size
+  })
+}
+
+test "however best races with workers, it lists just what they've recorded" with scenarios {
+  set_time_limit(120s)
+  with_study(() => {
+    ended = simulate(only: [], () => tasks.map_index(4, i => {
+      if i < 2 { return run_command(quick_line) }
+      wait(Duration.from_ms(i * 230))
+      run_command("best study")
+    }))
+
+    // Each list is the one for some number of the journal's first lines.
+    lines = saved_journal().lines()
+    possible = List.filled_by(lines.size, last => {
+      shortlist.listing(Replay.of(lines[..=last].join("\n") + "\n").study, 10)
+    })
+
+    for listed in ended[2..] {
+      expect listed is CommandResult { exit_code: 0, stderr: "", .. }
+      expect possible.has(listed.stdout)
+    }
+
+    expect_finished()
   })
 }
 

@@ -17,6 +17,10 @@ best=$(awk '$2 == 1999 { print $1 }' settings)
 grep -qF 'Level 1 (1 sample): 2000 scored, 0 untried' board
 sed -n 5p board | grep -q "^ *1  $best "
 [ "$("$PROGRAM" why study "$best" | grep -c '^Promoted by')" = 4 ]
+"$PROGRAM" best study --top 5000 > list
+[ "$(head -1 list)" = "$(printf '%s\t1999\t81\t1999' "$best")" ]
+[ "$(cut -f1 list | sort)" = "$(cut -d' ' -f1 settings | sort)" ]
+sort -c -k3,3nr -k2,2nr list
 
 # The finished study grows tenfold, and all but one of the new settings are withdrawn at once.
 seq 20000 | awk '$1 > 2000 { print "s" $1, $1 }' >> settings
