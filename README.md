@@ -187,7 +187,12 @@ receipt behind until a worker's next turn, and damage to lines that it doesn't c
   judged, even in a tie.
 - The standings in `why` are the results that had been recorded at the promotion, at the ranks that
   they then had, down to the first below the cut. The marked row is the promoted setting's.
-- Making either report from a study can't panic, if the libraries keep their own claims.
+- The results that `best` picks are recorded ones, each its setting's latest. None is a withdrawn
+  setting's, and no setting has two. They're in order of level and then rank, and are N at most. A
+  setting that could be listed is left out only if N others come before it. Writing each result as a
+  line, with its sample size, is only tested.
+- `best` does nothing to any file but read and lock it.
+- Making a report from a study can't panic, if the libraries keep their own claims.
 
 **Checked on every read:** each line's checksum, its order, and that its event follows the rules.
 
