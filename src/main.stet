@@ -173,7 +173,7 @@ fn best(folder: Path, options: Best) -> u8 {
   claim never uses files except [files.read, io.File.lock, io.File.unlock]
 
   // A number that's too large for a Size asks for every setting, as the largest Size does.
-  top = options.top.bytes.parse_size_clamped(10)
+  top = options.top.trim_prefix("+").bytes.parse_size_clamped(10)
   if top is some(count) and count >= 1 {
     (study, _) = journals.read_study(folder)
     return print(shortlist.listing(study, count))

@@ -788,7 +788,7 @@ test "best takes any whole number of 1 or more, and needs a study as board does"
   with_study(() => {
     expect run_command(quick_line).exit_code == 0
     expect run_command("best study --top 1").stdout == "b\t-36\t40\t4\n"
-    for top in ["4", "5", "99999999999999999999"] {
+    for top in ["4", "+5", "5", "99999999999999999999"] {
       expect run_command("best study --top {top}")
         == CommandResult { stdout: "b\t-36\t40\t4\nc\t-17\t20\t3\nd\t-8\t10\t2\na\t-9\t10\t1\n" }
     }
