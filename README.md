@@ -141,40 +141,44 @@ have workers of different users.
 - A trial has one open attempt at a time, and only that one can score it, once.
 - A due promotion, the start of an open trial and the end of a running attempt are always accepted,
   with two exceptions. While a setting is withdrawn, it gets no new attempt, score or promotion. And
-  an attempt can only end as interrupted if its setting has been withdrawn since it began.
+  if it's withdrawn during an attempt, that attempt can't end with a score or a failure.
 - An amendment is accepted just if it adds new names, appends larger sizes, withdraws settings that
   are in the running, or restores withdrawn ones. It changes no level's results, no existing trial,
-  no setting's parameters and no level's sample size. No other event is accepted.
-- An event that's refused changes nothing. None changes a recorded score, outcome or promotion.
+  no setting's parameters and no level's sample size.
+- Every other event is refused, and changes nothing.
+- No event changes a recorded score, outcome or promotion.
 
 **A worker's choices** are proved for the study as it has read it, and the answers that the system
 gives it.
 - It takes trials in the order that NOTES.md gives, and the study accepts each promotion it picks.
   It picks nothing of a withdrawn setting's. That added settings come last is only tested.
-- It gives up another's attempt only if it found that one's lock free and the attempt isn't unknown,
-  or if it was given `--reclaim` and the attempt was unknown both at its start and in its first
-  turn. It records no score or failure for it. It waits only if it found the lock held of an attempt
-  whose setting isn't withdrawn, and every other running one is held too, or unknown. Telling which
-  are unknown is only tested.
-- Without `--equivalent`, it starts a trial only if its words and its files' digests match an
-  attempt that has scored or still may, or there's none, or those with its words are all from a
-  version that kept no digests. It records its own with the start. Working them out is only tested.
+- It gives up another worker's attempt only as interrupted, never with a score or a failure, and in
+  just two cases. Either the attempt isn't unknown and its lock was found free, or it was unknown
+  when this worker was started with `--reclaim`. Telling which are unknown is only tested.
+- It waits only for an attempt whose lock it found held, and whose setting isn't withdrawn. It never
+  waits while a killed worker's trial could be retried.
+- Without `--equivalent`, it starts a trial only if its evaluator matches that of an attempt that
+  has scored or still may, or there's no such attempt. The words and the files' checksums have to
+  match, or just the words if an earlier version recorded all the attempts that have them. Working
+  out the checksums is only tested.
 - Withdrawn settings aside, it waits or finishes only if no trial is untried or interrupted, and no
-  promotion is due. If it finishes with none of the others' trials failed, each of them has a score,
-  and each that's in a level's top fraction has one at the next.
+  promotion is due. If it finishes with no failed trial left, every setting has a score, and each
+  that's in a level's top fraction has one at the next level.
 - It runs the evaluator with the trial's own setting, parameters, level and sample size. The score
   that it records for that trial is the number on the last line of the output that isn't blank, and
-  there's one only if the evaluator exited with 0 and its output was complete.
+  there's one only if the evaluator exited with 0 and its output was complete. It's only tested that
+  a run gets no score if the worker had to stop it.
 - It records a failure only if its check of the log didn't find that closed. If it did, the worker
   records an interruption and stops. The check itself is only tested.
-- Each line that it appends holds an event that the rules have just accepted, and is synced before
-  the next. Its only other change to the journal is to cut it where its reading stopped, and reading
-  leaves one line at most, which is incomplete or has a wrong checksum. It never cuts off a line
-  that the receipt counts, and adds each of its own lines to that count once the line is synced.
+- Each line that it appends holds an event that the rules have just accepted. The line is synced,
+  and then counted in the receipt, before the next is written.
+- Its only other change to the journal is to remove a last line that's incomplete or has a wrong
+  checksum. It never removes one that the receipt counts.
 
-**An amending command** is proved to record one event at most, which is an amendment, and not to
-succeed if saving that fails. `add` is proved to pick out just the new settings, and to refuse a
-file that gives an old one other parameters. That a command records what was asked is only tested.
+**An amendment** is saved by a step that's proved to record one event at most, and to fail if saving
+it fails. `add` is proved to pick out just the new settings, and to refuse a file that gives an old
+one other parameters. It's only tested that each command puts all that was asked into one such step,
+so that it happens whole or not at all, and that it exits with 1 if the step fails.
 
 These proofs stop at the system's calls. They don't show that a lock is free just when its processes
 are gone, that workers take turns and see each other's lines, that a sync lasts, that the output and
@@ -183,23 +187,26 @@ can they stop an evaluator or a person from editing the journal. A kill or a pow
 receipt behind until a worker's next turn, and damage to lines that it doesn't count may look torn.
 
 **The reports** are proved as far as their rows of results.
-- The rows that `board` makes for a level are its results, each at the rank by which promotions are
-  judged, even in a tie.
+- The rows that `board` makes for a level have its settings and scores, each at the rank by which
+  promotions are judged, even in a tie. The parameters beside them are only tested.
 - The standings in `why` are the results that had been recorded at the promotion, at the ranks that
   they then had, down to the first below the cut. The marked row is the promoted setting's.
 - The results that `best` picks are recorded ones, each its setting's latest. None is a withdrawn
-  setting's, and no setting has two. They're in order of level and then rank, and are N at most. A
-  setting that could be listed is left out only if N others come before it. Writing each result as a
-  line, with its sample size, is only tested.
+  setting's, and no setting has two. Higher levels come first, and within a level better ranks do.
+  There are N at most, and a setting that could be listed is left out only if N others come before
+  it. Writing each result as a line, with its sample size and parameters, is only tested.
 - `best` does nothing to any file but read and lock it.
 - Making a report from a study can't panic, if the libraries keep their own claims.
 
 **Checked on every read:** each line's checksum, its order, and that its event follows the rules.
 
-**Only tested:** what those proofs leave to the system, how the command line and the settings file
-become a plan, how text is read as a number, reading a whole journal or its receipt back, timeouts
+**Only tested:** what those proofs leave to the system, reading the settings file, reading the
+command line and passing on its options (such as `--lower-is-better`, `--equivalent`, `--reclaim`
+and `--top`), how text is read as a number, reading a whole journal or its receipt back, timeouts
 and signals, stopping a withdrawn setting's evaluator, and the reports' wording, layout and other
-lines. The tests simulate races, kills, suspensions, power cuts and failing disks, for workers and
+lines.
+
+The tests simulate races, kills, suspensions, power cuts and failing disks, for workers and
 amendments alike, and compare whole studies and their reports with a plain model. The scripts in
 test/ copy real studies and close real logs. test/kills.py also kills real workers and amends their
 studies at random, and audits the journal with code of its own.
