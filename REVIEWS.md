@@ -87,3 +87,97 @@ Each of these was seen, and could hurt a user, but may be what's wanted.
 7. **If `locks` is deleted, even a finished study can't be read.** `board` and `best` exit with 1
    and "no such file or folder", though README.md calls `journal` the whole study, and doesn't say
    how to go on.
+
+## 2027-01-07, second review, at ffcc40e
+
+Three bugs, of which the last is slight. None loses or changes a recorded score. This review looked
+where the one above didn't, and the code hasn't changed since, so that one's findings still stand.
+
+**Tried on the built program, and found sound:**
+- Evaluators that leave children, print late, flood or close their output, stop themselves, signal
+  their group, withdraw their own setting, or run a study of their own.
+- Timeouts of 2 to 60 s that are overrun by 50 ms. Ctrl-Z, Ctrl-\ and a double Ctrl-C at a terminal.
+- A worker with SIGCHLD ignored, signals blocked, few file descriptors, a slow log, or its own
+  program deleted.
+- 200 workers finishing one study, and 300 stopped at once while their evaluators print a score.
+- Amendments of 100,000 settings, a plan of 2,000,000, 20,000 levels, and parameters of 200 KB.
+- Studies begun by real builds of 1e78192 and 757dab7, then amended and finished by this version.
+
+Still not tried: network file systems, different users and real power cuts.
+
+### Bugs
+
+**1. Reports that overlap hold up every worker and amendment, for as long as they go on.**
+
+    seq 10000 | awk '{ print "s" $1, $1 * 7919 % 10000 }' > settings
+    halving init s settings --samples 1,3,9
+    for i in $(seq 8); do halving work s -- printenv HALVING_PARAMETERS 2>/dev/null & done; wait
+    echo 'new 5' > more; halving add s more
+    for i in 1 2 3 4; do timeout 180 sh -c 'while halving best s >/dev/null; do :; done' & done
+    sleep 2
+    time halving withdraw s s1 &
+    time halving work s -- printenv HALVING_PARAMETERS
+
+Each of the last two should take a second or so. `best` "can be run while workers are busy", by its
+ticket, and one run of it takes 0.3 s here. Both took 178 s, and recorded nothing until the readers
+had stopped. They printed "waiting for the lock on s/journal: end the run that has it". It isn't
+the load: with the same four loops reading a copy of the study, `withdraw` took 1 s.
+
+It takes readers that run back to back, as in a script that saves every setting's evidence. With
+`why` run eight at a time over 2,000 settings, `withdraw` waited 8 s, until they were done. Eight
+readers that paused for 2 s between runs did no harm, and on 400 settings four loops only doubled
+the workers' time.
+
+**2. After a journal is restored, a trial is started again while its attempt is alive.**
+
+    echo a > one
+    halving init s2 one --samples 10
+    cp s2/journal backup
+    ev='flock -n busy sleep 3 || echo TWICE >&2; echo 1'
+    for i in 1 2; do halving work s2 -- sh -c "$ev" & done
+    sleep 1; cp backup s2/journal; wait
+
+`TWICE` should never be printed. Rule 5 in NOTES.md says: "No trial is started again while its
+attempt may be alive, unless someone passed `--reclaim`." The idle worker started `a` at once, and
+the first evaluator ran on to its end beside it. Deleting the journal's last line did the same.
+README.md advises both steps after damage, and doesn't say to stop the workers first. Only one score
+is kept, but two evaluators that share a setting's checkpoint or scratch files could spoil it.
+
+**3. A worker retries a trial that has failed three times since it started.**
+
+    halving init s3 one --samples 10
+    for i in 1 2 3 4; do halving work s3 -- sh -c 'sleep 2; exit 1' & sleep 0.2; done; wait
+    halving why s3 a
+
+`why` should show three failed attempts. All four workers had started before the first failure, and
+NOTES.md says that a worker doesn't retry a trial "that has failed three times since it started".
+It showed four. That costs one more run of the trial.
+
+### For the owner to decide
+
+Each of these was seen, and could hurt a user, but may be what's wanted.
+
+1. **A worker left from an old study can take over a new one.** During a trial, `rm STUDY/*` was
+   followed by `init`, with other settings, samples and direction. The old worker discarded its
+   attempt, and then scored all of the new study with its old evaluator. A worker with the intended
+   evaluator was refused.
+2. **Workers follow a folder that's moved aside, and don't say so.** After `mv s s.old; cp -a s.old
+   s`, a running worker put five more scores in `s.old`, including one for a setting that had been
+   withdrawn in `s`, and exited with 0.
+3. **The evaluator's descriptor 3 is the study's `locks`, and no page says so.** With `3<sessions`
+   on the worker, `sh -c 'wc -l <&3'` counted the receipt, and scored 1 in place of 4. With
+   `3>details`, what it wrote there went over the receipt, and `details` stayed empty. Neither gave
+   a warning.
+4. **`--equivalent` also lets in every later edit.** A worker was started with it, and its script
+   was then changed from printing 1 to printing 900. It went on with no warning, and `best` put the
+   900s first. A study from before files were compared lets in an edited script too, with no
+   option, as NOTES.md says.
+5. **A setting whose trial kills its worker stops the whole study,** as it might by using up a job's
+   memory. Interrupted trials come first and have no limit, as NOTES.md says. Five workers in a row
+   died on one, and the other settings stayed untried.
+6. **A suspended `board` holds up the study too,** if it's stopped while it reads. NOTES.md says
+   that only of a worker. And a worker that gets SIGTERM while it waits to record a score gives up
+   after 8 s, with a stack trace, so that trial has to be run again.
+7. **A comment can become a setting, if files with byte-order marks are joined by `cat`.** The second
+   file's first line, `# more`, became a setting named `<U+FEFF>#`, which was evaluated, and listed
+   by `best`.
