@@ -1,12 +1,7 @@
 # Notes
 
 ## Open questions about the spec
-- **Should `best` put a better score on a small sample above a worse one on a larger sample?** Its
-  ticket orders settings by their latest scores, whatever the sample. That would compare scores from
-  different levels, which SPEC.md and rule 3 forbid. So here the larger sample comes first, and
-  scores and ties only order the settings within a level: 0.7 on 20,000 samples is listed above 0.9
-  on 500. The two orders differ only if a score on a smaller sample beats one on a larger, or equals
-  it and was recorded first. To have the ticket's order there, rule 3 would need an exception.
+None.
 
 ## Rules that must always hold
 1. A setting is promoted from a level at most once.
@@ -96,5 +91,7 @@
 - A name that's given twice to `withdraw` or `restore` counts once. Withdrawing a setting again
   doesn't change its reason.
 - Whoever amends a study is named as a worker is, by host and process id.
+- In `best`, the larger sample comes first, by rule 3. Scores and ties only order the settings
+  within a level, so 0.7 on 20,000 samples is listed above 0.9 on 500.
 - `best` writes names and parameters as `board` does, so a tab or another control character in them
   becomes U+FFFD, and a line always has four fields.
