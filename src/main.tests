@@ -751,6 +751,18 @@ test "a script that's edited while its trial's start is being saved isn't run" w
   })
 }
 
+test "--equivalent doesn't cover an edit that's made during a trial" with scenarios {
+  with_study(() => {
+    write_file("ev.sh", "echo 1")
+    worker = start_command("work --equivalent study evaluate ev.sh")
+    wait(5s)
+    write_file("ev.sh", "echo 900")
+
+    expect worker.wait_for_exit(5m) == 1 and scores() == ["a=-9", "", ""]
+    expect worker.stderr().ends_with(edited_failure("ev.sh").stderr)
+  })
+}
+
 test "the board tells a running trial from a killed one, and changes nothing" with scenarios {
   with_study(() => {
     worker = start_command(work_line)
