@@ -763,6 +763,57 @@ test "--equivalent doesn't cover an edit that's made during a trial" with scenar
   })
 }
 
+// What one of an evaluator's files holds. At version 0, it's missing.
+type Version = Int where 0 <= it <= 3
+type Edits = List<Version> where 1 <= it.size <= 5
+
+fn install(path: Str, version: Version) {
+  if version == 0 { remove_file(path) } else { write_file(path, "print {version}") }
+}
+
+test "however its files are edited, a worker scores just with versions that are known or vouched for" (
+  earlier: Version?,
+  at_start: Version,
+  edits: Edits,
+) with scenarios {
+  set_time_limit(120s)
+  with_study(() => {
+    path = each("evaluate", "ev.py")
+    var scorers = List<Version>()
+    if earlier is some(version) {
+      install(path, version)
+      first = start_command("work study evaluate ev.py")
+      wait(15s)
+      first.signal(:kill)
+      scorers.push(version)
+    }
+
+    // The first edit comes before the worker has read the journal, and each other during a trial.
+    option = each("", "--equivalent")
+    install(path, at_start)
+    worker = hold_journal(
+      () => start_command("work {option} study evaluate ev.py"),
+      () => install(path, edits[0]),
+    )
+
+    wait(5s)
+    for at, version in edits {
+      is_vouched = option != "" and version == at_start
+      if not (is_vouched or scorers.is_empty() or scorers.has(version)) {
+        expect worker.exit_code() == 1 and worker.stderr().ends_with(edited_failure(path).stderr)
+        break
+      }
+
+      expect worker.exit_code() is none
+      scorers.push(version)
+      if edits.get(at + 1) is some(next) { install(path, next) }
+      wait(11s)
+    }
+
+    expect score_count() == scorers.size
+  })
+}
+
 test "the board tells a running trial from a killed one, and changes nothing" with scenarios {
   with_study(() => {
     worker = start_command(work_line)
@@ -1072,13 +1123,14 @@ test "reclaim gives up the attempts that are unknown when it starts, and no othe
 }
 
 // Someone else has the journal for two seconds, and `meanwhile` happens halfway through.
-fn hold_journal(first: fn(), meanwhile: fn()) {
+fn hold_journal<T>(first: fn() -> T, meanwhile: fn()) -> T {
   scenarios.main_host().run_function(() => {
     _lock = io.lock("study/journal")
-    first()
+    begun = first()
     wait(1s)
     meanwhile()
     wait(1s)
+    begun
   })
 }
 
