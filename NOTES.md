@@ -15,7 +15,7 @@ None.
 7. Workers don't finish while a setting is untried, or has earned a promotion that it hasn't had,
    unless it's withdrawn.
 8. Scores never share a study if their evaluators differ in their words, or in the compared files
-   that their trials began with, unless someone passed `--equivalent`.
+   that their trials began with, unless someone passed `--equivalent` for that very version.
 9. While a setting is withdrawn, it gets no new attempt, score or promotion.
 10. No amendment changes a recorded score or promotion, the standings behind it, a setting's
     parameters or a level's sample size.

@@ -90,7 +90,8 @@ An evaluator is known by its command's words, and by the contents of the files t
 name, as paths from the worker's folder (`./ev`, `python3 ev.py`). A word that names no readable
 regular file of at most 100 MB is compared only as a word. Before every trial, a worker is refused
 if its evaluator differs from all that gave the study's scores or still may. If it does score the
-same, as when it's only installed elsewhere, pass `--equivalent`.
+same, as when it's only installed elsewhere, pass `--equivalent`. That covers its files only as
+they are when that worker starts. With any other contents, it's judged as one without the option.
 
 Libraries and other data aren't compared, and nor is a program that's found through PATH. An edit
 during a trial is noticed only before the next one.
@@ -157,10 +158,11 @@ gives it.
   when this worker was started with `--reclaim`. Telling which are unknown is only tested.
 - It waits only for an attempt whose lock it found held, and whose setting isn't withdrawn. It never
   waits while a killed worker's trial could be retried.
-- Without `--equivalent`, it starts a trial only if its evaluator matches that of an attempt that
-  has scored or still may, or there's no such attempt. The words and the files' checksums have to
-  match, or just the words if an earlier version recorded all the attempts that have them. Working
-  out the checksums is only tested.
+- It starts a trial only if its evaluator matches that of an attempt that has scored or still may,
+  or there's no such attempt, or its files have the very checksums that were vouched for. To match,
+  the words and the files' checksums have to, or just the words if an earlier version recorded all
+  the attempts that have them. Working out the checksums, and that `--equivalent` vouches for those
+  at the worker's start, are only tested.
 - Withdrawn settings aside, it waits or finishes only if no trial is untried or interrupted, and no
   promotion is due. If it finishes with no failed trial left, every setting has a score, and each
   that's in a level's top fraction has one at the next level.

@@ -40,22 +40,25 @@ fn run_trials(folder: Path, evaluator: Evaluator, reclaims: Bool) {
   // It gives up unknown attempts only if it's told to, and before it has claimed anything.
   claim before reclaim(_) { reclaims and claim_trial never called }
 
+  // This comes before any wait, since `--equivalent` is for the files as the operator left them.
+  var digester = Digester.new(evaluator.command())
+  vouched: Digests? = if evaluator.is_equivalent { digester.current() } else { none }
+
   name = journals.own_name()
   var journal = Journal.open(folder, name)
   worker = Worker { name, joined: journal.replay.lines }
   if reclaims { reclaim(edit journal) }
 
-  var digester = Digester.new(evaluator.command())
   while not is_stopping() {
     // Large files are read before the turn, and again only if they change during the wait for it.
     _ = digester.current()
     var turn = journal.begin_turn()
-    next = claim_trial(edit journal, edit turn, worker, evaluator, digester.current())
+    next = claim_trial(edit journal, edit turn, worker, evaluator, digester.current(), vouched)
     end_turn(edit journal, turn)
     match next {
       :claimed(trial, hold) => {
         // Saving and logging the start may have taken long enough for someone to edit a file.
-        check_evaluator(journal.study(), evaluator, digester.current())
+        check_evaluator(journal.study(), evaluator, digester.current(), vouched)
         attempt(edit journal, evaluator, trial, hold)
       }
       :wait => _ = tasks.sleep(poll_interval)
@@ -107,6 +110,7 @@ fn claim_trial(
   worker: Worker,
   evaluator: Evaluator,
   digests: Digests,
+  vouched: Digests?,
 ) -> Claim {
   // It does what the scheduler chose.
   claim before Journal.record(_, _, event) {
@@ -156,12 +160,13 @@ fn claim_trial(
     }
   }
 
-  // A start says which evaluator it's for, and the study lets that one in unless it's equivalent.
+  // A start says which evaluator it's for, and the study lets that one in unless someone has
+  // vouched for those very files.
   claim before Journal.record(was, _, event) {
     if event is :started(start) {
       start.evaluator == evaluator.command()
         and start.digests == digests
-        and (evaluator.is_equivalent or admits(was.replay.study, start.evaluator, digests))
+        and (vouched == digests or admits(was.replay.study, start.evaluator, digests))
     }
   }
 
@@ -184,7 +189,7 @@ fn claim_trial(
   loop {
     invariant runs_only_held(journal.replay.study, survey.unknown, [])
 
-    check_evaluator(journal.study(), evaluator, digests)
+    check_evaluator(journal.study(), evaluator, digests, vouched)
     match schedule.next_step(journal.study(), worker) {
       :promote(promotion) => journal.record(edit turn, :promoted(promotion))
       :run(trial) => {
@@ -222,8 +227,8 @@ spec fn runs_only_held(study: Study, unknown: [End], abandoned: [End]) -> Bool {
   }
 }
 
-fn check_evaluator(study: Study, evaluator: Evaluator, digests: Digests) {
-  if evaluator.is_equivalent { return }
+fn check_evaluator(study: Study, evaluator: Evaluator, digests: Digests, vouched: Digests?) {
+  if vouched == digests { return }
   command = evaluator.command()
   other = study.other_evaluator(command, digests) else return
   difference: LogLine = if other.evaluator == command and other.digests is some(theirs) {

@@ -79,3 +79,14 @@ END
 fresh
 refused one ev sh ev
 "$PROGRAM" board study | grep -qF '2 scored, 1 untried'
+
+# --equivalent covers a script only as it was when its worker started.
+printf 'a k=1\nb k=2\nc k=3\n' > settings
+printf '%s\n' "echo 'echo 900' > new" 'mv new ev.sh' 'echo 1' > ev.sh
+fresh
+status=0
+"$PROGRAM" work --equivalent study -- sh ev.sh > out 2> log || status=$?
+[ $status = 1 ]
+[ ! -s out ]
+grep -q 'other contents in ev.sh' log
+[ "$("$PROGRAM" best study)" = "$(printf 'a\t1\t1\tk=1')" ]
