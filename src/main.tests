@@ -1030,14 +1030,36 @@ test "a torn write needs no person, even after a restore or without a receipt" w
   })
 }
 
-test "a worker carries on if the journal is restored under it" with scenarios {
+const replaced_failure = "halving: the journal was replaced\n"
+
+test "a worker stops if the journal is restored under it, whether it's busy or idle"
+    with scenarios {
   with_study(() => {
+    amend("withdraw study b c d")
     backup = saved_journal()
-    worker = start_command(work_line)
-    wait(25s)
+    both = List.filled_by(2, _ => start_command(work_line))
+    wait(5s)
     write_file("study/journal", backup)
-    expect worker.wait_for_exit(5m) == 0 and scores() == final_scores
-    expect worker.stderr().contains("b at level 2: discarded")
+
+    for worker in both {
+      expect worker.wait_for_exit(1m) == 1 and worker.stderr().ends_with(replaced_failure)
+    }
+
+    expect saved_journal() == backup and exec.Exec.calls.size == 1
+  })
+}
+
+test "a worker that's left from an old study stays out of the new one" with scenarios {
+  with_study(() => {
+    leftover = start_command("work study fickle")
+    wait(5s)
+    remove_file("study/journal")
+    remove_file("study/locks")
+    expect run_command(init_line) == CommandResult {}
+
+    expect leftover.wait_for_exit(5m) == 1 and leftover.stderr().ends_with(replaced_failure)
+    expect run_command("best study") == CommandResult {}
+    expect run_command(work_line).exit_code == 0 and scores() == final_scores
   })
 }
 
