@@ -1,6 +1,7 @@
 // These tests run the real main on a simulated machine.
 import exec
 import io
+import sim
 import tasks
 import unix
 import server/scenarios { CommandResult, read_file, run_command, start_command, wait, write_file }
@@ -1060,6 +1061,87 @@ test "a worker that's left from an old study stays out of the new one" with scen
     expect leftover.wait_for_exit(5m) == 1 and leftover.stderr().ends_with(replaced_failure)
     expect run_command("best study") == CommandResult {}
     expect run_command(work_line).exit_code == 0 and scores() == final_scores
+  })
+}
+
+type Few = Int where 0 <= it <= 3
+
+// The last lines are `lost`, one may be `altered` without changing its size, and others are
+// `added`.
+data Replacement { lost: Few, altered: u8?, added: Few, is_new_file: Bool }
+
+fn replace_journal(contents: Str, is_new_file: Bool) {
+  if not is_new_file { return write_file("study/journal", contents) }
+  scenarios.main_host().run_function(() => io.save("study/journal", contents))
+}
+
+fn replacement_for(journal: Str, how: Replacement) -> Text {
+  var lines = journal.lines().map(line => "{line}\n")
+  lines.truncate(max(lines.size - how.lost, 1))
+  if how.altered is some(which) {
+    edit line = lines[Int(which) % lines.size]
+    line = records.seal(line[9..].trim_end().replace(`"at":"2`, `"at":"1`))
+  }
+
+  write_file("twin/journal", lines.join(""))
+  write_file("twin/locks", "")
+  for i in 0..how.added {
+    expect run_command("extend twin --samples {50 + i}").exit_code == 0
+  }
+
+  read_file("twin/journal") else panic("it has just been written")
+}
+
+test "whatever replaces its journal, a worker goes on just if that begins with all that it knew" (
+  trials_done: Few,
+  how: Replacement,
+) with scenarios {
+  set_time_limit(120s)
+  with_study(() => {
+    worker = start_command(work_line)
+    wait(5s + 11s * trials_done)
+    (known, receipt) = (saved_journal(), read_file("study/locks"))
+    replacement = replacement_for(known, how)
+    replace_journal(replacement, how.is_new_file)
+
+    if replacement.starts_with(known) {
+      expect worker.wait_for_exit(5m) == 0 and score_count() == 7 and exec.Exec.calls.size == 7
+    } else {
+      expect worker.wait_for_exit(5m) == 1 and worker.stderr().ends_with(replaced_failure)
+      expect saved_journal() == replacement and read_file("study/locks") == receipt
+    }
+  })
+}
+
+test "at any step of a worker's turns, a whole copy doesn't stop it, and an older one does"
+    with scenarios {
+  set_time_limit(120s)
+  with_study(() => {
+    amend("withdraw study b c d")
+    backup = saved_journal()
+    amend("restore study b")
+    is_whole = each(true, false)
+    worker = start_command(work_line)
+    wait(5s)
+
+    // It records a's score, promotes nothing, and starts b.
+    operation = each(1..=110)
+    wait(5900ms)
+    _ = sim.pause_at_file_operation(
+      operation,
+      1m,
+      () => wait(5s),
+      _ => replace_journal(if is_whole { saved_journal() } else { backup }, true),
+    )
+
+    if is_whole {
+      expect worker.wait_for_exit(5m) == 0 and scores() == ["b=-6 a=-9", "b=-16", ""]
+    } else {
+      expect worker.wait_for_exit(5m) == 1 and worker.stderr().ends_with(replaced_failure)
+      expect saved_journal() == backup
+    }
+
+    if operation == 110 { expect worker.stderr().contains("b at level 1: started") }
   })
 }
 
