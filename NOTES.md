@@ -74,6 +74,11 @@ None.
   is left as it is.
 - If the journal has fewer whole lines than were saved, as after a restore, commands warn of that
   until a worker has carried on from there.
+- A worker has read the lines that it found at its start and in its turns. Those that it only sees
+  as it watches for a withdrawal don't count, since they may not be saved yet. If lines that it has
+  read are damaged, or the journal is removed, it also says that the journal was replaced.
+- An amendment goes by the journal that it finds in its turn. If that's replaced during the turn,
+  the command fails.
 - `init` refuses a folder in which some other file is named `journal` or `locks`, unless it's empty.
 - Added settings are tried after those already untried. A restored one has its old place in that
   order, and its old failures.

@@ -117,6 +117,11 @@ The one line in `locks` is a receipt, which counts the journal's saved lines. It
 a crash tore, which is removed, from damage to saved records, which stops every command. To go on
 after damage, restore the journal, or delete its lines from the damaged one to the end.
 
+A worker whose journal no longer begins with all the lines that it has read or written records
+nothing more. Once any evaluator that it's running has ended, it says `the journal was replaced`,
+and exits with 1. A copy with all of those lines doesn't stop it. While workers are running, put a
+copy in place with `mv`, since they could catch `cp` halfway.
+
 A study that an earlier version began opens, goes on and can be amended. But upgrade all of its
 workers first, since an earlier version takes this one's records for damage, and stops. Don't delete
 those lines.

@@ -1,4 +1,5 @@
 // The shared folder's journal, which is the only record of a study.
+import crc
 import error
 import file_details
 import io
@@ -78,7 +79,17 @@ pub type Journal {
   pub readonly replay: Replay,
   pub readonly locks: io.File,
   worker: Text,
+  known: Prefix,
   bookmark: io.Bookmark? = none,
+}
+
+// Stands for the whole lines that have been read or written, which the journal has to begin with.
+data Prefix { size: Size = 0, checksum: u64 = 0 }
+
+fn Prefix.of(lines: [u8]) -> Prefix { Prefix {}.followed_by(lines) }
+
+fn Prefix.followed_by(self, lines: [u8]) -> Prefix {
+  Prefix { size: @size + lines.size, checksum: crc.crc64(@checksum, lines) }
 }
 
 // The sole right to add to the journal, which other workers wait for. If a turn is dropped without
@@ -147,8 +158,13 @@ pub fn Journal.open(path: Path, worker: Str) -> Journal {
   locks = folder.open_to_write(tickets.file_name, create: false)
   contents = open_to_read(folder).read_all()
   folder.sync()  // As in `create`.
-  Journal { folder, replay: Replay.of(contents), locks, worker }
+  replay = Replay.of(contents)
+  known = Prefix.of(contents[..replay.size])
+  Journal { folder, replay, locks, worker, known }
 }
+
+// Lets the next turn go by whatever journal it finds.
+pub fn Journal.forget(edit self) { (@known, @bookmark) = (Prefix {}, none) }
 
 pub fn Journal.study(self) -> read Study { @replay.study }
 
@@ -182,7 +198,9 @@ fn Journal.lines_after(self, edit read_to: Size) -> List<u8> {
 
 fn ends_line(file: io.File, at: Size) -> Bool { at > 0 and file.read_exact(at - 1, 1) == ['\n'] }
 
-// Waits for the other workers, and catches up with what they've added.
+// Waits for the other workers, and catches up with what they've added. It fails, and writes
+// nothing, if the journal no longer begins with all the lines that were read or written through
+// this.
 pub fn Journal.begin_turn(edit self) -> Turn {
   // It cuts the journal only where the records that it has read end.
   claim before io.Appender.cut_to(_, size) {
@@ -202,12 +220,27 @@ pub fn Journal.begin_turn(edit self) -> Turn {
 
   // The appender would make an empty journal in place of one that had been removed. It still does
   // if that happens while it waits.
-  check_has_study(@folder)
+  check_has_study(@folder) catch error.Error(e) {
+    fail error.other("the journal was replaced or removed: {e}")
+  }
+
   var log = @folder.open_appender(journal_name, @bookmark.take())
   match log.change {
     :same => {}
-    :grown(_) => @replay.read_on(log.file.reader(at: @replay.size).read_all())
-    :other => @replay = Replay.of(log.file.read_all())
+    :grown(_) => {
+      added = log.file.reader(at: @replay.size).read_all()
+      @replay.read_on(added)
+      @known = @known.followed_by(added[..@replay.size - @known.size])
+    }
+    :other => {
+      contents = log.file.read_all()
+      if Prefix.of(contents.first_items(@known.size)) != @known {
+        fail error.other("the journal was replaced")
+      }
+
+      @replay = Replay.of(contents)
+      @known = @known.followed_by(contents[@known.size..@replay.size])
+    }
   }
 
   @follow_locks()
@@ -274,7 +307,9 @@ pub fn Journal.record(edit self, edit turn: Turn, event: Event) {
       and history.running_ticket() == start.ticket
   }
 
-  turn.log.add(@replay.add(event, Clock.now(), @worker))
+  line = @replay.add(event, Clock.now(), @worker)
+  turn.log.add(line)
+  @known = @known.followed_by(line)
   turn.log.sync()
   receipts.write(@locks, @replay.lines)
   turn.recorded.push(event)

@@ -1145,12 +1145,38 @@ test "at any step of a worker's turns, a whole copy doesn't stop it, and an olde
   })
 }
 
+test "a journal that's restored before a command's first turn stops a worker, but no amendment"
+    with scenarios {
+  with_study(() => {
+    backup = saved_journal()
+    amend("withdraw study a")
+    line = each(work_line, "withdraw study b")
+
+    // A shared lock lets the command read the journal, and keeps it from its turn.
+    command = scenarios.main_host().run_function(() => {
+      _lock = io.lock("study/journal", shared: true)
+      begun = start_command(line)
+      wait(1s)
+      write_file("study/journal", backup)
+      begun
+    })
+
+    if line == work_line {
+      expect command.wait_for_exit(1s) == 1 and command.stderr() == replaced_failure
+      expect saved_journal() == backup
+    } else {
+      expect command.wait_for_exit(1s) == 0 and saved_study().withdrawn.keys() == ["b"]
+    }
+  })
+}
+
 test "a worker whose journal is removed doesn't stand in the way of a new study" with scenarios {
   with_study(() => {
     worker = start_command(work_line)
     wait(1s)
     remove_file("study/journal")
     expect worker.wait_for_exit(1m) == 1 and read_file("study/journal") is none
+    expect worker.stderr().ends_with(`replaced or removed: "study" has no study in it` + "\n")
     expect run_command(init_line) == CommandResult {}
   })
 }
@@ -1600,11 +1626,13 @@ test "a withdrawal is noticed after a torn write, a restored journal or a missin
     journal = saved_journal()
     remove_file("study/journal")
     wait(1s)
-    write_file("study/journal", each(backup, journal, journal + "0bad", journal + "0badf00d\n"))
+    put_back = each(backup, journal, journal + "0bad", journal + "0badf00d\n")
+    write_file("study/journal", put_back)
     wait(each(0s, 1s))
 
     expect run_command("withdraw study a b c d").exit_code == 0
-    expect worker.wait_for_exit(2s) == 0
+    expect worker.wait_for_exit(2s) == if put_back == backup { 1 } else { 0 }
+    expect worker.stderr().ends_with(replaced_failure) == (put_back == backup)
   })
 }
 

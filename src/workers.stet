@@ -1,5 +1,8 @@
 // A worker claims a trial in one turn at the journal, evaluates it while others take their turns,
 // and records the outcome in another.
+//
+// A turn fails with `changed` if someone replaces the journal during it. The worker then takes
+// another, which tells whether it can go on with the new one.
 import error
 import io
 import system
@@ -52,9 +55,15 @@ fn run_trials(folder: Path, evaluator: Evaluator, reclaims: Bool) {
   while not is_stopping() {
     // Large files are read before the turn, and again only if they change during the wait for it.
     _ = digester.current()
-    var turn = journal.begin_turn()
-    next = claim_trial(edit journal, edit turn, worker, evaluator, digester.current(), vouched)
-    end_turn(edit journal, turn)
+    next = {
+      var turn = journal.begin_turn()
+      claimed = claim_trial(edit journal, edit turn, worker, evaluator, digester.current(), vouched)
+      end_turn(edit journal, turn)
+      claimed
+    } catch io.Error { reason: :changed, .. } {
+      continue
+    }
+
     match next {
       :claimed(trial, hold) => {
         // Saving and logging the start may have taken long enough for someone to edit a file.
@@ -96,12 +105,16 @@ fn reclaim(edit journal: Journal) {
   }
 
   at_start = tickets.survey(journal.locks, journal.study()).unknown
-  var turn = journal.begin_turn()
-  for end in tickets.survey(journal.locks, journal.study()).unknown {
-    if at_start.has(end) { journal.record(edit turn, :ended(end)) }
-  }
+  loop {
+    {
+      var turn = journal.begin_turn()
+      for end in tickets.survey(journal.locks, journal.study()).unknown {
+        if at_start.has(end) { journal.record(edit turn, :ended(end)) }
+      }
 
-  end_turn(edit journal, turn)
+      return end_turn(edit journal, turn)
+    } catch io.Error { reason: :changed, .. } {}
+  }
 }
 
 fn claim_trial(
@@ -292,7 +305,14 @@ fn attempt(edit journal: Journal, evaluator: Evaluator, trial: Trial, hold: Hold
     outcome: if is_log_closed { :interrupted } else { outcome },
   }
 
-  tasks.uncanceled(forever, () => record_end(edit journal, end))
+  tasks.uncanceled(
+    forever,
+    () => loop {
+      record_end(edit journal, end) catch io.Error { reason: :changed, .. } { continue }
+      break
+    },
+  )
+
   if is_log_closed {
     fail error.other("the log is closed, so no failure can be trusted")
   }
@@ -310,7 +330,7 @@ fn record_end(edit journal: Journal, take end: End) {
   var turn = journal.begin_turn()
   if journal.study().recalled.has(end.trial.setting) { end.outcome = :interrupted }
   journal.record(edit turn, :ended(end)) catch Refusal(_) {
-    // This happens only if someone has replaced the study's files, or reclaimed this attempt.
+    // This happens only if someone has replaced `locks`, and then reclaimed this attempt.
     _ = journal.end_turn(turn)
     Log.line("{end.trial}: discarded, as the journal no longer has this attempt running")
     return
