@@ -1170,6 +1170,25 @@ test "a journal that's restored before a command's first turn stops a worker, bu
   })
 }
 
+const waiting_note = "halving: waiting for an attempt that the journal has lost to end\n"
+
+test "a new worker waits for an attempt that a restore has lost, and then goes on" with scenarios {
+  with_study(() => {
+    backup = saved_journal()
+    first = start_command(work_line)
+    wait(1s)
+    write_file("study/journal", backup)
+
+    second = start_command(work_line)
+    wait(9s)
+    expect saved_journal() == backup and exec.Exec.calls.size == 1
+
+    expect first.wait_for_exit(2s) == 1
+    expect second.wait_for_exit(5m) == 0 and scores() == final_scores
+    expect second.stderr().count(waiting_note) == 1
+  })
+}
+
 test "a worker whose journal is removed doesn't stand in the way of a new study" with scenarios {
   with_study(() => {
     worker = start_command(work_line)
