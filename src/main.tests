@@ -1189,6 +1189,56 @@ test "a new worker waits for an attempt that a restore has lost, and then goes o
   })
 }
 
+// `back_up` and `restore` are of the journal alone, and `begin_again` removes it and runs init.
+type Incident = start_worker | kill(Few) | back_up | restore(Few) | begin_again | pass(Few)
+type Incidents = List<Incident> where it.size <= 12
+
+// Returns the trial whose evaluator this worker is running, going by its log.
+fn trial_in_progress(worker: scenarios.HostProcess) -> Text? {
+  if worker.exit_code() is not none { return none }
+  log = worker.stderr()
+  try (try log.lines().last()).strip_suffix(": started")
+}
+
+test "however the journal is restored, no trial runs twice at once, and the study can be finished" (
+  incidents: Incidents,
+) with scenarios {
+  set_time_limit(120s)
+  with_study(() => {
+    var backups: List<Text> = [saved_journal()]
+    var workers: List<scenarios.HostProcess> = [start_command(work_line)]
+    for incident in incidents + [Incident.start_worker, Incident.pass(3)] {
+      match incident {
+        :start_worker => workers.push(start_command(work_line))
+        :kill(which) => if workers.get(which) is some(worker) and worker.exit_code() is none {
+          worker.signal(:kill)
+        }
+        :back_up => backups.push(saved_journal())
+        :restore(which) => replace_journal(backups[which % backups.size], which < 2)
+        :begin_again => {
+          remove_file("study/journal")
+          expect run_command(init_line) == CommandResult {}
+        }
+        :pass(_) => {}
+      }
+
+      for _ in 0..=if incident is :pass(steps) { steps * 4 } else { 0 } {
+        wait(1s)
+        running = workers.filter_map(trial_in_progress)
+        expect Set.of(running).size == running.size
+      }
+    }
+
+    // Nothing has happened to the last worker, and it has only had to wait.
+    last = workers[workers.size - 1]
+    expect last.wait_for_exit(5m) == 0 and last.stderr().count(waiting_note) <= 1
+    expect_finished()
+    if not incidents.any(each => each is :restore(_) | :begin_again) {
+      expect workers.all(worker => not worker.stderr().contains(waiting_note))
+    }
+  })
+}
+
 test "a worker whose journal is removed doesn't stand in the way of a new study" with scenarios {
   with_study(() => {
     worker = start_command(work_line)
