@@ -10,7 +10,8 @@ None.
 4. A killed worker's trial never counts as a score. It's retried with no help, so long as `locks`
    wasn't replaced and its setting isn't withdrawn.
 5. No trial is started again while its attempt may be alive, unless someone passed `--reclaim`. None
-   is scored twice.
+   is scored twice. Restoring a journal never makes a trial run twice at once, so long as `locks`
+   wasn't replaced too.
 6. A recorded score or promotion is never changed or lost, so its evidence can always be shown.
 7. Workers don't finish while a setting is untried, or has earned a promotion that it hasn't had,
    unless it's withdrawn.
@@ -77,6 +78,9 @@ None.
 - A worker has read the lines that it found at its start and in its turns. Those that it only sees
   as it watches for a withdrawal don't count, since they may not be saved yet. If lines that it has
   read are damaged, or the journal is removed, it also says that the journal was replaced.
+- A lost attempt holds up every start and promotion, even with `--reclaim` or if its setting is
+  withdrawn, since nobody can tell whose it is. A worker with nothing to start doesn't wait for it.
+  One that has started a trial since it last waited says so again.
 - An amendment goes by the journal that it finds in its turn. If that's replaced during the turn,
   the command fails.
 - `init` refuses a folder in which some other file is named `journal` or `locks`, unless it's empty.

@@ -122,6 +122,11 @@ nothing more. Once any evaluator that it's running has ended, it says `the journ
 and exits with 1. A copy with all of those lines doesn't stop it. While workers are running, put a
 copy in place with `mv`, since they could catch `cp` halfway.
 
+No other worker starts a trial while an attempt that the journal has lost is still alive. It says so
+once, waits, and then goes on by itself. It knows of that attempt only by its lock. **So if `locks`
+was replaced or removed too, nobody can tell,** and that trial may run twice at once. Stop the
+workers before you restore a whole folder, or empty one for a new study.
+
 A study that an earlier version began opens, goes on and can be amended. But upgrade all of its
 workers first, since an earlier version takes this one's records for damage, and stops. Don't delete
 those lines.

@@ -1189,6 +1189,25 @@ test "a new worker waits for an attempt that a restore has lost, and then goes o
   })
 }
 
+test "a lock that's kept after its attempt's end was recorded holds nobody up" with scenarios {
+  with_study(() => {
+    first = start_command(work_line)
+    wait(15s)
+    first.signal(:term)
+    expect first.wait_for_exit(4s) == 143
+
+    // That's how it stands while a worker's log is stalled.
+    ticket = saved_study().trials[trial(each("a", "b"))].attempts[0].ticket
+    worked = scenarios.main_host().run_function(() => {
+      locks = io.open_to_write("study/locks")
+      expect Disk.lock(locks.handle, ticket, 1, :exclusive) is :done
+      run_command(work_line)
+    })
+
+    expect worked.exit_code == 0 and not worked.stderr.contains(waiting_note)
+  })
+}
+
 // `back_up` and `restore` are of the journal alone, and `begin_again` removes it and runs init.
 type Incident = start_worker | kill(Few) | back_up | restore(Few) | begin_again | pass(Few)
 type Incidents = List<Incident> where it.size <= 12

@@ -10,6 +10,7 @@ import ./studies { End, Study, accepts }
 import ./trials { LocksId, Ticket, Trial }
 
 pub const file_name = "locks"
+const ticket_count = 1 << 53
 
 // The lock lasts until this is dropped, and every process that was given `file` has ended.
 pub type Hold {
@@ -33,7 +34,7 @@ pub fn hold_new(folder: io.Folder) -> Hold {
   }
 
   file = folder.open_to_write(file_name, create: false)
-  ticket: Ticket = Random.below(1 << 53)
+  ticket: Ticket = Random.below(ticket_count)
   if Disk.lock(file.handle, ticket, 1, :exclusive) is :failed(reason) { fail file.error(reason) }
   Hold { ticket, file, locks: id_of(file) }
 }
@@ -91,11 +92,7 @@ pub fn survey(locks: io.File, study: Study) -> Survey {
       continue
     }
 
-    match Disk.is_locked(locks.handle, end.ticket, 1) {
-      :locked => found.held.push(end)
-      :unlocked => found.abandoned.push(end)
-      :failed(reason) => fail locks.error(reason)
-    }
+    if is_locked(locks, end.ticket, 1) { found.held.push(end) } else { found.abandoned.push(end) }
   }
 
   found
@@ -104,4 +101,66 @@ pub fn survey(locks: io.File, study: Study) -> Survey {
 // Whether the trial's latest attempt is known to have begun under some other file than this one.
 fn began_elsewhere(study: Study, trial: Trial, id: LocksId) -> Bool {
   study.trials.get(trial)?.attempts.last()?.locks is some(then) and then.differs_from(id)
+}
+
+// Whether an attempt is alive that the study has no record of, as after its journal is restored.
+// There's no telling which trial that's running. The caller has to be in its turn, since that's
+// when locks are taken.
+pub fn has_lost_attempt(locks: io.File, study: Study) -> Bool {
+  // If not, each ticket is one of the study's own, or its lock was found free.
+  claim if succeeds and not result {
+    every ticket: Ticket { is_recorded(study, ticket) or was_in_free_range(ticket) }
+  }
+
+  // An attempt keeps its lock until just after its end is recorded, so the long list is seldom
+  // used.
+  is_locked_outside(locks, study.interruptions().map(end => end.ticket))
+    and is_locked_outside(locks, all_tickets(study))
+}
+
+spec fn is_recorded(study: Study, ticket: Ticket) -> Bool {
+  any _, history in study.trials { history.attempts.any(each => each.ticket == ticket) }
+}
+
+spec fn was_in_free_range(ticket: Int) -> Bool {
+  any Disk.is_locked(_, at, count) returned :unlocked { at <= ticket < at + count }
+}
+
+fn all_tickets(study: Study) -> List<Ticket> {
+  claim every ticket in result { is_recorded(study, ticket) }
+
+  var found = List<Ticket>()
+  for _, history in study.trials {
+    for attempt in history.attempts { found.push(attempt.ticket) }
+  }
+
+  found
+}
+
+// Whether any ticket but these is locked. It asks about each gap between them.
+fn is_locked_outside(locks: io.File, known: [Ticket]) -> Bool {
+  claim if succeeds and not result {
+    every ticket: Ticket { known.has(ticket) or was_in_free_range(ticket) }
+  }
+
+  var from = 0
+  for next in known.sorted() {
+    invariant 0 <= from <= ticket_count
+    invariant every ticket: Ticket {
+      ticket >= from or known.has(ticket) or was_in_free_range(ticket)
+    }
+
+    if from < next and is_locked(locks, from, next - from) { return true }
+    from = next + 1
+  }
+
+  from < ticket_count and is_locked(locks, from, ticket_count - from)
+}
+
+fn is_locked(locks: io.File, at: Int, count: Int) -> Bool {
+  match Disk.is_locked(locks.handle, at, count) {
+    :locked => true
+    :unlocked => false
+    :failed(reason) => fail locks.error(reason)
+  }
 }

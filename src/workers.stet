@@ -23,8 +23,9 @@ const poll_interval = 250ms
 // After a signal, there's time to stop the evaluator, and then to record that.
 pub const time_to_stop = evaluators.grace + 5s
 
-// A worker is `stuck` if all that's left is to wait for these attempts, which are unknown.
-type Claim = claimed(Trial, Hold) | wait | stuck(List<End>) | finish
+// A worker is `held_up` if it has a trial to start, but an attempt that the journal has lost is
+// alive. It's `stuck` if all that's left is to wait for these attempts, which are unknown.
+type Claim = claimed(Trial, Hold) | wait | held_up | stuck(List<End>) | finish
 
 // Runs trials until there are none left for this worker, and none running elsewhere, or until
 // the task is canceled. `reclaims` is the operator's word that the workers of the attempts that are
@@ -52,6 +53,7 @@ fn run_trials(folder: Path, evaluator: Evaluator, reclaims: Bool) {
   worker = Worker { name, joined: journal.replay.lines }
   if reclaims { reclaim(edit journal) }
 
+  var has_explained_wait = false
   while not is_stopping() {
     // Large files are read before the turn, and again only if they change during the wait for it.
     _ = digester.current()
@@ -66,11 +68,20 @@ fn run_trials(folder: Path, evaluator: Evaluator, reclaims: Bool) {
 
     match next {
       :claimed(trial, hold) => {
+        has_explained_wait = false
+
         // Saving and logging the start may have taken long enough for someone to edit a file.
         check_evaluator(journal.study(), evaluator, digester.current(), vouched)
         attempt(edit journal, evaluator, trial, hold)
       }
       :wait => _ = tasks.sleep(poll_interval)
+      :held_up => {
+        if not replace(edit has_explained_wait, true) {
+          Log.line("halving: waiting for an attempt that the journal has lost to end")
+        }
+
+        _ = tasks.sleep(poll_interval)
+      }
       :stuck(unknown) => {
         for end in unknown {
           Log.line("{end.trial}: {system.unquoted_line(unknown_note)}")
@@ -173,6 +184,16 @@ fn claim_trial(
     }
   }
 
+  // It starts nothing while an attempt that the journal has lost is alive, and only then is it held
+  // up.
+  claim before Journal.record(was, _, event) {
+    if event is :started(_) {
+      any tickets.has_lost_attempt(_, study) returned false { identical(study, was.replay.study) }
+    }
+  }
+
+  claim if succeeds and result is :held_up { tickets.has_lost_attempt returned true }
+
   // A start says which evaluator it's for, and the study lets that one in unless someone has
   // vouched for those very files.
   claim before Journal.record(was, _, event) {
@@ -192,7 +213,8 @@ fn claim_trial(
     schedule.has_failure(journal.replay.study) or schedule.is_complete(journal.replay.study)
   }
 
-  survey = tickets.survey(journal.folder.open(tickets.file_name), journal.study())
+  locks = journal.folder.open(tickets.file_name)
+  survey = tickets.survey(locks, journal.study())
   for done, end in survey.abandoned {
     invariant runs_only_held(journal.replay.study, survey.unknown, survey.abandoned[done..])
 
@@ -204,6 +226,7 @@ fn claim_trial(
 
     check_evaluator(journal.study(), evaluator, digests, vouched)
     match schedule.next_step(journal.study(), worker) {
+      :promote(_) | :run(_) if tickets.has_lost_attempt(locks, journal.study()) => return :held_up
       :promote(promotion) => journal.record(edit turn, :promoted(promotion))
       :run(trial) => {
         // The lock comes first, so that a live attempt is never recorded without it.

@@ -1,0 +1,61 @@
+#!/bin/sh
+# Restores a study's journal under real workers, on a real disk.
+set -eu
+
+# The evaluator notes it if another is running, and doesn't end until `go` exists.
+cat > ev <<'END'
+exec 9> busy
+flock -n 9 || : > twice
+: > begun
+until [ -e go ]; do sleep 0.01; done
+echo 1
+END
+echo a > settings
+workers=
+trap '[ -z "$workers" ] || kill -KILL $workers 2> /dev/null || true' EXIT
+
+await() { timeout 60 sh -c "until $1; do sleep 0.01; done"; }
+
+# Starts a worker whose log is $1, and sets `pid`.
+start() {
+  "$PROGRAM" work s -- sh ev 2> "$1" &
+  pid=$!
+  workers="$workers $pid"
+}
+
+begin() {
+  workers=
+  rm -rf s begun go
+  "$PROGRAM" init s settings --samples 1
+  cp -a s/journal backup
+  start first.log
+  first=$pid
+  await '[ -e begun ]'
+}
+
+for restore in 'cp backup s/journal' 'cp -a backup s/journal' 'mv backup s/journal'; do
+  begin
+  $restore
+  start second.log
+  await 'grep -q waiting second.log'
+  sleep 0.6
+  touch go
+
+  status=0
+  wait $first || status=$?
+  [ $status = 1 ]
+  grep -q 'the journal was replaced' first.log
+  wait $pid
+  [ "$(grep -c waiting second.log)" = 1 ]
+  [ "$(wc -l < s/journal)" = 3 ]
+  [ ! -e twice ]
+  rm second.log
+done
+
+begin
+cp s/journal whole
+mv whole s/journal
+touch go
+wait $first
+workers=
+[ "$("$PROGRAM" best s)" = "$(printf 'a\t1\t1\t')" ]
