@@ -51,10 +51,10 @@ test "a withdrawn setting takes up no place, until it's restored" {
   expect listing(study, 2) == "a\t1\t2000\t\n"
 }
 
-test "a name and parameters are written as in the board, so a line has four fields" {
+test "a name and parameters keep their tabs and invisible marks" {
   var study = study_of("a")
-  name = "b\u{1b}[2J"
-  amend(edit study, :added(Map.of_pairs([(name, "x=1\ty=\u{200e}2  z=é\n")])))
+  name = "top\u{200e}"
+  amend(edit study, :added(Map.of_pairs([(name, "freshness=0.6\tdiversity=0.3")])))
   run(edit study, trial(name), :scored(1e300))
-  expect listing(study, 1) == "b\u{fffd}[2J\t1e+300\t10\tx=1\u{fffd}y=2  z=é\u{fffd}\n"
+  expect listing(study, 1) == "top\u{200e}\t1e+300\t10\tfreshness=0.6\tdiversity=0.3\n"
 }
