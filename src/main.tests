@@ -1,6 +1,7 @@
 // These tests run the real main on a simulated machine.
 import exec
 import io
+import shlex
 import sim
 import tasks
 import unix
@@ -24,11 +25,21 @@ fn fake_evaluator(program: Str) -> u8 {
     return 3
   }
 
+  if program == "witness" { return note_setting() }
   quality = Env.get("HALVING_PARAMETERS")?.to_int() else return 4
   samples = Env.get("HALVING_SAMPLES")?.to_int() else return 5
   Console.print(
     "{if program == "fickle" { fickle_score(quality, samples) } else { quality - samples }}"
   )
+  0
+}
+
+// Saves the name and the parameters that it was given, and scores 1.
+fn note_setting() -> u8 {
+  name = Env.get("HALVING_SETTING") else return 4
+  parameters = Env.get("HALVING_PARAMETERS") else return 4
+  io.save("given", "{name}\n{parameters}") catch _ { return 5 }
+  Console.print("1")
   0
 }
 
@@ -866,6 +877,52 @@ test "best takes any whole number of 1 or more, and needs a study as board does"
       expect run_command("best {folder}").exit_code == 1
       expect run_command("best {folder}") == run_command("board {folder}")
     }
+  })
+}
+
+// Any text may be in a settings file, and these are the characters that a report might tidy away.
+const odd_chars: List<Text> = [
+  "\t",
+  " ",
+  "\\",
+  `"`,
+  "\u{7f}",
+  "\u{85}",
+  "\u{9b}",
+  "\u{a0}",
+  "\u{301}",
+  "\u{200b}",
+  "\u{200e}",
+  "\u{2028}",
+  "\u{202e}",
+  "\u{feff}",
+  "\u{fffd}",
+]
+
+type Piece = text(Text) | char(Char) | odd(u8)
+
+test "whatever a setting's line has, best prints what the evaluator got, and why takes that name" (
+  pieces: List<Piece>,
+) with scenarios {
+  set_time_limit(120s)
+  with_tool(() => {
+    line = pieces
+      .map(piece => match piece {
+        :text(text) => text
+        :char(char) => "{char}"
+        :odd(which) => odd_chars[Int(which) % odd_chars.size]
+      })
+      .join("")
+
+    // A settings file can't have the other control characters.
+    write_file("settings", concat(["s", line.bytes.filter(byte => byte >= ' ' or byte == '\t')]))
+    expect run_command("init study settings --samples 1") == CommandResult {}
+    expect run_command("work study witness").exit_code == 0
+
+    given = read_file("given") else panic("the evaluator has run")
+    (name, some(parameters)) = given.cut('\n') else panic("it saves two lines")
+    expect run_command("best study") == CommandResult { stdout: "{name}\t1\t1\t{parameters}\n" }
+    expect run_command(shlex.join(["why", "study", name])).exit_code == 0
   })
 }
 
