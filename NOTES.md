@@ -25,6 +25,7 @@ None.
 12. `best` never lists a withdrawn setting, or any setting twice.
 13. Each score that `best` prints was recorded for that setting on that sample size.
 14. `best` changes nothing in the study.
+15. Every name and parameter that `best` prints is exactly the study's.
 
 ## Other rules
 - Each worker names its evaluator on its own command line. If the shared folder named it, anyone who
@@ -102,5 +103,4 @@ None.
 - Whoever amends a study is named as a worker is, by host and process id.
 - In `best`, the larger sample comes first, by rule 3. Scores and ties only order the settings
   within a level, so 0.7 on 20,000 samples is listed above 0.9 on 500.
-- `best` writes names and parameters as `board` does, so a tab or another control character in them
-  becomes U+FFFD, and a line always has four fields.
+- `best` replaces no control character even when it prints to a terminal.

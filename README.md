@@ -32,9 +32,12 @@ that's refused, and a worker that finishes with failed or unknown trials left.
 ## The short list
 
 `best` prints a line for each setting, with no heading. It has four fields, with a tab between them:
-the name, the latest score, that score's sample size, and the parameters, which may be empty. The
-latest score is the one on the largest sample that the setting has been scored on so far. Withdrawn
-settings and those with no score are left out, so the list may be short, or empty.
+the name, the latest score, that score's sample size, and the parameters. The name and parameters
+are byte for byte as the evaluator gets them. **The parameters are everything after the third tab,**
+as in `cut -f4-`. They may be empty, or have tabs of their own.
+
+The latest score is the one on the largest sample that the setting has been scored on so far.
+Withdrawn settings and those with no score are left out, so the list may be short, or empty.
 
 **Settings that were scored on a larger sample come first,** whatever their scores, since scores
 from different levels are never compared. Those with the same sample size are in `board`'s order:

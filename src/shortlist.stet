@@ -1,6 +1,5 @@
 // The short list that `best` prints. Scores from different levels don't compare, so the settings
 // that were scored on a larger sample come first, and each level's are in the order of its ranks.
-import unicode
 import ./levels { rank_of }
 import ./studies { Study, has_result }
 
@@ -114,6 +113,8 @@ proof fn read_are_picked(study: Study, picks: [Pick], listed: Set<Text>, level: 
   }
 }
 
+// Scripts read this, so nothing is made safe for a terminal. A settings file can't put a tab in a
+// name, or a newline in either.
 fn line(study: Study, pick: Pick) -> Text {
   require 0 <= pick.level < study.levels.size
   require 0 <= pick.at < study.levels[pick.level].results.size
@@ -121,8 +122,5 @@ fn line(study: Study, pick: Pick) -> Text {
   scored = study.levels[pick.level].results[pick.at]
   samples = study.plan.samples[pick.level]
   parameters = study.plan.parameters(scored.setting)
-  "{as_in_board(scored.setting)}\t{scored.score}\t{samples}\t{as_in_board(parameters)}\n"
+  "{scored.setting}\t{scored.score}\t{samples}\t{parameters}\n"
 }
-
-// A table replaces control characters, so a tab in the text can't pass for the end of a field.
-fn as_in_board(text: Str) -> Text { unicode.format_table([[text]], []).trim_suffix("\n") }

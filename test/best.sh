@@ -125,3 +125,22 @@ END
 printf 'ant k=1\nbee k=2\n' > settings
 "$PROGRAM" init new settings --samples 10
 expect_best new < /dev/null
+
+# Names and parameters come out as they went in, with their tabs, and their U+200E and U+200F.
+lrm=$(printf '\342\200\216')
+rlm=$(printf '\342\200\217')
+tr '|' '\t' > settings <<END
+mix|freshness=0.6|diversity=0.3
+top$lrm k=1
+ab k=2
+a${lrm}b k=${rlm}3||m=4
+END
+"$PROGRAM" init pasted settings --samples 10 --in-order
+"$PROGRAM" work pasted -- echo 0.5 2> log
+expect_best pasted <<END
+mix|0.5|10|freshness=0.6|diversity=0.3
+top$lrm|0.5|10|k=1
+ab|0.5|10|k=2
+a${lrm}b|0.5|10|k=${rlm}3||m=4
+END
+"$PROGRAM" why pasted "$(sed -n 2p out | cut -f1)" > why
