@@ -976,6 +976,64 @@ test "however best races with workers, it lists just what they've recorded" with
   })
 }
 
+test "however its journal changes at any step of a report, it shows the study before or after" (
+  how: Replacement,
+) with scenarios {
+  set_time_limit(120s)
+  with_study(() => {
+    expect run_command(quick_line).exit_code == 0
+    replacement = replacement_for(saved_journal(), how)
+    before = run_command("board study")
+    operation = each(1..=24)
+    (shown, replaced) = sim.pause_at_file_operation(
+      operation,
+      1m,
+      () => run_command("board study"),
+      _ => replace_journal(replacement, how.is_new_file),
+    )
+
+    if operation == 24 { expect replaced is none }  // So no operation was left out.
+    expect shown == before or shown == run_command("board study")
+  })
+}
+
+test "a report shows nothing of what a turn writes and then takes back" with scenarios {
+  with_study(() => {
+    expect run_command(quick_line).exit_code == 0
+    (journal, before) = (saved_journal(), run_command("board study"))
+    longer = replacement_for(journal, Replacement { added: 1 })
+    report = hold_journal(
+      () => {
+        write_file("study/journal", each(longer, longer.trim_end(), journal + "bad\nbad\n", ""))
+        start_command("board study")
+      },
+      () => write_file("study/journal", journal),
+    )
+
+    expect report.wait_for_exit(1s) == 0
+    expect CommandResult { stdout: report.stdout(), stderr: report.stderr() } == before
+  })
+}
+
+test "workers that leave the journal no rest don't keep a report waiting" with scenarios {
+  set_time_limit(120s)
+  with_tool(() => {
+    write_file("settings", List.filled_by(1000, i => "s{i} {i}\n").join(""))
+    expect run_command("init study settings --samples 1") == CommandResult {}
+    scenarios.set_disk_fault(:slow(50ms))
+    busy = List.filled_by(8, _ => start_command(quick_line))
+    wait(3s)
+
+    for _ in 0..4 {
+      for line in ["best study", "board study", "why study s1"] {
+        expect start_command(line).wait_for_exit(15s) == 0
+      }
+    }
+
+    expect busy.all(worker => worker.exit_code() is none)
+  })
+}
+
 test "whatever fails, nothing that was reported is lost, and a new worker finishes" with scenarios {
   set_time_limit(120s)
   with_study(() => {
@@ -1125,7 +1183,7 @@ type Few = Int where 0 <= it <= 3
 
 // The last lines are `lost`, one may be `altered` without changing its size, and others are
 // `added`.
-data Replacement { lost: Few, altered: u8?, added: Few, is_new_file: Bool }
+data Replacement { lost: Few = 0, altered: u8? = none, added: Few = 0, is_new_file: Bool = false }
 
 fn replace_journal(contents: Str, is_new_file: Bool) {
   if not is_new_file { return write_file("study/journal", contents) }

@@ -11,6 +11,7 @@ from pathlib import Path
 
 PROGRAM = os.environ["PROGRAM"]
 EVALUATOR = ["printenv", "HALVING_PARAMETERS"]
+REPORTS = [("best", "study"), ("board", "study"), ("why", "study", "s1")]
 
 # In seconds. A command takes one or two, but other scripts run beside this one.
 PATIENCE = 20
@@ -68,6 +69,35 @@ def overlapping(loops, *report):
     assert not problems, problems
 
 
+def take_every_kind_of_turn(number):
+    name = f"new{number}"
+    Path("more").write_text(f"{name} 5\n")
+    run("add", "study", "more")
+    run("withdraw", "study", name)
+    run("restore", "study", name)
+    assert b"scored 5" in run("work", "study", "--", *EVALUATOR).stderr
+
+
+def report_among_busy_workers():
+    run("extend", "study", "--samples", "3,9")
+    command = [PROGRAM, "work", "study", "--", *EVALUATOR]
+    workers = [subprocess.Popen(command, stderr=subprocess.PIPE) for _ in range(8)]
+    try:
+        # From here on their logs are closed pipes, which can't fill up and stall them.
+        for worker in workers:
+            assert worker.stderr.readline()
+            worker.stderr.close()
+        for report in REPORTS:
+            assert run(*report).stderr == b""
+        assert all(worker.poll() is None for worker in workers)
+    finally:
+        for worker in workers:
+            worker.kill()
+            worker.wait()
+
+
 write_study(10_000)
-with overlapping(8, "best", "study"):
-    run("withdraw", "study", "s1")
+for number, report in enumerate(REPORTS):
+    with overlapping(8, *report):
+        take_every_kind_of_turn(number)
+report_among_busy_workers()
