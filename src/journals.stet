@@ -100,13 +100,6 @@ fn check_has_study(folder: io.Folder) {
   if not folder.exists(journal_name) { fail error.other("{folder.name} has no study in it") }
 }
 
-fn open_to_read(folder: io.Folder) -> io.File {
-  check_has_study(folder)
-  file = folder.open(journal_name)
-  file.lock(shared: true)
-  file
-}
-
 // Compares what was read from a journal of `size` bytes with the number of lines that were saved.
 fn check_nothing_lost(replay: Replay, size: Int, saved: Int) {
   // Whatever is left unread comes after every line that was saved.
@@ -132,19 +125,44 @@ pub fn read_study(path: Path) -> (Study, List<Trial>) {
   claim before tickets.survey(_, _) { io.File.lock returned _ and io.File.unlock never called }
 
   folder = io.Folder.open_to_read(path)
-  file = open_to_read(folder)
-  contents = file.read_all()
-  replay = Replay.of(contents)
+  check_has_study(folder)
+
+  // No turn can begin while any report has the lock, so the slow part comes before that.
+  early = folder.read(journal_name) catch io.Error { reason: :changed, .. } { [] }
+  early_replay: Replay? = Replay.of(early) catch Damaged(_) { none }
+
+  file = folder.open(journal_name)
+  file.lock(shared: true)
+  (replay, size) = catch_up(file, early, early_replay)
   locks = folder.open(tickets.file_name)
   saved = receipts.saved_lines(locks)
   survey = tickets.survey(locks, replay.study)
   file.unlock()
-  check_nothing_lost(replay, contents.size, saved)
+  check_nothing_lost(replay, size, saved)
 
   var study = copy replay.study
   stamp = Stamp { number: replay.lines + 1, at: Clock.now(), worker: own_name() }
   for end in survey.abandoned { study.apply(:ended(end), stamp) }
   (study, survey.unknown.map(end => end.trial))
+}
+
+// Returns what a locked journal holds, and its size. `early` was read from it without the lock.
+fn catch_up(file: io.File, early: [u8], take early_replay: Replay?) -> (Replay, Size) {
+  // A line's stamp is unique, so if the last that was read is still in its place, they all are.
+  if edit early_replay is some(replay) {
+    last_at = early[..replay.size - 1].find_last('\n').map(at => at + 1) else 0
+    size = file.size()
+    if size >= replay.size
+        and file.read_exact(last_at, size - last_at) is some(rest)
+        and rest.strip_prefix(early[last_at..replay.size]) is some(added) {
+      replay.read_on(added)
+      return (replay, size)
+    }
+  }
+
+  // A write has been undone, or the journal has been replaced or is damaged.
+  contents = file.read_all()
+  (Replay.of(contents), contents.size)
 }
 
 pub fn Journal.open(path: Path, worker: Str) -> Journal {
@@ -156,7 +174,10 @@ pub fn Journal.open(path: Path, worker: Str) -> Journal {
 
   // This comes before any wait, so that it's the file that the folder had when the worker started.
   locks = folder.open_to_write(tickets.file_name, create: false)
-  contents = open_to_read(folder).read_all()
+  file = folder.open(journal_name)
+  file.lock(shared: true)
+  contents = file.read_all()
+  file.unlock()
   folder.sync()  // As in `create`.
   replay = Replay.of(contents)
   known = Prefix.of(contents[..replay.size])

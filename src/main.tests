@@ -984,7 +984,7 @@ test "however its journal changes at any step of a report, it shows the study be
     expect run_command(quick_line).exit_code == 0
     replacement = replacement_for(saved_journal(), how)
     before = run_command("board study")
-    operation = each(1..=24)
+    operation = each(1..=36)
     (shown, replaced) = sim.pause_at_file_operation(
       operation,
       1m,
@@ -992,7 +992,7 @@ test "however its journal changes at any step of a report, it shows the study be
       _ => replace_journal(replacement, how.is_new_file),
     )
 
-    if operation == 24 { expect replaced is none }  // So no operation was left out.
+    if operation == 36 { expect replaced is none }  // So no operation was left out.
     expect shown == before or shown == run_command("board study")
   })
 }
