@@ -63,7 +63,8 @@ None.
   has ended with a score, the worker can't tell when, so the trial counts as interrupted.
 - `--timeout` is kept to within 10 ms, and a suspension of up to 30 ms may go unnoticed.
 - A suspended worker keeps its trial. If it's suspended during its turn at the journal, everyone
-  waits until it's resumed or killed.
+  waits until it's resumed or killed. So do workers and amendments if a report is suspended in the
+  moment that it has the journal. One that's suspended while it waits delays each turn by 10 s.
 - `locks` is known by its inode, and its time of birth where the file system keeps one. A snapshot
   that keeps both passes for the original. Where there's no time of birth, so does a new file with
   the old one's inode, which its file system gives out only once the attempts under it have died.

@@ -103,7 +103,9 @@ during a trial is noticed only before the next one.
 
 - `journal` is the whole study: the plan, and then each start, outcome, promotion and amendment. A
   line is a CRC-32 and a JSON record, so `cut -c10- tmp/study/journal` gives JSON Lines. Workers and
-  amendments take turns to append to it, under `flock`.
+  amendments take turns to append to it, under `flock`. A report shows the study as it was at one
+  moment between turns, and holds them up only for that moment. If it has to wait, it goes ahead of
+  those that ask for a turn after it.
 - `locks` should stay where it is. A running attempt locks one byte of it, and shares that lock
   with its evaluator. If a worker is killed, so is all that its evaluator started. The kernel then
   frees the lock, and the next worker to look retries the trial. There are no leases to expire.

@@ -6,6 +6,7 @@ import io
 import tasks
 import unix
 import ./plans { Plan }
+import ./queueing
 import ./receipts
 import ./records { Damaged, Replay }
 import ./studies { Event, Study }
@@ -119,7 +120,7 @@ fn check_nothing_lost(replay: Replay, size: Int, saved: Int) {
 // Returns the study as a worker would find it, with abandoned attempts shown as interrupted, and
 // the trials whose attempts are unknown. It writes nothing.
 pub fn read_study(path: Path) -> (Study, List<Trial>) {
-  claim never uses files except [files.read, io.File.lock, io.File.unlock]
+  claim never uses files except [files.read, io.File.lock, io.File.unlock, Disk.lock]
 
   // It looks at the locks before it lets a worker take another turn.
   claim before tickets.survey(_, _) { io.File.lock returned _ and io.File.unlock never called }
@@ -132,7 +133,7 @@ pub fn read_study(path: Path) -> (Study, List<Trial>) {
   early_replay: Replay? = Replay.of(early) catch Damaged(_) { none }
 
   file = folder.open(journal_name)
-  file.lock(shared: true)
+  queueing.lock_for_report(folder, file)
   (replay, size) = catch_up(file, early, early_replay)
   locks = folder.open(tickets.file_name)
   saved = receipts.saved_lines(locks)
@@ -238,6 +239,8 @@ pub fn Journal.begin_turn(edit self) -> Turn {
       }
     }
   }
+
+  queueing.yield_to_reports(@locks)
 
   // The appender would make an empty journal in place of one that had been removed. It still does
   // if that happens while it waits.

@@ -11,6 +11,7 @@ import ./evidence
 import ./journals
 import ./levels { OneIn, Rule }
 import ./plans { Plan }
+import ./queueing
 import ./receipts
 import ./records
 import ./shortlist
@@ -37,6 +38,7 @@ claim never uses files except [
   io.File.lock,
   io.File.unlock,
   tickets.hold_new,
+  queueing.lock_for_report,
   io.Appender.into_bookmark,
   io.Appender.sync,
   io.File.sync,
@@ -170,7 +172,7 @@ fn leaderboard(folder: Path) -> Text {
 }
 
 fn best(folder: Path, options: Best) -> u8 {
-  claim never uses files except [files.read, io.File.lock, io.File.unlock]
+  claim never uses files except [files.read, io.File.lock, io.File.unlock, Disk.lock]
 
   // A number that's too large for a Size asks for every setting, as the largest Size does.
   top = options.top.trim_prefix("+").bytes.parse_size_clamped(10)

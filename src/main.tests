@@ -1026,11 +1026,23 @@ test "workers that leave the journal no rest don't keep a report waiting" with s
 
     for _ in 0..4 {
       for line in ["best study", "board study", "why study s1"] {
-        expect start_command(line).wait_for_exit(15s) == 0
+        expect start_command(line).wait_for_exit(3s) == 0
       }
     }
 
     expect busy.all(worker => worker.exit_code() is none)
+  })
+}
+
+test "a report that never gets in only delays a turn" with scenarios {
+  with_study(() => {
+    scenarios.main_host().run_function(() => {
+      locks = io.open("study/locks")
+      expect Disk.lock(locks.handle, tickets.ticket_count, 1, :shared) is :done
+      worker = start_command(quick_line)
+      expect worker.wait_for_exit(9s) is none and outcomes("a") == []
+      expect worker.wait_for_exit(5m) == 0 and scores() == final_scores
+    })
   })
 }
 

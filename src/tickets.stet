@@ -10,7 +10,7 @@ import ./studies { End, Study, accepts }
 import ./trials { LocksId, Ticket, Trial }
 
 pub const file_name = "locks"
-const ticket_count = 1 << 53
+pub const ticket_count = 1 << 53
 
 // The lock lasts until this is dropped, and every process that was given `file` has ended.
 pub type Hold {
@@ -157,7 +157,7 @@ fn is_locked_outside(locks: io.File, known: [Ticket]) -> Bool {
   from < ticket_count and is_locked(locks, from, ticket_count - from)
 }
 
-fn is_locked(locks: io.File, at: Int, count: Int) -> Bool {
+pub fn is_locked(locks: io.File, at: Int, count: Int) -> Bool {
   match Disk.is_locked(locks.handle, at, count) {
     :locked => true
     :unlocked => false
