@@ -1136,6 +1136,21 @@ test "whatever happens to saved records, no command passes over it or removes th
   })
 }
 
+fn loss_warning(lines: Int, saved: Int) -> Text {
+  "halving: the journal has only {lines} of the {saved} lines that were saved in it\n"
+}
+
+test "a typo doesn't end the warning that saved lines are gone" with scenarios {
+  with_study(() => {
+    backup = saved_journal()
+    amend("withdraw study b")
+    write_file("study/journal", backup)
+    expect run_command("best study").stderr == loss_warning(1, 2)
+    expect run_command("withdraw study typo").exit_code == 1
+    expect run_command("best study").stderr == loss_warning(1, 2)
+  })
+}
+
 test "a torn write needs no person, even after a restore or without a receipt" with scenarios {
   with_study(() => {
     backup = saved_journal()
