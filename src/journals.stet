@@ -240,6 +240,11 @@ pub fn Journal.begin_turn(edit self) -> Turn {
     }
   }
 
+  // Merely taking a turn never lowers the receipt, which would end the warning of lost lines.
+  claim before receipts.write(_, lines) {
+    any receipts.saved_lines(_) returned saved { saved <= lines }
+  }
+
   queueing.yield_to_reports(@locks)
 
   // The appender would make an empty journal in place of one that had been removed. It still does

@@ -1125,8 +1125,7 @@ test "whatever happens to saved records, no command passes over it or removes th
     if left.ends_with("\n") and whole.bytes.starts_with(left) {
       // This is what restoring a backup leaves, so the study goes on from there.
       lines = left.count(byte => byte == '\n')
-      warning = "halving: the journal has only {lines} of the 18 lines that were saved in it\n"
-      expect ran.exit_code == 0 and ran.stderr.starts_with(warning)
+      expect ran.exit_code == 0 and ran.stderr.starts_with(loss_warning(lines, 18))
       expect saved_journal().bytes.starts_with(left)
     } else {
       expect ran.exit_code == 1 and ran.stdout == ""
@@ -1148,6 +1147,74 @@ test "a typo doesn't end the warning that saved lines are gone" with scenarios {
     expect run_command("best study").stderr == loss_warning(1, 2)
     expect run_command("withdraw study typo").exit_code == 1
     expect run_command("best study").stderr == loss_warning(1, 2)
+  })
+}
+
+// Each is run on a finished study, whose journal has lost a withdrawal of a.
+table Sequel        | line: Str                         | exit_code: Int | ends_warning: Bool {
+  board             | "board study"                     | 0              | false
+  best              | "best study"                      | 0              | false
+  why               | "why study a"                     | 0              | false
+  init              | "init study settings --samples 1" | 1              | false
+  add_nothing       | "add study settings"              | 0              | false
+  add_clash         | "add study clash"                 | 1              | false
+  extend_too_little | "extend study --samples 5"        | 1              | false
+  withdraw_typo     | "withdraw study typo"             | 1              | false
+  restore_nothing   | "restore study b"                 | 0              | false
+  other_worker      | "work study other"                | 1              | false
+  other_reclaimer   | "work --reclaim study other"      | 1              | false
+  add               | "add study more"                  | 0              | true
+  withdraw          | "withdraw study c"                | 0              | true
+  idle_worker       | "work study quick"                | 0              | true
+  idle_reclaimer    | "work --reclaim study quick"      | 0              | true
+}
+
+fn with_lost_withdrawal(scene: fn()) {
+  with_study(() => {
+    write_file("clash", "a 2\n")
+    write_file("more", "e 0\n")
+    expect run_command(quick_line).exit_code == 0
+    backup = saved_journal()
+    amend("withdraw study a")
+    write_file("study/journal", backup)
+    scene()
+  })
+}
+
+test "every command warns once of lost lines, until an amendment is recorded or a worker is let in" (
+  sequels: List<Sequel>,
+) with scenarios {
+  set_time_limit(120s)
+  with_lost_withdrawal(() => {
+    var is_owed = true
+    for sequel in sequels.first_items(8) + [Sequel.best] {
+      ran = run_command(sequel.line)
+      expect ran.exit_code == sequel.exit_code
+      expect ran.stderr.count("that were saved")
+        == if is_owed and sequel is not :init { 1 } else { 0 }
+      if sequel.ends_warning { is_owed = false }
+    }
+  })
+}
+
+test "an amendment that the disk won't take leaves the warning of lost lines" with scenarios {
+  with_lost_withdrawal(() => {
+    journal = saved_journal()
+    limit = journal.size + each(0, 10)
+    scenarios.main_host().edit_disk(disk => { disk.max_file_size = limit })
+    expect run_command("withdraw study c").exit_code == 1 and saved_journal() == journal
+    expect run_command("best study").stderr == loss_warning(18, 19)
+  })
+}
+
+test "whatever fails in the first amendment after a restore, the study needs no person"
+    with scenarios {
+  set_time_limit(120s)
+  with_lost_withdrawal(() => {
+    scenarios.main_host().run_function(() => io.sync_all(["study/journal", "study/locks"]))
+    _ = simulate(() => run_command("withdraw study c"))
+    expect run_command("withdraw study c").exit_code == 0
+    expect run_command("best study") is CommandResult { exit_code: 0, stderr: "", .. }
   })
 }
 
