@@ -76,7 +76,9 @@ None.
   Readers skip it, and a worker removes it and says so. Any other bad line stops every command, and
   is left as it is.
 - If the journal has fewer whole lines than were saved, as after a restore, commands warn of that
-  until a worker has carried on from there.
+  until an amendment is recorded or a worker is let in, even one with nothing to do or that has to
+  wait. A worker that's refused for its evaluator ends the warning only if it has given up an
+  attempt. It may also end if an amendment is killed as it's written, or the disk goes on failing.
 - A worker has read the lines that it found at its start and in its turns. Those that it only sees
   as it watches for a withdrawal don't count, since they may not be saved yet. If lines that it has
   read are damaged, or the journal is removed, it also says that the journal was replaced.

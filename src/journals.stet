@@ -81,6 +81,7 @@ pub type Journal {
   pub readonly locks: io.File,
   worker: Text,
   known: Prefix,
+  last_loss: Loss? = none,
   bookmark: io.Bookmark? = none,
 }
 
@@ -94,27 +95,32 @@ fn Prefix.followed_by(self, lines: [u8]) -> Prefix {
 }
 
 // The sole right to add to the journal, which other workers wait for. If a turn is dropped without
-// `end_turn`, as after a failure, the next one reads the journal afresh.
-pub type Turn { log: io.Appender, recorded: List<Event> = [] }
+// `end_turn`, as after a failure, the next one reads the journal afresh. It has a `loss` until
+// it has carried on from there.
+pub type Turn { log: io.Appender, loss: Loss?, recorded: List<Event> = [] }
+
+// The journal has fewer whole lines than were saved in it, which is what restoring a backup leaves.
+data Loss { lines: Int, saved: Int }
+
+fn Loss.warn(self) {
+  Log.line("halving: the journal has only {@lines} of the {@saved} lines that were saved in it")
+}
 
 fn check_has_study(folder: io.Folder) {
   if not folder.exists(journal_name) { fail error.other("{folder.name} has no study in it") }
 }
 
 // Compares what was read from a journal of `size` bytes with the number of lines that were saved.
-fn check_nothing_lost(replay: Replay, size: Int, saved: Int) {
+fn find_loss(replay: Replay, size: Int, saved: Int) -> Loss? {
   // Whatever is left unread comes after every line that was saved.
   claim fails == (replay.size < size and replay.lines < saved)
 
-  if replay.lines >= saved { return }
+  if replay.lines >= saved { return none }
   if size > replay.size {
     fail Damaged { line: replay.lines + 1, problem: "it was saved, but is no longer whole" }
   }
 
-  // This is what restoring a backup leaves.
-  Log.line(
-    "halving: the journal has only {replay.lines} of the {saved} lines that were saved in it"
-  )
+  Loss { lines: replay.lines, saved }
 }
 
 // Returns the study as a worker would find it, with abandoned attempts shown as interrupted, and
@@ -139,7 +145,7 @@ pub fn read_study(path: Path) -> (Study, List<Trial>) {
   saved = receipts.saved_lines(locks)
   survey = tickets.survey(locks, replay.study)
   file.unlock()
-  check_nothing_lost(replay, size, saved)
+  if find_loss(replay, size, saved) is some(loss) { loss.warn() }
 
   var study = copy replay.study
   stamp = Stamp { number: replay.lines + 1, at: Clock.now(), worker: own_name() }
@@ -234,9 +240,7 @@ pub fn Journal.begin_turn(edit self) -> Turn {
   // It never cuts off a line that the receipt counts.
   claim before io.Appender.cut_to(_, size) {
     any receipts.saved_lines(_) returned saved {
-      any check_nothing_lost(replay, _, _) returned _ {
-        size == replay.size and saved <= replay.lines
-      }
+      any find_loss(replay, _, _) returned _ { size == replay.size and saved <= replay.lines }
     }
   }
 
@@ -274,7 +278,9 @@ pub fn Journal.begin_turn(edit self) -> Turn {
 
   @follow_locks()
   saved = receipts.saved_lines(@locks)
-  check_nothing_lost(@replay, log.size, saved)
+  loss = find_loss(@replay, log.size, saved)
+  if loss is some(found) and loss != @last_loss { found.warn() }
+  @last_loss = loss
   if log.size > @replay.size {
     log.cut_to(@replay.size)
     Log.line("halving: removed a torn record at line {@replay.lines + 1} of the journal")
@@ -283,13 +289,18 @@ pub fn Journal.begin_turn(edit self) -> Turn {
   // The last writer may have been killed before it synced, and this turn will rely on its record.
   if log.change is not :same { log.sync() }
 
-  // After a restore, the old count has to be gone for good before another line can be torn.
-  if saved != @replay.lines {
-    receipts.write(@locks, @replay.lines)
-    @locks.sync() catch io.Error { reason: :missing, .. } {}  // A removed file has no count.
-  }
+  if saved < @replay.lines { @save_receipt(@replay.lines) }
+  Turn { log, loss }
+}
 
-  Turn { log }
+// Goes on from the lines that the journal has, which ends any warning of those that it has lost.
+pub fn Journal.carry_on(self, edit turn: Turn) {
+  if turn.loss.take() is some(loss) { @save_receipt(loss.lines) }
+}
+
+fn Journal.save_receipt(self, lines: Int) {
+  receipts.write(@locks, lines)
+  @locks.sync() catch io.Error { reason: :missing, .. } {}  // A removed file has no count.
 }
 
 // The receipt belongs in whichever `locks` the folder now has. If there's none that this worker can
@@ -307,12 +318,14 @@ fn Journal.follow_locks(edit self) {
 pub fn Journal.record(edit self, edit turn: Turn, event: Event) {
   claim if succeeds { turn.log.synced_size == turn.log.size }
 
-  // The receipt counts a line only once it's on the disk.
+  // The receipt counts a new line only once it's on the disk. After a loss, it may also be set to
+  // the lines that were left, or put back as it was.
   claim before receipts.write(_, lines) {
-    io.Appender.sync returned _ and lines == (old self).replay.lines + 1
+    (io.Appender.sync returned _ and lines == (old self).replay.lines + 1)
+      or ((old turn).loss is some(loss) and (lines == loss.lines or lines == loss.saved))
   }
 
-  claim if succeeds { receipts.write returned _ }
+  claim if succeeds { receipts.write(lines: @replay.lines) returned _ }
 
   // It adds the line for this event, once.
   claim io.Appender.add.calls.size <= 1
@@ -337,16 +350,31 @@ pub fn Journal.record(edit self, edit turn: Turn, event: Event) {
   }
 
   line = @replay.add(event, Clock.now(), @worker)
-  turn.log.add(line)
-  @known = @known.followed_by(line)
-  turn.log.sync()
+
+  // After a restore, the old count has to be gone for good before another line can be torn.
+  (loss, size) = (turn.loss, turn.log.size)
+  {
+    @carry_on(edit turn)
+    turn.log.add(line)
+    @known = @known.followed_by(line)
+    turn.log.sync()
+  } catch e {
+    // If nothing was recorded after all, the warning stays.
+    if loss is some(still) and turn.log.file.size() == size {
+      turn.log.file.sync()
+      @save_receipt(still.saved)
+    }
+
+    fail e
+  }
+
   receipts.write(@locks, @replay.lines)
   turn.recorded.push(event)
 }
 
 // Returns the events that the turn recorded.
 pub fn Journal.end_turn(edit self, take turn: Turn) -> List<Event> {
-  Turn { log, recorded } = take turn
+  Turn { log, recorded, .. } = take turn
   @bookmark = log.into_bookmark()
   recorded
 }

@@ -59,3 +59,32 @@ touch go
 wait $first
 workers=
 [ "$("$PROGRAM" best s)" = "$(printf 'a\t1\t1\t')" ]
+
+# The evaluator restores the journal itself. The warning of that lasts until a worker is let in.
+printf 'a 1\nb 2\nc 3\n' > settings
+cat > ev.sh <<'END'
+if [ "$HALVING_SETTING" = b ] && [ ! -e backup ]; then
+  head -n 3 s/journal > backup
+  cp backup s/journal
+fi
+echo "0.$HALVING_PARAMETERS"
+END
+
+# Expects a command to exit with $1, print the lines $2 with a | for each tab, and log $3.
+gives() {
+  code=$1 output=$2 message=$3
+  shift 3
+  status=0
+  "$PROGRAM" "$@" > out 2> log || status=$?
+  [ $status = "$code" ]
+  printf "$output" | tr '|' '\t' | diff - out
+  if [ -n "$message" ]; then grep -q "$message" log; else [ ! -s log ]; fi
+}
+
+rm -rf s backup
+"$PROGRAM" init s settings --samples 10 --in-order
+gives 1 '' 'the journal was replaced' work s -- sh ev.sh
+gives 1 '' typo withdraw s typo
+gives 0 'a|0.1|10|1\n' saved best s
+gives 0 '' saved work s -- sh ev.sh
+gives 0 'c|0.3|10|3\nb|0.2|10|2\na|0.1|10|1\n' '' best s
