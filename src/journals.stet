@@ -352,9 +352,9 @@ pub fn Journal.record(edit self, edit turn: Turn, event: Event) {
   line = @replay.add(event, Clock.now(), @worker)
 
   // After a restore, the old count has to be gone for good before another line can be torn.
-  (loss, size) = (turn.loss, turn.log.size)
+  (loss, size) = (turn.loss.take(), turn.log.size)
   {
-    @carry_on(edit turn)
+    if loss is some(ending) { @save_receipt(ending.lines) }
     turn.log.add(line)
     @known = @known.followed_by(line)
     turn.log.sync()

@@ -109,23 +109,35 @@ fn end_turn(edit journal: Journal, take turn: Turn) {
 
 // Gives up the attempts that were unknown when the journal was opened, and still are in its turn.
 fn reclaim(edit journal: Journal) {
-  claim before Journal.record(_, _, event) {
-    event is :ended(end)
-      and end.outcome is :interrupted
-      and every tickets.survey(_, _) returned survey { survey.unknown.has(end) }
+  claim before give_up(_, ends) {
+    any tickets.survey(locks, study) returned survey {
+      identical(locks, (old journal).locks)
+        and identical(study, (old journal).replay.study)
+        and identical(ends, survey.unknown)
+    }
   }
 
   at_start = tickets.survey(journal.locks, journal.study()).unknown
   loop {
-    {
-      var turn = journal.begin_turn()
-      for end in tickets.survey(journal.locks, journal.study()).unknown {
-        if at_start.has(end) { journal.record(edit turn, :ended(end)) }
-      }
-
-      return end_turn(edit journal, turn)
-    } catch io.Error { reason: :changed, .. } {}
+    give_up(edit journal, at_start) catch io.Error { reason: :changed, .. } { continue }
+    return
   }
+}
+
+fn give_up(edit journal: Journal, at_start: [End]) {
+  claim before Journal.record(_, _, event) {
+    event is :ended(end)
+      and end.outcome is :interrupted
+      and at_start.has(end)
+      and any tickets.survey(_, _) returned survey { survey.unknown.has(end) }
+  }
+
+  var turn = journal.begin_turn()
+  for end in tickets.survey(journal.locks, journal.study()).unknown {
+    if at_start.has(end) { journal.record(edit turn, :ended(end)) }
+  }
+
+  end_turn(edit journal, turn)
 }
 
 fn claim_trial(
@@ -184,8 +196,7 @@ fn claim_trial(
     }
   }
 
-  // It starts nothing while an attempt that the journal has lost is alive, and only then is it held
-  // up.
+  // It starts a trial only once it has looked for a lost attempt, and is held up only by one.
   claim before Journal.record(was, _, event) {
     if event is :started(_) {
       any tickets.has_lost_attempt(_, study) returned false { identical(study, was.replay.study) }
@@ -205,7 +216,7 @@ fn claim_trial(
   }
 
   // Unless it records something, only a worker that's let in ends the warning of lost lines.
-  claim before Journal.carry_on(_, _) { check_evaluator returned _ or Journal.record called }
+  claim before Journal.carry_on(_, _) { check_evaluator returned _ }
 
   claim if succeeds and result is :claimed(trial, hold) {
     journal.replay.study.trials.get(trial) is some(history)
