@@ -120,17 +120,18 @@ needs no option.
 
 The one line in `locks` is a receipt, which counts the journal's saved lines. It tells a write that
 a crash tore, which is removed, from damage to saved records, which stops every command. To go on
-after damage, restore the journal, or delete its lines from the damaged one to the end.
+after damage, restore the journal, or delete its lines from the damaged one to the end. Commands
+then warn that saved lines are gone, until an amendment is recorded or a worker is let in.
 
 A worker whose journal no longer begins with all the lines that it has read or written records
 nothing more. Once any evaluator that it's running has ended, it says `the journal was replaced`,
 and exits with 1. A copy with all of those lines doesn't stop it. While workers are running, put a
 copy in place with `mv`, since they could catch `cp` halfway.
 
-No other worker starts a trial while an attempt that the journal has lost is still alive. It says so
-once, waits, and then goes on by itself. It knows of that attempt only by its lock. **So if `locks`
-was replaced or removed too, nobody can tell,** and that trial may run twice at once. Stop the
-workers before you restore a whole folder, or empty one for a new study.
+No other worker starts a trial while an attempt that the journal has lost is still alive, even a
+withdrawn setting's. It says so once, waits, and then goes on by itself. It knows of that attempt
+only by its lock. **So if `locks` was replaced or removed too, nobody can tell,** and that trial may
+run twice at once. Stop the workers before you restore a whole folder, or empty one for a new study.
 
 A study that an earlier version began opens, goes on and can be amended. But upgrade all of its
 workers first, since an earlier version takes this one's records for damage, and stops. Don't delete
@@ -171,16 +172,18 @@ gives it.
 - It gives up another worker's attempt only as interrupted, never with a score or a failure, and in
   just two cases. Either the attempt isn't unknown and its lock was found free, or it was unknown
   when this worker was started with `--reclaim`. Telling which are unknown is only tested.
-- It waits only for an attempt whose lock it found held, and whose setting isn't withdrawn. It never
-  waits while a killed worker's trial could be retried.
+- It starts a trial only after finding every lock free but those of attempts that its journal has.
+  If it finds another held, it's held up. That it's never held up without cause is only tested.
+- Otherwise it waits only for an attempt whose lock it found held, and whose setting isn't
+  withdrawn, and never while a killed worker's trial could be retried.
 - It starts a trial only if its evaluator matches that of an attempt that has scored or still may,
   or there's no such attempt, or its files have the very checksums that were vouched for. To match,
   the words and the files' checksums have to, or just the words if an earlier version recorded all
   the attempts that have them. Working out the checksums, and that `--equivalent` vouches for those
   at the worker's start, are only tested.
-- Withdrawn settings aside, it waits or finishes only if no trial is untried or interrupted, and no
-  promotion is due. If it finishes with no failed trial left, every setting has a score, and each
-  that's in a level's top fraction has one at the next level.
+- Withdrawn settings aside, and unless it's held up, it waits or finishes only if no trial is
+  untried or interrupted, and no promotion is due. If it finishes with no failed trial left, every
+  setting has a score, and each that's in a level's top fraction has one at the next level.
 - It runs the evaluator with the trial's own setting, parameters, level and sample size. The score
   that it records for that trial is the number on the last line of the output that isn't blank, and
   there's one only if the evaluator exited with 0 and its output was complete. It's only tested that
@@ -191,6 +194,8 @@ gives it.
   and then counted in the receipt, before the next is written.
 - Its only other change to the journal is to remove a last line that's incomplete or has a wrong
   checksum. It never removes one that the receipt counts.
+- Merely beginning a turn never lowers the receipt, and so never ends the warning of lost lines. The
+  rest of how long that lasts is only tested.
 
 **An amendment** is saved by a step that's proved to record one event at most, and to fail if saving
 it fails. `add` is proved to pick out just the new settings, and to refuse a file that gives an old
@@ -211,7 +216,7 @@ receipt behind until a worker's next turn, and damage to lines that it doesn't c
 - The results that `best` picks are recorded ones, each its setting's latest. None is a withdrawn
   setting's, and no setting has two. Higher levels come first, and within a level better ranks do.
   There are N at most, and a setting that could be listed is left out only if N others come before
-  it. Writing each result as a line, with its sample size and parameters, is only tested.
+  it. Writing each as a line, with its exact name, sample size and parameters, is only tested.
 - `best` does nothing to any file but read and lock it.
 - Making a report from a study can't panic, if the libraries keep their own claims.
 
@@ -220,13 +225,14 @@ receipt behind until a worker's next turn, and damage to lines that it doesn't c
 **Only tested:** what those proofs leave to the system, reading the settings file, reading the
 command line and passing on its options (such as `--lower-is-better`, `--equivalent`, `--reclaim`
 and `--top`), how text is read as a number, reading a whole journal or its receipt back, timeouts
-and signals, stopping a withdrawn setting's evaluator, and the reports' wording, layout and other
-lines.
+and signals, stopping a withdrawn setting's evaluator, stopping when the journal is replaced, that a
+report shows one moment, that reports and turns don't shut each other out, and the reports' wording,
+layout and other lines.
 
 The tests simulate races, kills, suspensions, power cuts and failing disks, for workers and
 amendments alike, and compare whole studies and their reports with a plain model. The scripts in
-test/ copy real studies and close real logs. test/kills.py also kills real workers and amends their
-studies at random, and audits the journal with code of its own.
+test/ copy and restore real studies, overlap real reports and close real logs. test/kills.py also
+kills real workers and amends their studies at random, and audits the journal with code of its own.
 
 With eight workers and an evaluator that does nothing, 1,000 settings took 6 seconds on four cores,
 and 10,000 took 59.
