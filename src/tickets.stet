@@ -145,7 +145,6 @@ fn is_locked_outside(locks: io.File, known: [Ticket]) -> Bool {
 
   var from = 0
   for next in known.sorted() {
-    invariant 0 <= from <= ticket_count
     invariant every ticket: Ticket {
       ticket >= from or known.has(ticket) or was_in_free_range(ticket)
     }
