@@ -249,6 +249,16 @@ pub fn Journal.begin_turn(edit self) -> Turn {
     any receipts.saved_lines(_) returned saved { saved <= lines }
   }
 
+  // The turn has a loss just if the receipt counts more lines than were read, and has both counts.
+  claim if succeeds {
+    any receipts.saved_lines(_) returned saved {
+      match result.loss {
+        some(loss) => loss.lines == @replay.lines and loss.saved == saved and saved > loss.lines
+        none => saved <= @replay.lines
+      }
+    }
+  }
+
   queueing.yield_to_reports(@locks)
 
   // The appender would make an empty journal in place of one that had been removed. It still does

@@ -109,6 +109,7 @@ fn end_turn(edit journal: Journal, take turn: Turn) {
 
 // Gives up the attempts that were unknown when the journal was opened, and still are in its turn.
 fn reclaim(edit journal: Journal) {
+  claim never uses Journal.record except [give_up]
   claim before give_up(_, ends) {
     any tickets.survey(locks, study) returned survey {
       identical(locks, (old journal).locks)
