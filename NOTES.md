@@ -42,8 +42,8 @@ None.
   fraction in the end.
 - A worker first takes an interrupted or already promoted trial, then a new promotion from the
   highest level, then an untried setting, and last a failed trial.
-- A worker doesn't retry a trial that failed under it, or one that has failed three times since it
-  started. Interruptions don't count, and have no limit.
+- A worker doesn't retry a trial that failed under it, or one at which three attempts have failed.
+  Only attempts that began after that worker started count. Interruptions don't, and have no limit.
 - Evaluators differ if a word names a file that's compared for one of them, and none for the other.
   100 MB is 100,000,000 bytes. If the disk fails as a file is read, the worker stops.
 - If an evaluator's file is edited during a trial, that trial's score is kept, and the worker is
