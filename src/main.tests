@@ -7,16 +7,40 @@ import tasks
 import unix
 import server/scenarios { CommandResult, read_file, run_command, start_command, wait, write_file }
 import ./helpers { trial }
+import ./plans
 import ./records { Replay }
+import ./shortlist
 import ./studies { Study }
+import ./tickets
 import ./trials
 
-const init_line = "init study settings --samples 10,20,40 --one-in 2 --in-order"
+pub const init_line = "init study settings --samples 10,20,40 --one-in 2 --in-order"
 
-const work_line = "work study evaluate"
+pub const work_line = "work study evaluate"
 
 // Simulations use a quick evaluator, so that their faults aren't spent on idle workers' polls.
-const quick_line = "work study quick"
+pub const quick_line = "work study quick"
+
+// What `scores` gives once one worker has finished `with_study`'s study.
+pub const final_scores: List<Text> = ["b=-6 c=-7 d=-8 a=-9", "b=-16 c=-17", "b=-36"]
+
+// The machine has the tool, the fake evaluators and a file of four settings, of which b is the
+// best.
+pub fn with_tool(scene: fn()) {
+  files: [(Str, [u8])] = [("settings", "a 1\nb 4\nc 3\nd 2\n")]
+  scenarios.run(main, autostart: false, files: files, other_programs: fake_evaluator, scene)
+}
+
+// It also has a new study of those settings, in the folder `study`.
+pub fn with_study(scene: fn()) {
+  with_tool(() => {
+    expect run_command(init_line) == CommandResult {}
+    scene()
+  })
+}
+
+// Runs an amendment, which has to succeed and print nothing.
+pub fn amend(line: Str) { expect run_command(line) == CommandResult {} }
 
 // A setting's parameter is its quality. Larger samples give lower scores, so that a comparison
 // across levels would go wrong.
@@ -44,27 +68,107 @@ fn note_setting() -> u8 {
 }
 
 // Ties are common, and each level puts the settings in another order.
-fn fickle_score(quality: Int, samples: Int) -> Int { quality * samples % 5 }
+pub fn fickle_score(quality: Int, samples: Int) -> Int { quality * samples % 5 }
 
-fn with_tool(scene: fn()) {
-  files: [(Str, [u8])] = [("settings", "a 1\nb 4\nc 3\nd 2\n")]
-  scenarios.run(main, autostart: false, files: files, other_programs: fake_evaluator, scene)
-}
+pub fn saved_journal() -> Text { read_file("study/journal") else panic("there's no journal") }
 
-fn with_study(scene: fn()) {
-  with_tool(() => {
-    expect run_command(init_line) == CommandResult {}
-    scene()
+pub fn saved_study() -> Study { Replay.of(saved_journal()).study }
+
+// Lists each level's scores, best first.
+pub fn scores() -> List<Text> {
+  saved_study().levels.map(level => {
+    level.results
+      .sorted_by(each => -each.score)
+      .map(each => "{each.setting}={each.score}")
+      .join(" ")
   })
 }
 
-fn saved_journal() -> Text { read_file("study/journal") else panic("there's no journal") }
+pub fn score_count() -> Int { saved_study().levels.sum(level => level.results.size) }
 
-fn remove_file(path: Str) {
+// Lists how each attempt at a setting's first trial ended, or none for one that's running.
+pub fn outcomes(setting: Str) -> List<trials.Outcome?> {
+  saved_study().trials[trial(setting)].attempts.map(attempt => attempt.outcome)
+}
+
+// Reading the journal checks every line against the rules, so these also show that no promotion was
+// repeated or undeserved.
+pub fn expect_finished() {
+  study = saved_study()
+  expect study.trials.all((_, history) => history.status() is :scored)
+  expect scores()[0] == final_scores[0] and scores()[2].starts_with("b=-36")
+}
+
+// Lists the settings whose first trials a worker's log shows starting.
+pub fn first_tries(log: Str) -> Text {
+  log.lines().filter_map(line => line.strip_suffix(" at level 1: started")).join(" ")
+}
+
+pub fn failure(message: Str) -> CommandResult {
+  CommandResult { exit_code: 1, stderr: "halving: {message}\n" }
+}
+
+pub const replaced_failure = "halving: the journal was replaced\n"
+
+pub fn unknown_failure(settings: [Str]) -> Text {
+  settings.map(name => "{name} at level 1: unknown, as locks was replaced\n").join("")
+    + "halving: only unknown attempts are left. If their workers are gone, pass --reclaim\n"
+}
+
+pub fn remove_file(path: Str) {
   scenarios.main_host().edit_disk(disk => { _ = disk.files.swap_remove(path) })
 }
 
-fn saved_study() -> Study { Replay.of(saved_journal()).study }
+pub fn replace_locks(contents: Str = "") {
+  remove_file("study/locks")
+  write_file("study/locks", contents)
+}
+
+// Someone else has the journal for two seconds, and `meanwhile` happens halfway through.
+pub fn hold_journal<T>(first: fn() -> T, meanwhile: fn()) -> T {
+  scenarios.main_host().run_function(() => {
+    _lock = io.lock("study/journal")
+    begun = first()
+    wait(1s)
+    meanwhile()
+    wait(1s)
+    begun
+  })
+}
+
+// It acts as `mv` does if `is_new_file`, and otherwise as `cp` does.
+pub fn replace_journal(contents: Str, is_new_file: Bool) {
+  if not is_new_file { return write_file("study/journal", contents) }
+  scenarios.main_host().run_function(() => io.save("study/journal", contents))
+}
+
+pub type Few = Int where 0 <= it <= 3
+
+// The last lines are `lost`, one may be `altered` without changing its size, and others are
+// `added`.
+pub data Replacement {
+  lost: Few = 0,
+  altered: u8? = none,
+  added: Few = 0,
+  is_new_file: Bool = false,
+}
+
+pub fn replacement_for(journal: Str, how: Replacement) -> Text {
+  var lines = journal.lines().map(line => "{line}\n")
+  lines.truncate(max(lines.size - how.lost, 1))
+  if how.altered is some(which) {
+    edit line = lines[Int(which) % lines.size]
+    line = records.seal(line[9..].trim_end().replace(`"at":"2`, `"at":"1`))
+  }
+
+  write_file("twin/journal", lines.join(""))
+  write_file("twin/locks", "")
+  for i in 0..how.added {
+    expect run_command("extend twin --samples {50 + i}").exit_code == 0
+  }
+
+  read_file("twin/journal") else panic("it has just been written")
+}
 
 // Words each saved score and promotion as its worker reported it.
 fn saved_events() -> List<Text> {
@@ -80,26 +184,6 @@ fn saved_events() -> List<Text> {
   }
 
   events
-}
-
-// Lists each level's scores, best first.
-fn scores() -> List<Text> {
-  saved_study().levels.map(level => {
-    level.results
-      .sorted_by(each => -each.score)
-      .map(each => "{each.setting}={each.score}")
-      .join(" ")
-  })
-}
-
-const final_scores: List<Text> = ["b=-6 c=-7 d=-8 a=-9", "b=-16 c=-17", "b=-36"]
-
-fn outcomes(setting: Str) -> List<trials.Outcome?> {
-  saved_study().trials[trial(setting)].attempts.map(attempt => attempt.outcome)
-}
-
-fn failure(message: Str) -> CommandResult {
-  CommandResult { exit_code: 1, stderr: "halving: {message}\n" }
 }
 
 test "init saves the plan, and won't replace it" with scenarios {
@@ -693,8 +777,6 @@ fn write_old_attempts() {
   }
 }
 
-fn score_count() -> Int { saved_study().levels.sum(level => level.results.size) }
-
 test "a worker adds a score just if its files have given one, or none have, or it's equivalent" (
   shifts: Shifts,
   is_old_study: Bool,
@@ -932,14 +1014,6 @@ test "why follows a setting to the last level" with scenarios {
     expect run_command("why study b").stdout.ends_with("-36\nIt ranks 1 of 1 at the last level.\n")
     expect run_command("why study z") == failure("the study has no setting named z")
   })
-}
-
-// Reading the journal checks every line against the rules, so these also show that no promotion was
-// repeated or undeserved.
-fn expect_finished() {
-  study = saved_study()
-  expect study.trials.all((_, history) => history.status() is :scored)
-  expect scores()[0] == final_scores[0] and scores()[2].starts_with("b=-36")
 }
 
 test "however three workers interleave, each trial is run once" with scenarios {
@@ -1240,8 +1314,6 @@ test "a torn write needs no person, even after a restore or without a receipt" w
   })
 }
 
-const replaced_failure = "halving: the journal was replaced\n"
-
 test "a worker stops if the journal is restored under it, whether it's busy or idle"
     with scenarios {
   with_study(() => {
@@ -1271,34 +1343,6 @@ test "a worker that's left from an old study stays out of the new one" with scen
     expect run_command("best study") == CommandResult {}
     expect run_command(work_line).exit_code == 0 and scores() == final_scores
   })
-}
-
-type Few = Int where 0 <= it <= 3
-
-// The last lines are `lost`, one may be `altered` without changing its size, and others are
-// `added`.
-data Replacement { lost: Few = 0, altered: u8? = none, added: Few = 0, is_new_file: Bool = false }
-
-fn replace_journal(contents: Str, is_new_file: Bool) {
-  if not is_new_file { return write_file("study/journal", contents) }
-  scenarios.main_host().run_function(() => io.save("study/journal", contents))
-}
-
-fn replacement_for(journal: Str, how: Replacement) -> Text {
-  var lines = journal.lines().map(line => "{line}\n")
-  lines.truncate(max(lines.size - how.lost, 1))
-  if how.altered is some(which) {
-    edit line = lines[Int(which) % lines.size]
-    line = records.seal(line[9..].trim_end().replace(`"at":"2`, `"at":"1`))
-  }
-
-  write_file("twin/journal", lines.join(""))
-  write_file("twin/locks", "")
-  for i in 0..how.added {
-    expect run_command("extend twin --samples {50 + i}").exit_code == 0
-  }
-
-  read_file("twin/journal") else panic("it has just been written")
 }
 
 test "whatever replaces its journal, a worker goes on just if that begins with all that it knew" (
@@ -1502,11 +1546,6 @@ test "whenever a study's file is removed, commands stop, and init can start agai
   })
 }
 
-fn replace_locks(contents: Str = "") {
-  remove_file("study/locks")
-  write_file("study/locks", contents)
-}
-
 test "a trial isn't run twice at once when its locks file is replaced" with scenarios {
   with_study(() => {
     exec.Exec.register("slow", exec.Script { steps: [:sleep(10m), :stdout("-9\n")] })
@@ -1521,11 +1560,6 @@ test "a trial isn't run twice at once when its locks file is replaced" with scen
     expect first.wait_for_exit(1h) == 0
     expect outcomes("a") == [some(:scored(-9.0))]
   })
-}
-
-fn unknown_failure(settings: [Str]) -> Text {
-  settings.map(name => "{name} at level 1: unknown, as locks was replaced\n").join("")
-    + "halving: only unknown attempts are left. If their workers are gone, pass --reclaim\n"
 }
 
 test "reclaim gives up the attempts that are unknown when it starts, and no others" with scenarios {
@@ -1546,18 +1580,6 @@ test "reclaim gives up the attempts that are unknown when it starts, and no othe
     replace_locks()
     expect reclaimer.wait_for_exit(1s) == 1 and reclaimer.stderr().ends_with(unknown_failure(["b"]))
     expect outcomes("b") == [none]
-  })
-}
-
-// Someone else has the journal for two seconds, and `meanwhile` happens halfway through.
-fn hold_journal<T>(first: fn() -> T, meanwhile: fn()) -> T {
-  scenarios.main_host().run_function(() => {
-    _lock = io.lock("study/journal")
-    begun = first()
-    wait(1s)
-    meanwhile()
-    wait(1s)
-    begun
   })
 }
 
@@ -1710,11 +1732,6 @@ test "the help describes each command" with scenarios {
   })
 }
 
-// Lists the settings whose first trials a worker's log shows starting.
-fn first_tries(log: Str) -> Text {
-  log.lines().filter_map(line => line.strip_suffix(" at level 1: started")).join(" ")
-}
-
 test "a running worker tries added settings after the untried ones, and ranks them together"
     with scenarios {
   with_study(() => {
@@ -1790,8 +1807,6 @@ test "extend refuses sizes that don't go on rising, and warns as init does" with
     expect saved_study().plan.samples == [10, 20, 40, 41]
   })
 }
-
-fn amend(line: Str) { expect run_command(line) == CommandResult {} }
 
 test "withdraw and restore record only what changes, and nothing if a name is unknown"
     with scenarios {
