@@ -14,6 +14,8 @@ import ./studies { Study }
 import ./tickets
 import ./trials
 
+with scenarios
+
 pub const init_line = "init study settings --samples 10,20,40 --one-in 2 --in-order"
 
 pub const work_line = "work study evaluate"
@@ -28,7 +30,10 @@ pub const final_scores: List<Text> = ["b=-6 c=-7 d=-8 a=-9", "b=-16 c=-17", "b=-
 // best.
 pub fn with_tool(scene: fn()) {
   files: [(Str, [u8])] = [("settings", "a 1\nb 4\nc 3\nd 2\n")]
-  scenarios.run(main, autostart: false, files: files, other_programs: fake_evaluator, scene)
+  scenarios.run(main, autostart: false, files: files, other_programs: fake_evaluator, () => {
+    register_slow_evaluators()
+    scene()
+  })
 }
 
 // It also has a new study of those settings, in the folder `study`.
@@ -42,6 +47,17 @@ pub fn with_study(scene: fn()) {
 // Runs an amendment, which has to succeed and print nothing.
 pub fn amend(line: Str) { expect run_command(line) == CommandResult {} }
 
+// `slow` scores -9 after five minutes. `endless` prints a false score and outlasts any test, and so
+// does `stubborn`, which also ignores SIGTERM.
+fn register_slow_evaluators() {
+  hang: List<exec.ScriptStep> = [:stdout("-999\n"), :sleep(24h)]
+  exec.Exec.register("slow", exec.Script { steps: [:sleep(5m), :stdout("-9\n")] })
+  exec.Exec.register("endless", exec.Script { steps: hang })
+  exec.Exec.register("stubborn", exec.Script { steps: hang, ignores_signals: true })
+}
+
+// This stands in for every other program, and takes 10 s unless it's `quick`. `broken` then fails.
+//
 // A setting's parameter is its quality. Larger samples give lower scores, so that a comparison
 // across levels would go wrong.
 fn fake_evaluator(program: Str) -> u8 {
@@ -186,7 +202,7 @@ fn saved_events() -> List<Text> {
   events
 }
 
-test "init saves the plan, and won't replace it" with scenarios {
+test "init saves the plan, and won't replace it" {
   with_tool(() => {
     expect run_command(init_line) == CommandResult {}
     expect run_command("init study settings --samples 5") == failure(`"study" already has a study`)
@@ -195,7 +211,7 @@ test "init saves the plan, and won't replace it" with scenarios {
   })
 }
 
-test "init refuses a bad plan, and warns of a level that may not be reached" with scenarios {
+test "init refuses a bad plan, and warns of a level that may not be reached" {
   with_tool(() => {
     expect run_command("init study settings --samples 20,10").exit_code == 2
     expect run_command("init study settings --samples 10 --one-in 1").exit_code == 2
@@ -210,7 +226,7 @@ test "init refuses a bad plan, and warns of a level that may not be reached" wit
   })
 }
 
-test "init doesn't empty or remove files that the folder already had" with scenarios {
+test "init doesn't empty or remove files that the folder already had" {
   with_tool(() => {
     name = each("locks", "journal.new")
     write_file(name, "notes\n")
@@ -221,7 +237,7 @@ test "init doesn't empty or remove files that the folder already had" with scena
 
 test "init makes a study that works or refuses, and either way keeps what was there" (
   contents: List<u8>,
-) with scenarios {
+) {
   with_tool(() => {
     name = each("journal", "locks") + each("", ".new", ".tmp", ".bak", "~")
     write_file("study/{name}", contents)
@@ -237,7 +253,7 @@ test "init makes a study that works or refuses, and either way keeps what was th
   })
 }
 
-test "init starts afresh where a study's journal was removed" with scenarios {
+test "init starts afresh where a study's journal was removed" {
   with_study(() => {
     expect run_command(quick_line).exit_code == 0
     remove_file("study/journal")
@@ -246,7 +262,7 @@ test "init starts afresh where a study's journal was removed" with scenarios {
   })
 }
 
-test "whatever fails in init, running it again leaves a whole study" with scenarios {
+test "whatever fails in init, running it again leaves a whole study" {
   with_tool(() => {
     _ = simulate(() => run_command(init_line))
     _ = run_command(init_line)
@@ -254,14 +270,14 @@ test "whatever fails in init, running it again leaves a whole study" with scenar
   })
 }
 
-test "a study that init has reported survives a power cut" (seed: u8) with scenarios {
+test "a study that init has reported survives a power cut" (seed: u8) {
   with_study(() => {
     scenarios.main_host().edit_disk(disk => disk.restart(seed))
     expect run_command(work_line).exit_code == 0 and scores() == final_scores
   })
 }
 
-test "when two inits race, one succeeds, and the study is that one's" with scenarios {
+test "when two inits race, one succeeds, and the study is that one's" {
   with_tool(() => {
     ended = simulate(
       only: [],
@@ -273,7 +289,7 @@ test "when two inits race, one succeeds, and the study is that one's" with scena
   })
 }
 
-test "one worker takes the best setting to the last level" with scenarios {
+test "one worker takes the best setting to the last level" {
   with_study(() => {
     worked = run_command(work_line)
     expect worked.exit_code == 0 and scores() == final_scores
@@ -420,7 +436,7 @@ fn expect_reports(model: Model) {
 test "a study's log, board and evidence agree with a plain model" (
   qualities: Qualities,
   lower_is_better: Bool,
-) with scenarios {
+) {
   set_time_limit(120s)
   with_tool(() => {
     var model = init_with_model(qualities, lower_is_better)
@@ -467,7 +483,7 @@ fn make_change(edit model: Model, change: Change) {
 test "however a study is amended, running or finished, it agrees with the plain model" (
   qualities: Qualities,
   changes: Changes,
-) with scenarios {
+) {
   set_time_limit(120s)
   with_tool(() => {
     var model = init_with_model(qualities, false), workers = List<scenarios.HostProcess>()
@@ -497,10 +513,9 @@ test "however a study is amended, running or finished, it agrees with the plain 
   })
 }
 
-test "an idle worker takes over from a killed one, however long that ran" with scenarios {
+test "an idle worker takes over from a killed one, however long that ran" {
   with_study(() => {
-    exec.Exec.register("slow", exec.Script { steps: [:stdout("-999\n"), :sleep(24h)] })
-    victim = start_command("work study slow")
+    victim = start_command("work study endless")
     wait(1s)
     survivor = start_command("{work_line} --equivalent")
     wait(2m)
@@ -512,17 +527,16 @@ test "an idle worker takes over from a killed one, however long that ran" with s
   })
 }
 
-test "when several workers are killed at once, just their trials are retried" with scenarios {
+test "when several workers are killed at once, just their trials are retried" {
   with_study(() => {
-    exec.Exec.register("slow", exec.Script { steps: [:stdout("-999\n"), :sleep(24h)] })
-    slow = List.filled_by(4, _ => {
+    busy = List.filled_by(4, _ => {
       wait(1s)
-      start_command("work study slow")
+      start_command("work study endless")
     })
 
     wait(1s)
     spared = each(0..4)
-    for i, worker in slow {
+    for i, worker in busy {
       if i != spared { worker.signal(:kill) }
     }
 
@@ -539,7 +553,7 @@ test "when several workers are killed at once, just their trials are retried" wi
   })
 }
 
-test "a worker whose evaluator is broken or missing does no lasting harm" with scenarios {
+test "a worker whose evaluator is broken or missing does no lasting harm" {
   with_study(() => {
     exec.Exec.register("text", exec.Script { runnable: false })
     (arguments, message) = each(
@@ -554,8 +568,7 @@ test "a worker whose evaluator is broken or missing does no lasting harm" with s
   })
 }
 
-test "a trial that failed under one worker is retried by one that's already running"
-    with scenarios {
+test "a trial that failed under one worker is retried by one that's already running" {
   with_study(() => {
     sound = start_command(work_line)
     wait(1s)
@@ -566,7 +579,7 @@ test "a trial that failed under one worker is retried by one that's already runn
   })
 }
 
-test "a new worker retries a trial, however many have failed at it before" with scenarios {
+test "a new worker retries a trial, however many have failed at it before" {
   with_study(() => {
     for _ in 0..4 { expect run_command("work study broken").exit_code == 1 }
     expect outcomes("a").size == 4
@@ -574,11 +587,10 @@ test "a new worker retries a trial, however many have failed at it before" with 
   })
 }
 
-test "a worker counts just the failures that came after it started" with scenarios {
+test "a worker counts just the failures that came after it started" {
   with_study(() => {
     // The journal ends with d's failure when the sound worker starts. It's then busy with a.
     expect run_command("work study broken").exit_code == 1
-    exec.Exec.register("slow", exec.Script { steps: [:sleep(5m), :stdout("1\n")] })
     sound = start_command("work study slow")
     wait(1s)
 
@@ -595,18 +607,16 @@ test "a worker counts just the failures that came after it started" with scenari
   })
 }
 
-test "a worker needs a study" with scenarios {
+test "a worker needs a study" {
   with_tool(() => {
     expect run_command("work . evaluate") == failure(`"." has no study in it`)
     expect read_file("journal") is none
   })
 }
 
-test "a signal stops the evaluator, and gives its trial back at once" with scenarios {
+test "a signal stops the evaluator, and gives its trial back at once" {
   with_study(() => {
-    steps: List<exec.ScriptStep> = [:stdout("-999\n"), :sleep(24h)]
-    exec.Exec.register("slow", exec.Script { steps, ignores_signals: each(false, true) })
-    worker = start_command("work study slow")
+    worker = start_command("work study {each("endless", "stubborn")}")
     wait(1s)
     signal: unix.SignalKind = each(:int, :term, :hup)
     worker.signal(signal)
@@ -622,7 +632,7 @@ test "however its evaluator ends as a worker is stopped, the trial is only inter
   lag: Lag,
   extra_ms: u16,
   is_failure: Bool,
-) with scenarios {
+) {
   with_study(() => {
     running_time = Duration.from_ms(30 + Int(extra_ms))
     steps: List<exec.ScriptStep> = [:sleep(running_time), :stdout("-999\n")]
@@ -648,7 +658,7 @@ test "whenever its worker is suspended, a run is too slow only if it overran its
   suspended_for: Millis,
   is_failure: Bool,
   ignores_signals: Bool,
-) with scenarios {
+) {
   set_time_limit(120s)
   with_study(() => {
     steps: List<exec.ScriptStep> = [:sleep(Duration.from_ms(running_time)), :stdout("1\n")]
@@ -682,7 +692,7 @@ test "whenever its worker is suspended, a run is too slow only if it overran its
   })
 }
 
-test "a run that always ends just at its timeout isn't retried forever" with scenarios {
+test "a run that always ends just at its timeout isn't retried forever" {
   with_study(() => {
     steps: List<exec.ScriptStep> = [:sleep(Duration.from_ms(each(1990..2001))), :stdout("1\n")]
     exec.Exec.register("timed", exec.Script { steps })
@@ -691,10 +701,9 @@ test "a run that always ends just at its timeout isn't retried forever" with sce
   })
 }
 
-test "an evaluator that ignores SIGTERM has three seconds before it's killed" with scenarios {
+test "an evaluator that ignores SIGTERM has three seconds before it's killed" {
   with_study(() => {
-    exec.Exec.register("slow", exec.Script { steps: [:sleep(24h)], ignores_signals: true })
-    worker = start_command("work study slow")
+    worker = start_command("work study stubborn")
     wait(1s)
     worker.signal(:term)
     wait(2900ms)
@@ -704,7 +713,7 @@ test "an evaluator that ignores SIGTERM has three seconds before it's killed" wi
   })
 }
 
-test "another evaluator's scores aren't mixed in by accident" with scenarios {
+test "another evaluator's scores aren't mixed in by accident" {
   with_study(() => {
     first = start_command(work_line)
     wait(each(5s, 15s))
@@ -717,8 +726,7 @@ test "another evaluator's scores aren't mixed in by accident" with scenarios {
   })
 }
 
-test "a script with other contents is another evaluator, though its command is the same"
-    with scenarios {
+test "a script with other contents is another evaluator, though its command is the same" {
   with_study(() => {
     write_file("ev.py", "print(0.5)")
     first = start_command("work study evaluate ev.py")
@@ -780,7 +788,7 @@ fn write_old_attempts() {
 test "a worker adds a score just if its files have given one, or none have, or it's equivalent" (
   shifts: Shifts,
   is_old_study: Bool,
-) with scenarios {
+) {
   set_time_limit(120s)
   with_study(() => {
     if is_old_study { write_old_attempts() }
@@ -812,8 +820,7 @@ test "a worker adds a score just if its files have given one, or none have, or i
   })
 }
 
-test "whenever its script is edited, a worker starts no further trial" (after_ms: u16)
-    with scenarios {
+test "whenever its script is edited, a worker starts no further trial" (after_ms: u16) {
   set_time_limit(120s)
   with_study(() => {
     // The edit keeps the file's size, and may come in the same instant as the first write.
@@ -830,7 +837,7 @@ test "whenever its script is edited, a worker starts no further trial" (after_ms
   })
 }
 
-test "a script that's edited while its trial's start is being saved isn't run" with scenarios {
+test "a script that's edited while its trial's start is being saved isn't run" {
   with_study(() => {
     write_file("ev.py", "print 1")
     scenarios.set_disk_fault(:slow(1s))
@@ -845,7 +852,7 @@ test "a script that's edited while its trial's start is being saved isn't run" w
   })
 }
 
-test "--equivalent doesn't cover an edit that's made during a trial" with scenarios {
+test "--equivalent doesn't cover an edit that's made during a trial" {
   with_study(() => {
     write_file("ev.sh", "echo 1")
     worker = start_command("work --equivalent study evaluate ev.sh")
@@ -869,7 +876,7 @@ test "however its files are edited, a worker scores just with versions that are 
   earlier: Version?,
   at_start: Version,
   edits: Edits,
-) with scenarios {
+) {
   set_time_limit(120s)
   with_study(() => {
     path = each("evaluate", "ev.py")
@@ -908,7 +915,7 @@ test "however its files are edited, a worker scores just with versions that are 
   })
 }
 
-test "the board tells a running trial from a killed one, and changes nothing" with scenarios {
+test "the board tells a running trial from a killed one, and changes nothing" {
   with_study(() => {
     worker = start_command(work_line)
     wait(1s)
@@ -922,7 +929,7 @@ test "the board tells a running trial from a killed one, and changes nothing" wi
   })
 }
 
-test "best goes by what a busy or killed worker has recorded, and changes nothing" with scenarios {
+test "best goes by what a busy or killed worker has recorded, and changes nothing" {
   with_study(() => {
     expect run_command("best study") == CommandResult {}
 
@@ -941,7 +948,7 @@ test "best goes by what a busy or killed worker has recorded, and changes nothin
   })
 }
 
-test "best takes any whole number of 1 or more, and needs a study as board does" with scenarios {
+test "best takes any whole number of 1 or more, and needs a study as board does" {
   with_study(() => {
     expect run_command(quick_line).exit_code == 0
     expect run_command("best study --top 1").stdout == "b\t-36\t40\t4\n"
@@ -985,7 +992,7 @@ type Piece = text(Text) | char(Char) | odd(u8)
 
 test "whatever a setting's line has, best prints what the evaluator got, and why takes that name" (
   pieces: List<Piece>,
-) with scenarios {
+) {
   set_time_limit(120s)
   with_tool(() => {
     line = pieces
@@ -1008,7 +1015,7 @@ test "whatever a setting's line has, best prints what the evaluator got, and why
   })
 }
 
-test "why follows a setting to the last level" with scenarios {
+test "why follows a setting to the last level" {
   with_study(() => {
     expect run_command(work_line).exit_code == 0
     expect run_command("why study b").stdout.ends_with("-36\nIt ranks 1 of 1 at the last level.\n")
@@ -1016,7 +1023,7 @@ test "why follows a setting to the last level" with scenarios {
   })
 }
 
-test "however three workers interleave, each trial is run once" with scenarios {
+test "however three workers interleave, each trial is run once" {
   set_time_limit(120s)
   with_study(() => {
     ended = simulate(only: [], () => tasks.map_index(3, _ => run_command(quick_line)))
@@ -1026,7 +1033,7 @@ test "however three workers interleave, each trial is run once" with scenarios {
   })
 }
 
-test "however best races with workers, it lists just what they've recorded" with scenarios {
+test "however best races with workers, it lists just what they've recorded" {
   set_time_limit(120s)
   with_study(() => {
     ended = simulate(only: [], () => tasks.map_index(4, i => {
@@ -1052,7 +1059,7 @@ test "however best races with workers, it lists just what they've recorded" with
 
 test "however its journal changes at any step of a report, it shows the study before or after" (
   how: Replacement,
-) with scenarios {
+) {
   set_time_limit(120s)
   with_study(() => {
     expect run_command(quick_line).exit_code == 0
@@ -1071,7 +1078,7 @@ test "however its journal changes at any step of a report, it shows the study be
   })
 }
 
-test "a report shows nothing of what a turn writes and then takes back" with scenarios {
+test "a report shows nothing of what a turn writes and then takes back" {
   with_study(() => {
     expect run_command(quick_line).exit_code == 0
     (journal, before) = (saved_journal(), run_command("board study"))
@@ -1089,7 +1096,7 @@ test "a report shows nothing of what a turn writes and then takes back" with sce
   })
 }
 
-test "workers that leave the journal no rest don't keep a report waiting" with scenarios {
+test "workers that leave the journal no rest don't keep a report waiting" {
   set_time_limit(120s)
   with_tool(() => {
     write_file("settings", List.filled_by(1000, i => "s{i} {i}\n").join(""))
@@ -1108,7 +1115,7 @@ test "workers that leave the journal no rest don't keep a report waiting" with s
   })
 }
 
-test "a report that never gets in only delays a turn" with scenarios {
+test "a report that never gets in only delays a turn" {
   with_study(() => {
     scenarios.main_host().run_function(() => {
       locks = io.open("study/locks")
@@ -1120,7 +1127,7 @@ test "a report that never gets in only delays a turn" with scenarios {
   })
 }
 
-test "whatever fails, nothing that was reported is lost, and a new worker finishes" with scenarios {
+test "whatever fails, nothing that was reported is lost, and a new worker finishes" {
   set_time_limit(120s)
   with_study(() => {
     ended = simulate(() => tasks.map_index(2, _ => run_command(quick_line)))
@@ -1136,7 +1143,7 @@ test "whatever fails, nothing that was reported is lost, and a new worker finish
   })
 }
 
-test "a torn last line is removed, and other damage is left for a person" with scenarios {
+test "a torn last line is removed, and other damage is left for a person" {
   with_study(() => {
     write_file("study/journal", saved_journal() + `0badf00d {"stamp":`)
     worked = run_command(work_line)
@@ -1151,7 +1158,7 @@ test "a torn last line is removed, and other damage is left for a person" with s
   })
 }
 
-test "saved records at the journal's end aren't taken for a torn write" with scenarios {
+test "saved records at the journal's end aren't taken for a torn write" {
   with_study(() => {
     expect run_command(work_line).exit_code == 0
     whole = saved_journal()
@@ -1185,8 +1192,9 @@ fn after_mishap(journal: Str, mishap: Mishap) -> List<u8> {
   bytes
 }
 
-test "whatever happens to saved records, no command passes over it or removes them" (mishap: Mishap)
-    with scenarios {
+test "whatever happens to saved records, no command passes over it or removes them" (
+  mishap: Mishap,
+) {
   set_time_limit(120s)
   with_study(() => {
     expect run_command(quick_line).exit_code == 0
@@ -1213,7 +1221,7 @@ fn loss_warning(lines: Int, saved: Int) -> Text {
   "halving: the journal has only {lines} of the {saved} lines that were saved in it\n"
 }
 
-test "a typo doesn't end the warning that saved lines are gone" with scenarios {
+test "a typo doesn't end the warning that saved lines are gone" {
   with_study(() => {
     backup = saved_journal()
     amend("withdraw study b")
@@ -1257,7 +1265,7 @@ fn with_lost_withdrawal(scene: fn()) {
 
 test "every command warns once of lost lines, until an amendment is recorded or a worker is let in" (
   sequels: List<Sequel>,
-) with scenarios {
+) {
   set_time_limit(120s)
   with_lost_withdrawal(() => {
     var is_owed = true
@@ -1271,7 +1279,7 @@ test "every command warns once of lost lines, until an amendment is recorded or 
   })
 }
 
-test "an amendment that the disk won't take leaves the warning of lost lines" with scenarios {
+test "an amendment that the disk won't take leaves the warning of lost lines" {
   with_lost_withdrawal(() => {
     journal = saved_journal()
     limit = journal.size + each(0, 10)
@@ -1281,8 +1289,7 @@ test "an amendment that the disk won't take leaves the warning of lost lines" wi
   })
 }
 
-test "whatever fails in the first amendment after a restore, the study needs no person"
-    with scenarios {
+test "whatever fails in the first amendment after a restore, the study needs no person" {
   set_time_limit(120s)
   with_lost_withdrawal(() => {
     scenarios.main_host().run_function(() => io.sync_all(["study/journal", "study/locks"]))
@@ -1292,7 +1299,7 @@ test "whatever fails in the first amendment after a restore, the study needs no 
   })
 }
 
-test "a torn write needs no person, even after a restore or without a receipt" with scenarios {
+test "a torn write needs no person, even after a restore or without a receipt" {
   with_study(() => {
     backup = saved_journal()
     expect run_command(quick_line).exit_code == 0
@@ -1314,8 +1321,7 @@ test "a torn write needs no person, even after a restore or without a receipt" w
   })
 }
 
-test "a worker stops if the journal is restored under it, whether it's busy or idle"
-    with scenarios {
+test "a worker stops if the journal is restored under it, whether it's busy or idle" {
   with_study(() => {
     amend("withdraw study b c d")
     backup = saved_journal()
@@ -1331,7 +1337,7 @@ test "a worker stops if the journal is restored under it, whether it's busy or i
   })
 }
 
-test "a worker that's left from an old study stays out of the new one" with scenarios {
+test "a worker that's left from an old study stays out of the new one" {
   with_study(() => {
     leftover = start_command("work study fickle")
     wait(5s)
@@ -1348,7 +1354,7 @@ test "a worker that's left from an old study stays out of the new one" with scen
 test "whatever replaces its journal, a worker goes on just if that begins with all that it knew" (
   trials_done: Few,
   how: Replacement,
-) with scenarios {
+) {
   set_time_limit(120s)
   with_study(() => {
     worker = start_command(work_line)
@@ -1366,8 +1372,7 @@ test "whatever replaces its journal, a worker goes on just if that begins with a
   })
 }
 
-test "at any step of a worker's turns, a whole copy doesn't stop it, and an older one does"
-    with scenarios {
+test "at any step of a worker's turns, a whole copy doesn't stop it, and an older one does" {
   set_time_limit(120s)
   with_study(() => {
     amend("withdraw study b c d")
@@ -1398,8 +1403,7 @@ test "at any step of a worker's turns, a whole copy doesn't stop it, and an olde
   })
 }
 
-test "a journal that's restored before a command's first turn stops a worker, but no amendment"
-    with scenarios {
+test "a journal that's restored before a command's first turn stops a worker, but no amendment" {
   with_study(() => {
     backup = saved_journal()
     amend("withdraw study a")
@@ -1425,7 +1429,7 @@ test "a journal that's restored before a command's first turn stops a worker, bu
 
 const waiting_note = "halving: waiting for an attempt that the journal has lost to end\n"
 
-test "a new worker waits for an attempt that a restore has lost, and then goes on" with scenarios {
+test "a new worker waits for an attempt that a restore has lost, and then goes on" {
   with_study(() => {
     backup = saved_journal()
     first = start_command(work_line)
@@ -1442,7 +1446,7 @@ test "a new worker waits for an attempt that a restore has lost, and then goes o
   })
 }
 
-test "a lock that's kept after its attempt's end was recorded holds nobody up" with scenarios {
+test "a lock that's kept after its attempt's end was recorded holds nobody up" {
   with_study(() => {
     first = start_command(work_line)
     wait(15s)
@@ -1474,7 +1478,7 @@ fn trial_in_progress(worker: scenarios.HostProcess) -> Text? {
 
 test "however the journal is restored, no trial runs twice at once, and the study can be finished" (
   incidents: Incidents,
-) with scenarios {
+) {
   set_time_limit(120s)
   with_study(() => {
     var backups: List<Text> = [saved_journal()]
@@ -1511,7 +1515,7 @@ test "however the journal is restored, no trial runs twice at once, and the stud
   })
 }
 
-test "a worker whose journal is removed doesn't stand in the way of a new study" with scenarios {
+test "a worker whose journal is removed doesn't stand in the way of a new study" {
   with_study(() => {
     worker = start_command(work_line)
     wait(1s)
@@ -1522,8 +1526,7 @@ test "a worker whose journal is removed doesn't stand in the way of a new study"
   })
 }
 
-test "whenever a study's file is removed, commands stop, and init can start again" (after_ms: u16)
-    with scenarios {
+test "whenever a study's file is removed, commands stop, and init can start again" (after_ms: u16) {
   set_time_limit(120s)
   with_study(() => {
     // These are more than there's work for at times, so some are idle.
@@ -1546,9 +1549,8 @@ test "whenever a study's file is removed, commands stop, and init can start agai
   })
 }
 
-test "a trial isn't run twice at once when its locks file is replaced" with scenarios {
+test "a trial isn't run twice at once when its locks file is replaced" {
   with_study(() => {
-    exec.Exec.register("slow", exec.Script { steps: [:sleep(10m), :stdout("-9\n")] })
     first = start_command("work study slow")
     wait(1s)
     replace_locks()
@@ -1562,14 +1564,13 @@ test "a trial isn't run twice at once when its locks file is replaced" with scen
   })
 }
 
-test "reclaim gives up the attempts that are unknown when it starts, and no others" with scenarios {
+test "reclaim gives up the attempts that are unknown when it starts, and no others" {
   with_study(() => {
-    exec.Exec.register("slow", exec.Script { steps: [:sleep(24h)] })
-    gone = start_command("work study slow")
+    gone = start_command("work study endless")
     wait(1s)
     gone.signal(:kill)
     replace_locks()
-    _ = start_command("work study slow")
+    _ = start_command("work study endless")
     wait(1s)
 
     // It waits for b, until that's unknown too.
@@ -1583,11 +1584,9 @@ test "reclaim gives up the attempts that are unknown when it starts, and no othe
   })
 }
 
-test "reclaim spares an attempt that became unknown while it waited for the journal"
-    with scenarios {
+test "reclaim spares an attempt that became unknown while it waited for the journal" {
   with_study(() => {
-    exec.Exec.register("slow", exec.Script { steps: [:sleep(24h)] })
-    _ = start_command("work study slow")
+    _ = start_command("work study endless")
     wait(1s)
     hold_journal(
       () => { _ = start_command("{work_line} --reclaim --equivalent") },
@@ -1598,11 +1597,10 @@ test "reclaim spares an attempt that became unknown while it waited for the jour
   })
 }
 
-test "a script that's edited while its worker waits for the journal isn't run" with scenarios {
+test "a script that's edited while its worker waits for the journal isn't run" {
   with_study(() => {
     write_file("ev.py", "print 1")
-    exec.Exec.register("slow", exec.Script { steps: [:sleep(24h)] })
-    busy = start_command("work study slow")
+    busy = start_command("work study endless")
     wait(1s)
     idle = start_command("work --equivalent study evaluate ev.py")
     wait(5m)
@@ -1617,8 +1615,7 @@ test "a script that's edited while its worker waits for the journal isn't run" w
   })
 }
 
-test "a worker keeps its receipt in the new locks file, and needs none to record a score"
-    with scenarios {
+test "a worker keeps its receipt in the new locks file, and needs none to record a score" {
   with_study(() => {
     worker = start_command(work_line)
     wait(1s)
@@ -1646,13 +1643,12 @@ fn locks_inode() -> Int {
 
 test "a trial is started again just if its worker is dead and its locks file is still there" (
   upsets: Upsets,
-) with scenarios {
+) {
   set_time_limit(120s)
   with_tool(() => {
     // There are enough of these that no worker is idle.
     write_file("settings", List.filled_by(10, i => "s{i} {i}\n").join(""))
     expect run_command("init study settings --samples 1 --in-order") == CommandResult {}
-    exec.Exec.register("slow", exec.Script { steps: [:sleep(24h)] })
 
     // `latest` has each begun setting's last runner, unless that was given up.
     var latest = List<Runner?>(), attempts = List.filled(10, 0), locks = locks_inode()
@@ -1667,7 +1663,7 @@ test "a trial is started again just if its worker is dead and its locks file is 
 
           setting = latest.find_where(runner => runner is none) else latest.size
           latest.grow_to(setting + 1, none)
-          latest[setting] = Runner { process: start_command("work study slow"), locks }
+          latest[setting] = Runner { process: start_command("work study endless"), locks }
           attempts[setting] += 1
         }
         :kill(which) => if latest.get(Int(which) % 4) is some(some(runner)) {
@@ -1706,7 +1702,7 @@ test "a trial is started again just if its worker is dead and its locks file is 
   })
 }
 
-test "a file that improves from line to line doesn't get most settings promoted" with scenarios {
+test "a file that improves from line to line doesn't get most settings promoted" {
   with_tool(() => {
     write_file("sweep", List.filled_by(30, i => "s{i} {i}\n").join(""))
     expect run_command("init study sweep --samples 1,2").exit_code == 0
@@ -1715,7 +1711,7 @@ test "a file that improves from line to line doesn't get most settings promoted"
   })
 }
 
-test "the help describes each command" with scenarios {
+test "the help describes each command" {
   with_tool(() => {
     (command, purpose) = each(
       ("init", "create a study"),
@@ -1732,8 +1728,7 @@ test "the help describes each command" with scenarios {
   })
 }
 
-test "a running worker tries added settings after the untried ones, and ranks them together"
-    with scenarios {
+test "a running worker tries added settings after the untried ones, and ranks them together" {
   with_study(() => {
     worker = start_command(work_line)
     wait(1s)
@@ -1746,7 +1741,7 @@ test "a running worker tries added settings after the untried ones, and ranks th
   })
 }
 
-test "added settings are shuffled among themselves, as init would shuffle them" with scenarios {
+test "added settings are shuffled among themselves, as init would shuffle them" {
   with_study(() => {
     sweep = List.filled_by(10, i => "s{i} {i}\n").join("")
     write_file("sweep", sweep)
@@ -1759,7 +1754,7 @@ test "added settings are shuffled among themselves, as init would shuffle them" 
   })
 }
 
-test "a file that's refused, or has nothing new, leaves the journal as it was" with scenarios {
+test "a file that's refused, or has nothing new, leaves the journal as it was" {
   with_study(() => {
     journal = saved_journal()
     (listing, expected) = each(
@@ -1775,8 +1770,7 @@ test "a file that's refused, or has nothing new, leaves the journal as it was" w
   })
 }
 
-test "a study that's extended, running or finished, promotes from the scores that it has"
-    with scenarios {
+test "a study that's extended, running or finished, promotes from the scores that it has" {
   with_tool(() => {
     expect run_command("init study settings --samples 10 --one-in 2 --in-order") == CommandResult {}
     worker = start_command(work_line)
@@ -1789,7 +1783,7 @@ test "a study that's extended, running or finished, promotes from the scores tha
   })
 }
 
-test "extend refuses sizes that don't go on rising, and warns as init does" with scenarios {
+test "extend refuses sizes that don't go on rising, and warns as init does" {
   with_study(() => {
     journal = saved_journal()
     for sizes in ["90,80", "0", "x", "80,", "20,10"] {
@@ -1808,8 +1802,7 @@ test "extend refuses sizes that don't go on rising, and warns as init does" with
   })
 }
 
-test "withdraw and restore record only what changes, and nothing if a name is unknown"
-    with scenarios {
+test "withdraw and restore record only what changes, and nothing if a name is unknown" {
   with_study(() => {
     amend("withdraw study a b a")
     journal = saved_journal()
@@ -1829,12 +1822,12 @@ test "withdraw and restore record only what changes, and nothing if a name is un
   })
 }
 
-test "however its trial stands, a withdrawn setting makes no worker wait or fail" with scenarios {
+test "however its trial stands, a withdrawn setting makes no worker wait or fail" {
   with_study(() => {
     amend("withdraw study b c d")
-    exec.Exec.register("slow", exec.Script { steps: [:sleep(24h)], ignores_signals: true })
     state = each("running", "killed", "unknown", "failed")
-    first = start_command(if state == "failed" { "work study broken" } else { "work study slow" })
+    first =
+      start_command(if state == "failed" { "work study broken" } else { "work study stubborn" })
     wait(1m)
     if state is "killed" | "unknown" { first.signal(:kill) }
     if state == "unknown" { replace_locks() }
@@ -1847,25 +1840,22 @@ test "however its trial stands, a withdrawn setting makes no worker wait or fail
   })
 }
 
-test "a worker that's left with an unknown trial neither waits for a withdrawn one nor names it"
-    with scenarios {
+test "a worker that's left with an unknown trial neither waits for a withdrawn one nor names it" {
   with_study(() => {
-    exec.Exec.register("slow", exec.Script { steps: [:sleep(24h)], ignores_signals: true })
     for i in 0..3 {
       if i == 2 { replace_locks() }
-      _ = start_command("work study slow")
+      _ = start_command("work study stubborn")
       wait(1s)
     }
 
     amend("withdraw study b c d")
-    expect run_command("work study slow")
+    expect run_command("work study stubborn")
       == CommandResult { exit_code: 1, stderr: unknown_failure(["a"]) }
     expect outcomes("b") == [none] and outcomes("c") == [none]
   })
 }
 
-test "an outcome that isn't yet recorded when its setting is withdrawn is an interruption"
-    with scenarios {
+test "an outcome that isn't yet recorded when its setting is withdrawn is an interruption" {
   with_study(() => {
     // Its evaluator ends after 10 s, and the worker then waits a second for any signal.
     worker = start_command("work study {each("evaluate", "broken")}")
@@ -1880,12 +1870,10 @@ test "whenever its setting is withdrawn, an evaluator is stopped, and its worker
   after_ms: u16,
   ignores_signals: Bool,
   is_restored: Bool,
-) with scenarios {
+) {
   set_time_limit(120s)
   with_study(() => {
-    steps: List<exec.ScriptStep> = [:stdout("1\n"), :sleep(24h)]
-    exec.Exec.register("slow", exec.Script { steps, ignores_signals })
-    worker = start_command("work study slow")
+    worker = start_command("work study {if ignores_signals { "stubborn" } else { "endless" }}")
     while exec.Exec.calls.is_empty() { wait(1ms) }
     wait(Duration.from_ms(after_ms))
     amend("withdraw study b")
@@ -1910,7 +1898,7 @@ test "whenever its setting is withdrawn, an evaluator is stopped, and its worker
   })
 }
 
-test "only a withdrawal of its own setting, since it began, stops an attempt" with scenarios {
+test "only a withdrawal of its own setting, since it began, stops an attempt" {
   with_study(() => {
     amend("withdraw study a")
     amend("restore study a")
@@ -1928,12 +1916,10 @@ test "only a withdrawal of its own setting, since it began, stops an attempt" wi
   })
 }
 
-test "a withdrawal is noticed after a torn write, a restored journal or a missing one"
-    with scenarios {
+test "a withdrawal is noticed after a torn write, a restored journal or a missing one" {
   with_study(() => {
     backup = saved_journal()
-    exec.Exec.register("slow", exec.Script { steps: [:sleep(24h)] })
-    worker = start_command("work study slow")
+    worker = start_command("work study endless")
     wait(1s)
     journal = saved_journal()
     remove_file("study/journal")
@@ -1963,8 +1949,7 @@ fn with_study_to_amend(scene: fn()) {
   })
 }
 
-test "whatever fails, an amendment is whole or absent, and one that succeeded is saved"
-    with scenarios {
+test "whatever fails, an amendment is whole or absent, and one that succeeded is saved" {
   set_time_limit(120s)
   with_study_to_amend(() => {
     line = amendment_lines[each(0..4)]
@@ -1988,7 +1973,7 @@ test "whatever fails, an amendment is whole or absent, and one that succeeded is
   })
 }
 
-test "two amendments at once act as one after the other" with scenarios {
+test "two amendments at once act as one after the other" {
   set_time_limit(120s)
   with_study_to_amend(() => {
     write_file("rival", "g 5\nf 2\n")
@@ -1998,8 +1983,7 @@ test "two amendments at once act as one after the other" with scenarios {
   })
 }
 
-test "however amendments race with workers, each is kept, and the study is finished"
-    with scenarios {
+test "however amendments race with workers, each is kept, and the study is finished" {
   set_time_limit(120s)
   with_study_to_amend(() => {
     lines: List<Text> = [quick_line, quick_line] + amendment_lines
