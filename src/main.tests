@@ -747,15 +747,19 @@ fn edited_failure(files: Str) -> CommandResult {
   )
 }
 
-// What a word of an evaluator's command names. Files differ only in their last byte.
-type Named = nothing | folder | unreadable | script(is_edited: Bool)
+// A script's versions differ only in their last byte. At version 0, it's missing.
+type Version = Int where 0 <= it <= 3
+
+// What a word of an evaluator's command names.
+type Named = script(Version) | folder | unreadable
 
 // A worker runs `evaluate ev.py data`, for long enough to get one score.
 data Shift { program: Named, script: Named, input: Named, is_equivalent: Bool }
 type Shifts = List<Shift> where it.size <= 5
 
+// A file that's there already is edited in place, and so keeps its inode.
 fn put(path: Str, named: Named) {
-  remove_file(path)
+  if named is :script(0) | :folder { remove_file(path) }
   scenarios.main_host().edit_disk(disk => {
     _ = disk.folders.swap_remove(path)
     disk.denied.retain(each => each != path)
@@ -764,9 +768,7 @@ fn put(path: Str, named: Named) {
   })
 
   if named is :unreadable { write_file(path, "secret") }
-  if named is :script(is_edited) {
-    write_file(path, if is_edited { "print 2" } else { "print 1" })
-  }
+  if named is :script(version) and version > 0 { write_file(path, "print {version}") }
 }
 
 // Before evaluators had files, a worker recorded a's score and began b.
@@ -792,15 +794,14 @@ test "a worker adds a score just if its files have given one, or none have, or i
   set_time_limit(120s)
   with_study(() => {
     if is_old_study { write_old_attempts() }
-    var scorers = List<List<Named>>()
+    var scorers = List<List<Version>>()
     for shift in shifts {
       put("evaluate", shift.program)
       put("ev.py", shift.script)
       put("data", shift.input)
-      compared: List<Named> = [shift.program, shift.script].map(named => if named is :script(_) {
-        named
-      } else {
-        Named.nothing
+      compared: List<Version> = [shift.program, shift.script].map(named => match named {
+        :script(version) => version
+        :folder | :unreadable => 0
       })
 
       had = score_count()
@@ -824,12 +825,12 @@ test "whenever its script is edited, a worker starts no further trial" (after_ms
   set_time_limit(120s)
   with_study(() => {
     // The edit keeps the file's size, and may come in the same instant as the first write.
-    write_file("ev.py", "print 1")
+    put("ev.py", :script(1))
     worker = start_command("work study evaluate ev.py")
     while exec.Exec.calls.is_empty() { wait(1ms) }
     wait(Duration.from_ms(after_ms))
     begun = worker.stderr().count(": started\n")
-    write_file("ev.py", "print 2")
+    put("ev.py", :script(2))
 
     expect worker.wait_for_exit(1m) == 1
     expect worker.stderr().ends_with(edited_failure("ev.py").stderr)
@@ -839,11 +840,11 @@ test "whenever its script is edited, a worker starts no further trial" (after_ms
 
 test "a script that's edited while its trial's start is being saved isn't run" {
   with_study(() => {
-    write_file("ev.py", "print 1")
+    put("ev.py", :script(1))
     scenarios.set_disk_fault(:slow(1s))
     worker = start_command("work study evaluate ev.py")
     while outcomes("a").is_empty() { wait(100ms) }
-    write_file("ev.py", "print 2")
+    put("ev.py", :script(2))
 
     expect worker.wait_for_exit(1m) == 1 and exec.Exec.calls.is_empty()
     expect worker.stderr().ends_with(edited_failure("ev.py").stderr)
@@ -864,13 +865,7 @@ test "--equivalent doesn't cover an edit that's made during a trial" {
   })
 }
 
-// What one of an evaluator's files holds. At version 0, it's missing.
-type Version = Int where 0 <= it <= 3
 type Edits = List<Version> where 1 <= it.size <= 5
-
-fn install(path: Str, version: Version) {
-  if version == 0 { remove_file(path) } else { write_file(path, "print {version}") }
-}
 
 test "however its files are edited, a worker scores just with versions that are known or vouched for" (
   earlier: Version?,
@@ -882,7 +877,7 @@ test "however its files are edited, a worker scores just with versions that are 
     path = each("evaluate", "ev.py")
     var scorers = List<Version>()
     if earlier is some(version) {
-      install(path, version)
+      put(path, :script(version))
       first = start_command("work study evaluate ev.py")
       wait(15s)
       first.signal(:kill)
@@ -891,10 +886,10 @@ test "however its files are edited, a worker scores just with versions that are 
 
     // The first edit comes before the worker has read the journal, and each other during a trial.
     option = each("", "--equivalent")
-    install(path, at_start)
+    put(path, :script(at_start))
     worker = hold_journal(
       () => start_command("work {option} study evaluate ev.py"),
-      () => install(path, edits[0]),
+      () => put(path, :script(edits[0])),
     )
 
     wait(5s)
@@ -907,7 +902,7 @@ test "however its files are edited, a worker scores just with versions that are 
 
       expect worker.exit_code() is none
       scorers.push(version)
-      if edits.get(at + 1) is some(next) { install(path, next) }
+      if edits.get(at + 1) is some(next) { put(path, :script(next)) }
       wait(11s)
     }
 
@@ -1599,7 +1594,7 @@ test "reclaim spares an attempt that became unknown while it waited for the jour
 
 test "a script that's edited while its worker waits for the journal isn't run" {
   with_study(() => {
-    write_file("ev.py", "print 1")
+    put("ev.py", :script(1))
     busy = start_command("work study endless")
     wait(1s)
     idle = start_command("work --equivalent study evaluate ev.py")
@@ -1609,7 +1604,7 @@ test "a script that's edited while its worker waits for the journal isn't run" {
     // This one is idle too, until a's trial is given up.
     worker = start_command("work study evaluate ev.py")
     wait(1s)
-    hold_journal(() => busy.signal(:kill), () => write_file("ev.py", "print 2"))
+    hold_journal(() => busy.signal(:kill), () => put("ev.py", :script(2)))
     expect worker.wait_for_exit(1m) == 1 and worker.stderr() == edited_failure("ev.py").stderr
     expect outcomes("a") == [some(:interrupted)]
   })
