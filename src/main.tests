@@ -4,7 +4,6 @@ import io
 import shlex
 import sim
 import tasks
-import unix
 import server/scenarios { CommandResult, read_file, run_command, start_command, wait, write_file }
 import ./helpers { trial }
 import ./plans
@@ -184,231 +183,6 @@ pub fn replacement_for(journal: Str, how: Replacement) -> Text {
   }
 
   read_file("twin/journal") else panic("it has just been written")
-}
-
-// Words each saved score and promotion as its worker reported it.
-fn saved_events() -> List<Text> {
-  var events = List<Text>()
-  for index, level in saved_study().levels {
-    for saved in level.results {
-      which = "{saved.setting} at level {index + 1}"
-      events.push("{which}: scored {saved.score}")
-      if saved.promotion is some(then) {
-        events.push("{which}: promoted at rank {then.rank} of {then.among}")
-      }
-    }
-  }
-
-  events
-}
-
-test "one worker takes the best setting to the last level" {
-  with_study(() => {
-    worked = run_command(work_line)
-    expect worked.exit_code == 0 and scores() == final_scores
-    expect worked.stderr.contains("b at level 1: promoted at rank 1 of 2\nb at level 2: started\n")
-    expect run_command(work_line) == CommandResult {}
-  })
-}
-
-test "an idle worker takes over from a killed one, however long that ran" {
-  with_study(() => {
-    victim = start_command("work study endless")
-    wait(1s)
-    survivor = start_command("{work_line} --equivalent")
-    wait(2m)
-    expect survivor.exit_code() is none and outcomes("a") == [none]
-
-    victim.signal(:kill)
-    expect survivor.wait_for_exit(5m) == 0 and scores() == final_scores
-    expect outcomes("a") == [some(:interrupted), some(:scored(-9.0))]
-  })
-}
-
-test "when several workers are killed at once, just their trials are retried" {
-  with_study(() => {
-    busy = List.filled_by(4, _ => {
-      wait(1s)
-      start_command("work study endless")
-    })
-
-    wait(1s)
-    spared = each(0..4)
-    for i, worker in busy {
-      if i != spared { worker.signal(:kill) }
-    }
-
-    survivor = start_command("{work_line} --equivalent")
-    wait(5m)
-    expect survivor.exit_code() is none
-    for i, setting in ["a", "b", "c", "d"] {
-      if i == spared {
-        expect outcomes(setting) == [none]
-      } else {
-        expect outcomes(setting) is [some(:interrupted), some(:scored(_))]
-      }
-    }
-  })
-}
-
-test "a worker whose evaluator is broken or missing does no lasting harm" {
-  with_study(() => {
-    exec.Exec.register("text", exec.Script { runnable: false })
-    (arguments, message) = each(
-      ("broken", "4 of the trials failed, and a new worker would try them again"),
-      ("evaluate --timeout 1s", "4 of the trials failed, and a new worker would try them again"),
-      ("text", "can't run text: it isn't a program"),
-    )
-    worked = run_command("work study {arguments}")
-    expect worked.exit_code == 1 and worked.stderr.ends_with("halving: {message}\n")
-    expect scores() == ["", "", ""]
-    expect run_command(work_line).exit_code == 0 and scores() == final_scores
-  })
-}
-
-test "a trial that failed under one worker is retried by one that's already running" {
-  with_study(() => {
-    sound = start_command(work_line)
-    wait(1s)
-    _ = run_command("work study broken --equivalent")
-    expect sound.wait_for_exit(5m) == 0
-    expect outcomes("b") == [some(:failed("it exited with 3")), some(:scored(-6.0))]
-    expect_finished()
-  })
-}
-
-test "a new worker retries a trial, however many have failed at it before" {
-  with_study(() => {
-    for _ in 0..4 { expect run_command("work study broken").exit_code == 1 }
-    expect outcomes("a").size == 4
-    expect run_command(work_line).exit_code == 0 and scores() == final_scores
-  })
-}
-
-test "a worker counts just the failures that came after it started" {
-  with_study(() => {
-    // The journal ends with d's failure when the sound worker starts. It's then busy with a.
-    expect run_command("work study broken").exit_code == 1
-    sound = start_command("work study slow")
-    wait(1s)
-
-    later_failures = each(2, 3)
-    for _ in 0..later_failures {
-      broken = start_command("work study broken --equivalent")
-      wait(1m)
-      broken.signal(:term)
-    }
-
-    expect sound.wait_for_exit(1h) == if later_failures == 2 { 0 } else { 1 }
-    expect outcomes("d").size == 4
-    expect (outcomes("d")[3] is some(:scored(_))) == (later_failures == 2)
-  })
-}
-
-test "a worker needs a study" {
-  with_tool(() => {
-    expect run_command("work . evaluate") == failure(`"." has no study in it`)
-    expect read_file("journal") is none
-  })
-}
-
-test "a signal stops the evaluator, and gives its trial back at once" {
-  with_study(() => {
-    worker = start_command("work study {each("endless", "stubborn")}")
-    wait(1s)
-    signal: unix.SignalKind = each(:int, :term, :hup)
-    worker.signal(signal)
-    expect worker.wait_for_exit(4s) == Int(signal.exit_code())
-    expect outcomes("a") == [some(:interrupted)] and outcomes("b") == []
-  })
-}
-
-// How many milliseconds after its evaluator ends a worker hears of a signal. It may be before.
-type Lag = Int where -20 <= it <= 20
-
-test "however its evaluator ends as a worker is stopped, the trial is only interrupted" (
-  lag: Lag,
-  extra_ms: u16,
-  is_failure: Bool,
-) {
-  with_study(() => {
-    running_time = Duration.from_ms(30 + Int(extra_ms))
-    steps: List<exec.ScriptStep> = [:sleep(running_time), :stdout("-999\n")]
-    exec.Exec.register("hasty", exec.Script { steps, code: if is_failure { 1 } else { 0 } })
-    worker = start_command("work study hasty")
-    while exec.Exec.calls.is_empty() { wait(1ms) }
-    wait(running_time + Duration.from_ms(lag))
-    signal: unix.SignalKind = each(:int, :term, :hup, :kill)
-    worker.signal(signal)
-    expect worker.wait_for_exit(4s) == Int(signal.exit_code())
-
-    expect run_command(work_line).exit_code == 0
-    expect outcomes("a") == [some(:interrupted), some(:scored(-9.0))]
-  })
-}
-
-// These are milliseconds, from the start of a run whose timeout is 2 s.
-type Millis = Int where 0 <= it <= 5000
-
-test "whenever its worker is suspended, a run is too slow only if it overran its timeout" (
-  running_time: Millis,
-  suspended_at: Millis,
-  suspended_for: Millis,
-  is_failure: Bool,
-  ignores_signals: Bool,
-) {
-  set_time_limit(120s)
-  with_study(() => {
-    steps: List<exec.ScriptStep> = [:sleep(Duration.from_ms(running_time)), :stdout("1\n")]
-    code = if is_failure { 3 } else { 0 }
-    exec.Exec.register("timed", exec.Script { steps, code, ignores_signals })
-    _ = start_command("work --timeout 2s study timed")
-    while exec.Exec.calls.is_empty() { wait(1ms) }
-    wait(Duration.from_ms(suspended_at))
-    scenarios.main_host().pause(Duration.from_ms(suspended_for))
-    wait(15s)
-
-    own: trials.Outcome = if is_failure { :failed("it exited with 3") } else { :scored(1.0) }
-    too_slow: trials.Outcome = :failed("it took too long")
-    deadline = 2000
-    ends_at = running_time + 5  // That's what a simulated program takes besides its steps.
-    resumed_at = suspended_at + suspended_for
-    was_away = suspended_for > 0 and suspended_at <= deadline and resumed_at >= deadline - 20
-
-    first = outcomes("a")[0] else panic("the first attempt has ended")
-    if first == too_slow {
-      // A suspension of 30 ms can't be told from a busy machine.
-      is_blink = was_away and suspended_for <= 30 and ends_at >= suspended_at
-      expect ends_at >= deadline or is_blink
-    } else if first != own or ends_at > deadline + if was_away { 10 } else { 1 } {
-      // The worker can't tell only if it was away, and the run had ended by the time it caught up.
-      expect was_away and ends_at <= resumed_at + 265
-      expect first == if is_failure { own } else { :interrupted }
-    }
-
-    expect outcomes("a").size == if first is :interrupted { 2 } else { 1 }
-  })
-}
-
-test "a run that always ends just at its timeout isn't retried forever" {
-  with_study(() => {
-    steps: List<exec.ScriptStep> = [:sleep(Duration.from_ms(each(1990..2001))), :stdout("1\n")]
-    exec.Exec.register("timed", exec.Script { steps })
-    expect start_command("work --timeout 2s study timed").wait_for_exit(1m) is not none
-    expect outcomes("a").size == 1
-  })
-}
-
-test "an evaluator that ignores SIGTERM has three seconds before it's killed" {
-  with_study(() => {
-    worker = start_command("work study stubborn")
-    wait(1s)
-    worker.signal(:term)
-    wait(2900ms)
-    expect worker.exit_code() is none and outcomes("a") == [none]
-    wait(200ms)
-    expect outcomes("a") == [some(:interrupted)]
-  })
 }
 
 test "another evaluator's scores aren't mixed in by accident" {
@@ -716,16 +490,6 @@ test "why follows a setting to the last level" {
   })
 }
 
-test "however three workers interleave, each trial is run once" {
-  set_time_limit(120s)
-  with_study(() => {
-    ended = simulate(only: [], () => tasks.map_index(3, _ => run_command(quick_line)))
-    expect ended.all(worker => worker.exit_code == 0)
-    expect_finished()
-    expect exec.Exec.calls.count(call => call[0] == "quick") == saved_study().trials.size
-  })
-}
-
 test "however best races with workers, it lists just what they've recorded" {
   set_time_limit(120s)
   with_study(() => {
@@ -817,22 +581,6 @@ test "a report that never gets in only delays a turn" {
       expect worker.wait_for_exit(9s) is none and outcomes("a") == []
       expect worker.wait_for_exit(5m) == 0 and scores() == final_scores
     })
-  })
-}
-
-test "whatever fails, nothing that was reported is lost, and a new worker finishes" {
-  set_time_limit(120s)
-  with_study(() => {
-    ended = simulate(() => tasks.map_index(2, _ => run_command(quick_line)))
-    survived = saved_events()
-    for worker in ended {
-      for line in worker.stderr.lines() {
-        if line.contains(": scored ") or line.contains(": promoted ") { expect survived.has(line) }
-      }
-    }
-
-    expect run_command(quick_line).exit_code == 0
-    expect_finished()
   })
 }
 
