@@ -1,6 +1,7 @@
 #!/bin/sh
 # Amends a study that an earlier version began, in all four ways.
 set -eu
+. "$(dirname "$0")/helpers.sh"
 
 mkdir s
 echo 'dd9e7362 00000000000000000010' > s/locks
@@ -22,10 +23,7 @@ echo "0.$HALVING_PARAMETERS"
 END
 
 printf 'ibis 3\nbee 1\n' > clash
-status=0
-"$PROGRAM" add s clash > out 2> log || status=$?
-[ $status = 1 ]
-grep -q bee log
+gives 1 '' bee add s clash
 
 printf 'ant 5\ndog 7\nelk 1\nfox 6\ngnu 2\nhen 4\n' > more
 {
@@ -35,7 +33,7 @@ printf 'ant 5\ndog 7\nelk 1\nfox 6\ngnu 2\nhen 4\n' > more
   "$PROGRAM" work s -- sh ev.sh
   "$PROGRAM" restore s cow ant
   "$PROGRAM" work s -- sh ev.sh
-} >> out 2> log
+} > out 2> log
 echo 'Added 5, skipped 1.' | diff - out
 
 "$PROGRAM" board s > board

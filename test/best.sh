@@ -1,6 +1,7 @@
 #!/bin/sh
 # Lists the best settings of studies that an earlier version wrote.
 set -eu
+. "$(dirname "$0")/helpers.sh"
 
 # Compares what `best` prints with standard input, where a | stands for each tab.
 expect_best() {
@@ -77,11 +78,7 @@ fox|0.4|500|
 ant|0.4|500|boost=9
 END
 
-status=0
-"$PROGRAM" best high --top 0 > out 2> log || status=$?
-[ $status = 2 ]
-[ ! -s out ]
-grep -q -e --top log
+gives 2 '' --top best high --top 0
 
 # Lower is better here. ant failed at the second level, and dog at the first.
 mkdir low

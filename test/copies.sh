@@ -1,17 +1,7 @@
 #!/bin/sh
 # Carries on with a study that was copied during a trial, and with one from an earlier version.
 set -eu
-
-# Expects a command to exit with 1, print nothing, and name the option $1.
-needs() {
-  option=$1
-  shift
-  status=0
-  "$PROGRAM" "$@" > out 2> log || status=$?
-  [ $status = 1 ]
-  [ ! -s out ]
-  grep -q -e "$option" log
-}
+. "$(dirname "$0")/helpers.sh"
 
 printf 'a 1\nb 2\nc 3\n' > settings
 cat > ev.sh <<'END'
@@ -21,7 +11,7 @@ END
 "$PROGRAM" init s settings --samples 10,30 --in-order
 "$PROGRAM" work s -- sh ev.sh 2> log
 
-needs --reclaim work copy -- sh ev.sh
+gives 1 '' --reclaim work copy -- sh ev.sh
 "$PROGRAM" board copy > board
 diff - board <<'END'
 Higher scores are better. The best 1 in 3 of a level is promoted.
@@ -36,7 +26,7 @@ RANK  SETTING  SCORE  STATUS                          PARAMETERS
 END
 
 echo 'echo "0.$HALVING_PARAMETERS"' > ev.sh
-needs --equivalent work --reclaim copy -- sh ev.sh
+gives 1 '' --equivalent work --reclaim copy -- sh ev.sh
 "$PROGRAM" work --reclaim --equivalent copy -- sh ev.sh 2> log
 cat > finished <<'END'
 Higher scores are better. The best 1 in 3 of a level is promoted.

@@ -1,6 +1,7 @@
 #!/bin/sh
 # Tells evaluators apart by their files, on a real disk and under the program's real limits.
 set -eu
+. "$(dirname "$0")/helpers.sh"
 
 top=$PWD
 echo a > settings
@@ -10,7 +11,7 @@ fresh() {
   "$PROGRAM" init study settings --samples 1 --in-order
 }
 
-# Each of these runs a worker from the folder $1. `refused` expects it to name the file $2.
+# Each of these runs a worker from the folder $1. `differs` expects it to be refused for the file $2.
 accepted() (
   cd "$1"
   shift
@@ -18,14 +19,11 @@ accepted() (
   if grep -v '^a at level 1: ' "$top/log"; then exit 1; fi
 )
 
-refused() (
+differs() (
   cd "$1"
   file=$2
   shift 2
-  status=0
-  "$PROGRAM" work "$top/study" -- "$@" 2> "$top/log" || status=$?
-  [ $status = 1 ]
-  grep -F -- "$file" "$top/log" | grep -q -e --equivalent
+  gives 1 '' "$file. If yours scores the same, pass --equivalent" work "$top/study" -- "$@"
 )
 
 mkdir one same other linked
@@ -37,7 +35,7 @@ ln -s ../one/ev linked/ev
 for command in ./ev 'sh ev' 'sh ././ev'; do
   fresh
   for folder in one same linked; do accepted $folder $command; done
-  refused other "${command#sh }" $command
+  differs other "${command#sh }" $command
 done
 
 # A link is followed even out of the study's own folder.
@@ -60,7 +58,7 @@ echo >> one/ev
 printf x >> same/ev
 fresh
 accepted one ./ev
-refused same ./ev ./ev
+differs same ./ev ./ev
 
 echo | tee -a one/ev >> same/ev
 fresh
@@ -77,16 +75,12 @@ esac
 echo 1
 END
 fresh
-refused one ev sh ev
+differs one ev sh ev
 "$PROGRAM" board study | grep -qF '2 scored, 1 untried'
 
 # --equivalent covers a script only as it was when its worker started.
 printf 'a k=1\nb k=2\nc k=3\n' > settings
 printf '%s\n' "echo 'echo 900' > new" 'mv new ev.sh' 'echo 1' > ev.sh
 fresh
-status=0
-"$PROGRAM" work --equivalent study -- sh ev.sh > out 2> log || status=$?
-[ $status = 1 ]
-[ ! -s out ]
-grep -q 'other contents in ev.sh' log
+gives 1 '' 'other contents in ev.sh' work --equivalent study -- sh ev.sh
 [ "$("$PROGRAM" best study)" = "$(printf 'a\t1\t1\tk=1')" ]

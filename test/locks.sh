@@ -1,6 +1,7 @@
 #!/bin/sh
 # Copies, renames and replaces a study's files on a real disk, which may use an inode again.
 set -eu
+. "$(dirname "$0")/helpers.sh"
 
 cat > ev <<'END'
 if [ "$HALVING_SETTING" = a ] && mkdir begun 2> /dev/null; then
@@ -18,21 +19,19 @@ begin() {
   "$PROGRAM" init study settings --samples 1 --in-order
   "$PROGRAM" work study -- sh ev 2> first.log &
   worker=$!
-  timeout 60 sh -c 'until [ -e begun ]; do sleep 0.01; done'
+  await '[ -e begun ]'
 }
 
 kill_worker() {
   kill -KILL "$worker"
   wait "$worker" || true
   worker=
-  timeout 60 sh -c 'until "$PROGRAM" board study | grep -q interrupted; do sleep 0.01; done'
+  await '"$PROGRAM" board study | grep -q interrupted'
 }
 
 # A worker does b's trial in the study $1, and leaves a's alone.
 expect_unknown() {
-  status=0
-  timeout 60 "$PROGRAM" work "$1" -- sh ev 2> log || status=$?
-  [ $status = 1 ]
+  exits_with 1 timeout 60 "$PROGRAM" work "$1" -- sh ev 2> log
   grep -q '^a at level 1: unknown' log
   grep -q -e --reclaim log
   "$PROGRAM" board "$1" > board

@@ -1,6 +1,7 @@
 #!/bin/sh
 # Restores a study's journal under real workers, on a real disk.
 set -eu
+. "$(dirname "$0")/helpers.sh"
 
 # The evaluator notes it if another is running, and doesn't end until `go` exists.
 cat > ev <<'END'
@@ -13,8 +14,6 @@ END
 echo a > settings
 workers=
 trap '[ -z "$workers" ] || kill -KILL $workers 2> /dev/null || true' EXIT
-
-await() { timeout 60 sh -c "until $1; do sleep 0.01; done"; }
 
 # Starts a worker whose log is $1, and sets `pid`.
 start() {
@@ -41,9 +40,7 @@ for restore in 'cp backup s/journal' 'cp -a backup s/journal' 'mv backup s/journ
   sleep 0.6
   touch go
 
-  status=0
-  wait $first || status=$?
-  [ $status = 1 ]
+  exits_with 1 wait $first
   grep -q 'the journal was replaced' first.log
   wait $pid
   [ "$(grep -c waiting second.log)" = 1 ]
@@ -69,17 +66,6 @@ if [ "$HALVING_SETTING" = b ] && [ ! -e backup ]; then
 fi
 echo "0.$HALVING_PARAMETERS"
 END
-
-# Expects a command to exit with $1, print the lines $2 with a | for each tab, and log $3.
-gives() {
-  code=$1 output=$2 message=$3
-  shift 3
-  status=0
-  "$PROGRAM" "$@" > out 2> log || status=$?
-  [ $status = "$code" ]
-  printf "$output" | tr '|' '\t' | diff - out
-  if [ -n "$message" ]; then grep -q "$message" log; else [ ! -s log ]; fi
-}
 
 rm -rf s backup
 "$PROGRAM" init s settings --samples 10 --in-order

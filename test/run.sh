@@ -1,6 +1,7 @@
 #!/bin/sh
 # Tries the built program, $PROGRAM, in an empty folder.
 set -eu
+. "$(dirname "$0")/helpers.sh"
 
 printf 'a 1\nb 4\nc 3\nd 2\n' > settings
 
@@ -52,9 +53,7 @@ if kill -0 "$(cat stray)" 2> /dev/null; then exit 1; fi
 seq 50 > fifty
 "$PROGRAM" init piped fifty --samples 1
 {
-  status=0
-  "$PROGRAM" work piped -- sh -c 'echo loading >&2; echo 1' 2>&1 || status=$?
-  echo $status > status
+  exits_with 1 "$PROGRAM" work piped -- sh -c 'echo loading >&2; echo 1' 2>&1 && : > stopped
 } | head -3 > /dev/null
 [ "$(grep -c '"failed"' piped/journal)" = 0 ]
-[ "$(cat status)" = 1 ]
+[ -e stopped ]
