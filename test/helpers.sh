@@ -21,3 +21,8 @@ gives() {
 
 # Waits up to a minute for the shell command $1 to succeed.
 await() { timeout 60 sh -c "until $1; do sleep 0.01; done"; }
+
+# Copies the study $1 from test/studies to the new folder $2. Those have the very bytes that earlier
+# versions wrote, so don't edit them or make them again.
+studies=$(cd "$(dirname "$0")/studies" && pwd)
+copy_study() { cp -r --no-preserve=mode "$studies/$1" "$2"; }

@@ -1,0 +1,1 @@
+dd9e7362 00000000000000000010

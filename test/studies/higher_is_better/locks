@@ -1,0 +1,1 @@
+71cc8443 00000000000000000037

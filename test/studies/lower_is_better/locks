@@ -1,0 +1,1 @@
+f1dee4b8 00000000000000000024
