@@ -39,7 +39,8 @@ pub fn Evaluator.run(self, plan: Plan, trial: Trial, held: io.File) -> Outcome {
       and describes(options.env, plan, trial)
   }
 
-  // It's run as a tree of processes, and is given an open file. test/run.sh shows that it's `held`.
+  // It's run as a tree of processes, and is given an open file. test/trials.sh shows that it's
+  // `held`.
   claim before exec.run_streaming(_, options) {
     options.group is :tree(_)
       and any Exec.from_file(_, _) returned :ok(shared) { options.extra_fds == [shared.id()] }

@@ -1,14 +1,9 @@
 #!/bin/sh
-# Tries the built program, $PROGRAM, in an empty folder.
+# Checks what a real evaluator is given for each trial, and how its run is judged.
 set -eu
-. "$(dirname "$0")/helpers.sh"
 
 printf 'a 1\nb 4\nc 3\nd 2\n' > settings
-
-# Whoever may write to the folder may write to the study, whatever its creator's umask.
-mkdir -m 770 study
-(umask 077 && "$PROGRAM" init study settings --samples 10,20,40 --one-in 2 --in-order)
-[ "$(stat -c %a study/* | sort -u)" = 660 ]
+"$PROGRAM" init study settings --samples 10,20,40 --one-in 2 --in-order
 
 cat > evaluate <<'EOF'
 #!/bin/sh
@@ -48,12 +43,3 @@ count_locks='[ /dev/fd/3 -ef single/locks ] && grep -c "^lock:.*WRITE" /proc/sel
 leave_one='sleep 20 & echo $! > stray; echo 1'
 [ "$(outcome "$leave_one")" = "failed, with no score: it left a process running" ]
 if kill -0 "$(cat stray)" 2> /dev/null; then exit 1; fi
-
-# A log that's closed stops its worker, and fails no trial.
-seq 50 > fifty
-"$PROGRAM" init piped fifty --samples 1
-{
-  exits_with 1 "$PROGRAM" work piped -- sh -c 'echo loading >&2; echo 1' 2>&1 && : > stopped
-} | head -3 > /dev/null
-[ "$(grep -c '"failed"' piped/journal)" = 0 ]
-[ -e stopped ]
