@@ -1,0 +1,1 @@
+ca5eca11 00000000000000000008
