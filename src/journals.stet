@@ -5,6 +5,7 @@ import file_details
 import io
 import tasks
 import unix
+import ./locks_file
 import ./plans { Plan }
 import ./queueing
 import ./receipts
@@ -46,17 +47,17 @@ pub fn create(path: Path, plan: Plan) {
   }
 
   if has_foreign_locks(folder) {
-    fail error.other("{folder.name_of(tickets.file_name)} is in the way, and isn't a study's")
+    fail error.other("{folder.name_of(locks_file.name)} is in the way, and isn't a study's")
   }
 
-  create_shared(folder, tickets.file_name, [])
+  create_shared(folder, locks_file.name, [])
   create_shared(folder, draft_name, records.first_line(plan, Clock.now(), own_name()))
   folder.rename_new(draft_name, journal_name)
 }
 
 // A killed init leaves `locks` empty, and a study whose journal was removed leaves a receipt in it.
 fn has_foreign_locks(folder: io.Folder) -> Bool {
-  file = folder.open(tickets.file_name) catch io.Error { reason: :missing, .. } { return false }
+  file = locks_file.open(folder) catch io.Error { reason: :missing, .. } { return false }
   file.size() > 0 and receipts.saved_lines(file) == 0
 }
 
@@ -141,7 +142,7 @@ pub fn read_study(path: Path) -> (Study, List<Trial>) {
   file = folder.open(journal_name)
   queueing.lock_for_report(folder, file)
   (replay, size) = catch_up(file, early, early_replay)
-  locks = folder.open(tickets.file_name)
+  locks = locks_file.open(folder)
   saved = receipts.saved_lines(locks)
   survey = tickets.survey(locks, replay.study)
   file.unlock()
@@ -180,7 +181,7 @@ pub fn Journal.open(path: Path, worker: Str) -> Journal {
   check_has_study(folder)
 
   // This comes before any wait, so that it's the file that the folder had when the worker started.
-  locks = folder.open_to_write(tickets.file_name, create: false)
+  locks = locks_file.open_to_write(folder)
   file = folder.open(journal_name)
   file.lock(shared: true)
   contents = file.read_all()
@@ -316,10 +317,7 @@ fn Journal.save_receipt(self, lines: Int) {
 // The receipt belongs in whichever `locks` the folder now has. If there's none that this worker can
 // write, it keeps the old one, so that it can still record its attempt's outcome.
 fn Journal.follow_locks(edit self) {
-  @locks = @folder.open_to_write(tickets.file_name, create: false) catch io.Error {
-    reason: :missing | :denied,
-    ..,
-  } {
+  @locks = locks_file.open_to_write(@folder) catch io.Error { reason: :missing | :denied, .. } {
     return
   }
 }

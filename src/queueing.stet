@@ -5,10 +5,7 @@
 // Only a turn makes a report wait, so reports alone can't keep that byte locked.
 import io
 import tasks
-import ./tickets
-
-// This is the first byte that's no ticket's.
-const signal_at = tickets.ticket_count
+import ./locks_file
 
 // A report that's suspended while it waits only slows the study down.
 const max_yield = 10s
@@ -18,8 +15,8 @@ pub fn lock_for_report(folder: io.Folder, journal: io.File) {
 
   journal.lock(wait: 0s, shared: true) catch io.Error { reason: :busy, .. } {
     // The signal lasts until this file is dropped.
-    locks = folder.open(tickets.file_name)
-    if Disk.lock(locks.handle, signal_at, 1, :shared) is :failed(reason) {
+    locks = locks_file.open(folder)
+    if Disk.lock(locks.handle, locks_file.signal_at, 1, :shared) is :failed(reason) {
       fail locks.error(reason)
     }
 
@@ -30,7 +27,11 @@ pub fn lock_for_report(folder: io.Folder, journal: io.File) {
 // Call this before asking for a turn.
 pub fn yield_to_reports(locks: io.File) {
   began = Clock.monotonic()
-  while tickets.is_locked(locks, signal_at, 1) and Clock.monotonic() - began < max_yield {
+  while is_report_waiting(locks) and Clock.monotonic() - began < max_yield {
     if tasks.sleep(1ms) is not :woke { return }
   }
+}
+
+fn is_report_waiting(locks: io.File) -> Bool {
+  locks_file.is_locked(locks, locks_file.signal_at, 1)
 }

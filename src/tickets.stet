@@ -6,17 +6,16 @@
 // of the attempts that began under the old.
 import io
 import unix
+import ./locks_file
 import ./studies { End, Study, accepts }
-import ./trials { LocksId, Ticket, Trial }
-
-pub const file_name = "locks"
-pub const ticket_count = 1 << 53
+import ./trials { LocksId, Ticket, Trial, ticket_count }
 
 // The lock lasts until this is dropped, and every process that was given `file` has ended.
+// `locks_id` identifies that file.
 pub type Hold {
   pub readonly ticket: Ticket,
   pub readonly file: io.File,
-  pub readonly locks: LocksId,
+  pub readonly locks_id: LocksId,
 }
 
 // The attempts that are recorded as running, each as the ending that it gets if it's given up.
@@ -33,20 +32,10 @@ pub fn hold_new(folder: io.Folder) -> Hold {
     }
   }
 
-  file = folder.open_to_write(file_name, create: false)
+  file = locks_file.open_to_write(folder)
   ticket: Ticket = Random.below(ticket_count)
   if Disk.lock(file.handle, ticket, 1, :exclusive) is :failed(reason) { fail file.error(reason) }
-  Hold { ticket, file, locks: id_of(file) }
-}
-
-fn id_of(locks: io.File) -> LocksId {
-  born = match FileInfo.id_of(locks.handle) {
-    :ok(identity) => identity.created
-    :unsupported => none
-    :failed(reason) => fail locks.error(reason)
-  }
-
-  LocksId { inode: locks.stat().inode, born }
+  Hold { ticket, file, locks_id: locks_file.id_of(file) }
 }
 
 // The caller has to keep the journal locked, or an attempt that has just finished would look
@@ -58,7 +47,7 @@ pub fn survey(locks: io.File, study: Study) -> Survey {
       end.outcome is :interrupted
         and accepts(study, :ended(end))
         and was_free(end.ticket)
-        and any id_of(_) returned id { not began_elsewhere(study, end.trial, id) }
+        and any locks_file.id_of(_) returned id { not began_elsewhere(study, end.trial, id) }
     }
   }
 
@@ -69,7 +58,7 @@ pub fn survey(locks: io.File, study: Study) -> Survey {
   claim if succeeds {
     every end in result.unknown {
       end.outcome is :interrupted
-        and any id_of(_) returned id { began_elsewhere(study, end.trial, id) }
+        and any locks_file.id_of(_) returned id { began_elsewhere(study, end.trial, id) }
     }
   }
 
@@ -84,7 +73,7 @@ pub fn survey(locks: io.File, study: Study) -> Survey {
     }
   }
 
-  id = id_of(locks)
+  id = locks_file.id_of(locks)
   var found = Survey {}
   for end in study.interruptions() {
     if began_elsewhere(study, end.trial, id) {
@@ -92,7 +81,11 @@ pub fn survey(locks: io.File, study: Study) -> Survey {
       continue
     }
 
-    if is_locked(locks, end.ticket, 1) { found.held.push(end) } else { found.abandoned.push(end) }
+    if locks_file.is_locked(locks, end.ticket, 1) {
+      found.held.push(end)
+    } else {
+      found.abandoned.push(end)
+    }
   }
 
   found
@@ -149,17 +142,9 @@ fn is_locked_outside(locks: io.File, known: [Ticket]) -> Bool {
       ticket >= from or known.has(ticket) or was_in_free_range(ticket)
     }
 
-    if from < next and is_locked(locks, from, next - from) { return true }
+    if from < next and locks_file.is_locked(locks, from, next - from) { return true }
     from = next + 1
   }
 
-  from < ticket_count and is_locked(locks, from, ticket_count - from)
-}
-
-pub fn is_locked(locks: io.File, at: Int, count: Int) -> Bool {
-  match Disk.is_locked(locks.handle, at, count) {
-    :locked => true
-    :unlocked => false
-    :failed(reason) => fail locks.error(reason)
-  }
+  from < ticket_count and locks_file.is_locked(locks, from, ticket_count - from)
 }

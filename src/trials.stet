@@ -14,8 +14,10 @@ pub Trial is Shown {
 // since workers' clocks may differ.
 pub data Stamp is Json { number: Int, at: Moment, worker: Text }
 
+pub const ticket_count = 1 << 53
+
 // Identifies an attempt, and the byte that's locked for as long as it runs.
-pub type Ticket = Int where 0 <= it < 1 << 53
+pub type Ticket = Int where 0 <= it < ticket_count
 
 // Identifies the file in which that byte is locked. An inode's number may be used again, so its
 // time of birth is kept too, if the system has one. A device's number may change at a restart.

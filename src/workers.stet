@@ -11,6 +11,7 @@ import unix
 import ./digests { Digester }
 import ./evaluators { CannotRun, Evaluator }
 import ./journals { Journal, Turn }
+import ./locks_file
 import ./schedule { Worker }
 import ./studies { End, Refusal, Start, Study, admits }
 import ./tickets { Hold }
@@ -192,7 +193,7 @@ fn claim_trial(
   claim before Journal.record(_, _, event) {
     if event is :started(start) {
       any tickets.hold_new(_) returned hold {
-        hold.ticket == start.ticket and start.locks == hold.locks
+        hold.ticket == start.ticket and start.locks == hold.locks_id
       }
     }
   }
@@ -228,7 +229,7 @@ fn claim_trial(
     schedule.has_failure(journal.replay.study) or schedule.is_complete(journal.replay.study)
   }
 
-  locks = journal.folder.open(tickets.file_name)
+  locks = locks_file.open(journal.folder)
   survey = tickets.survey(locks, journal.study())
   for done, end in survey.abandoned {
     invariant runs_only_held(journal.replay.study, survey.unknown, survey.abandoned[done..])
@@ -252,7 +253,7 @@ fn claim_trial(
           ticket: hold.ticket,
           evaluator: evaluator.command(),
           digests,
-          locks: hold.locks,
+          locks: hold.locks_id,
         }
 
         journal.record(edit turn, :started(start))

@@ -4,6 +4,7 @@ import shlex
 import sim
 import tasks
 import server/scenarios { CommandResult, read_file, run_command, start_command, wait, write_file }
+import ../locks_file
 import ../main {
   Replacement, expect_finished, failure, final_scores, hold_journal, outcomes, quick_line,
   replace_journal, replace_locks, replacement_for, saved_journal, scores, with_study, with_tool,
@@ -11,7 +12,6 @@ import ../main {
 }
 import ../records { Replay }
 import ../shortlist
-import ../tickets
 
 with scenarios
 
@@ -209,7 +209,7 @@ test "a report that never gets in only delays a turn" {
   with_study(() => {
     scenarios.main_host().run_function(() => {
       locks = io.open("study/locks")
-      expect Disk.lock(locks.handle, tickets.ticket_count, 1, :shared) is :done
+      expect Disk.lock(locks.handle, locks_file.signal_at, 1, :shared) is :done
       worker = start_command(quick_line)
       expect worker.wait_for_exit(9s) is none and outcomes("a") == []
       expect worker.wait_for_exit(5m) == 0 and scores() == final_scores
