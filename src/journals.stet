@@ -1,12 +1,9 @@
 // The shared folder's journal, which is the only record of a study.
 import crc
 import error
-import file_details
 import io
-import tasks
 import unix
 import ./locks_file
-import ./plans { Plan }
 import ./queueing
 import ./receipts
 import ./records { Damaged, Replay }
@@ -14,65 +11,12 @@ import ./studies { Event, Study }
 import ./tickets
 import ./trials { Stamp, Trial }
 
-const journal_name = "journal"
-
-// init writes over what a killed run left here, so this mustn't be a name that a user would choose.
-const draft_name = ".halving-draft"
-
-// How often a worker looks for a withdrawal while its evaluator runs.
-const look_interval = 250ms
+pub const file_name = "journal"
 
 // Names this process in the records that it adds.
 pub fn own_name() -> Text {
   host = if Process.host_name() is :ok(name) { name } else { "unknown" }
   "{host}:{Process.pid()}"
-}
-
-// The journal appears whole, and last, so a folder that has one is ready for workers.
-pub fn create(path: Path, plan: Plan) {
-  // Two runs can't write the same draft at once.
-  claim before create_shared(_, _, _) { io.Folder.lock returned _ }
-
-  folder = io.Folder.open_or_create(path)
-  _lock = folder.lock()
-
-  // An empty journal has no study in it. `begin_turn` may leave one.
-  if folder.stat(journal_name) is some(found) and found.kind is :file and found.size == 0 {
-    folder.remove(journal_name)
-  }
-
-  if folder.exists(journal_name) {
-    folder.sync()  // The run that created it may have been killed before its name was durable.
-    fail error.other("{folder.name} already has a study")
-  }
-
-  if has_foreign_locks(folder) {
-    fail error.other("{folder.name_of(locks_file.name)} is in the way, and isn't a study's")
-  }
-
-  create_shared(folder, locks_file.name, [])
-  create_shared(folder, draft_name, records.first_line(plan, Clock.now(), own_name()))
-  folder.rename_new(draft_name, journal_name)
-}
-
-// A killed init leaves `locks` empty, and a study whose journal was removed leaves a receipt in it.
-fn has_foreign_locks(folder: io.Folder) -> Bool {
-  file = locks_file.open(folder) catch io.Error { reason: :missing, .. } { return false }
-  file.size() > 0 and receipts.saved_lines(file) == 0
-}
-
-// The file gets its folder's permissions and not the umask's, so that whoever may write to the
-// folder may run a worker.
-fn create_shared(folder: io.Folder, name: Str, contents: [u8]) {
-  claim if succeeds {
-    after io.File.add returned _ { io.File.sync returned _ }
-  }
-
-  file = folder.open_to_write(name)
-  _ = file_details.copy_permissions(folder, file, 0o666)
-  file.resize(0)
-  file.add(contents)
-  file.sync()
 }
 
 // One worker's view of the journal. It's up to date during a turn.
@@ -108,7 +52,7 @@ fn Loss.warn(self) {
 }
 
 fn check_has_study(folder: io.Folder) {
-  if not folder.exists(journal_name) { fail error.other("{folder.name} has no study in it") }
+  if not folder.exists(file_name) { fail error.other("{folder.name} has no study in it") }
 }
 
 // Compares what was read from a journal of `size` bytes with the number of lines that were saved.
@@ -136,10 +80,10 @@ pub fn read_study(path: Path) -> (Study, List<Trial>) {
   check_has_study(folder)
 
   // No turn can begin while any report has the lock, so the slow part comes before that.
-  early = folder.read(journal_name) catch io.Error { reason: :changed, .. } { [] }
+  early = folder.read(file_name) catch io.Error { reason: :changed, .. } { [] }
   early_replay: Replay? = Replay.of(early) catch Damaged(_) { none }
 
-  file = folder.open(journal_name)
+  file = folder.open(file_name)
   queueing.lock_for_report(folder, file)
   (replay, size) = catch_up(file, early, early_replay)
   locks = locks_file.open(folder)
@@ -182,11 +126,11 @@ pub fn Journal.open(path: Path, worker: Str) -> Journal {
 
   // This comes before any wait, so that it's the file that the folder had when the worker started.
   locks = locks_file.open_to_write(folder)
-  file = folder.open(journal_name)
+  file = folder.open(file_name)
   file.lock(shared: true)
   contents = file.read_all()
   file.unlock()
-  folder.sync()  // As in `create`.
+  folder.sync()  // `init` may have been killed before it did this.
   replay = Replay.of(contents)
   known = Prefix.of(contents[..replay.size])
   Journal { folder, replay, locks, worker, known }
@@ -196,36 +140,6 @@ pub fn Journal.open(path: Path, worker: Str) -> Journal {
 pub fn Journal.forget(edit self) { (@known, @bookmark) = (Prefix {}, none) }
 
 pub fn Journal.study(self) -> read Study { @replay.study }
-
-// Returns once the setting has been withdrawn since the last turn, or the task is canceled. It
-// takes no lock, so it neither waits for a suspended worker nor holds anyone up. What it reads may
-// yet be cut off, so it's only grounds for an interruption.
-pub fn Journal.wait_for_withdrawal(self, setting: Str) {
-  claim never uses files except [files.read]
-
-  var read_to = @replay.size
-  while tasks.sleep(look_interval) is :woke {
-    // A journal that can't be read is no reason to stop a run. The next turn will report it.
-    added = @lines_after(edit read_to) catch io.Error(_) { continue }
-    if records.has_withdrawal(added, setting) { return }
-  }
-}
-
-// Returns the whole lines that follow `read_to`, and moves that to their end.
-fn Journal.lines_after(self, edit read_to: Size) -> List<u8> {
-  file = @folder.open(journal_name)
-
-  // If no line ends there any more, a write has been undone, or the journal has been restored.
-  if not ends_line(file, read_to) { read_to = @replay.size }
-  if not ends_line(file, read_to) { read_to = 0 }
-
-  var added = file.reader(at: read_to).read_all()
-  added.truncate(added.find_last('\n').map(at => at + 1) else 0)
-  read_to += added.size
-  added
-}
-
-fn ends_line(file: io.File, at: Size) -> Bool { at > 0 and file.read_exact(at - 1, 1) == ['\n'] }
 
 // Waits for the other workers, and catches up with what they've added. It fails, and writes
 // nothing, if the journal no longer begins with all the lines that were read or written through
@@ -268,7 +182,7 @@ pub fn Journal.begin_turn(edit self) -> Turn {
     fail error.other("the journal was replaced or removed: {e}")
   }
 
-  var log = @folder.open_appender(journal_name, @bookmark.take())
+  var log = @folder.open_appender(file_name, @bookmark.take())
   match log.change {
     :same => {}
     :grown(_) => {

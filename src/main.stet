@@ -6,6 +6,7 @@ import io
 import sockets
 import ./amendments
 import ./board
+import ./creation
 import ./evaluators { Evaluator }
 import ./evidence
 import ./journals
@@ -27,7 +28,7 @@ claim before io.Appender.add(_, line) {
 // Once a study is created, only `add`, `cut_to` and `receipts.write` change what its files hold.
 // The other exceptions read, open, lock, bookmark or sync them, or run the evaluator.
 claim never uses files except [
-  journals.create,
+  creation.create_study,
   io.Appender.add,
   io.Appender.cut_to,
   receipts.write,
@@ -117,7 +118,7 @@ fn init(folder: Path, settings_file: Path, options: Init) -> u8 {
     settings: if options.in_order { settings } else { plans.shuffled(settings) },
   }
 
-  journals.create(folder, plan)
+  creation.create_study(folder, plan)
   warn_of_few_settings(plan)
   0
 }

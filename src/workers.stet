@@ -16,6 +16,7 @@ import ./schedule { Worker }
 import ./studies { End, Refusal, Start, Study, admits }
 import ./tickets { Hold }
 import ./trials { Digests, Outcome, Trial, unknown_note }
+import ./watching
 
 // An idle worker polls, since no file event tells it of a lock's release, or of a change that was
 // made on another machine.
@@ -335,7 +336,7 @@ fn attempt(edit journal: Journal, evaluator: Evaluator, trial: Trial, hold: Hold
 
   outcome = tasks.cancel_when(
     () => evaluator.run(journal.study().plan, trial, hold.file),
-    () => journal.wait_for_withdrawal(trial.setting),
+    () => watching.wait_for_withdrawal(journal, trial.setting),
   )
 
   is_log_closed = outcome is :failed(_) and report_failure(trial, outcome) is :closed
