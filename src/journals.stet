@@ -4,6 +4,7 @@ import error
 import io
 import unix
 import ./locks_file
+import ./losses { Warning, find_loss }
 import ./queueing
 import ./receipts
 import ./records { Damaged, Replay }
@@ -26,7 +27,7 @@ pub type Journal {
   pub readonly locks: io.File,
   worker: Text,
   known: Prefix,
-  last_loss: Loss? = none,
+  warning: Warning = Warning.new(),
   bookmark: io.Bookmark? = none,
 }
 
@@ -40,32 +41,11 @@ fn Prefix.followed_by(self, lines: [u8]) -> Prefix {
 }
 
 // The sole right to add to the journal, which other workers wait for. If a turn is dropped without
-// `end_turn`, as after a failure, the next one reads the journal afresh. It has a `loss` until
-// it has carried on from there.
-pub type Turn { log: io.Appender, loss: Loss?, recorded: List<Event> = [] }
-
-// The journal has fewer whole lines than were saved in it, which is what restoring a backup leaves.
-data Loss { lines: Int, saved: Int }
-
-fn Loss.warn(self) {
-  Log.line("halving: the journal has only {@lines} of the {@saved} lines that were saved in it")
-}
+// `end_turn`, as after a failure, the next one reads the journal afresh.
+pub type Turn { log: io.Appender, recorded: List<Event> = [] }
 
 fn check_has_study(folder: io.Folder) {
   if not folder.exists(file_name) { fail error.other("{folder.name} has no study in it") }
-}
-
-// Compares what was read from a journal of `size` bytes with the number of lines that were saved.
-fn find_loss(replay: Replay, size: Int, saved: Int) -> Loss? {
-  // Whatever is left unread comes after every line that was saved.
-  claim fails == (replay.size < size and replay.lines < saved)
-
-  if replay.lines >= saved { return none }
-  if size > replay.size {
-    fail Damaged { line: replay.lines + 1, problem: "it was saved, but is no longer whole" }
-  }
-
-  Loss { lines: replay.lines, saved }
 }
 
 // Returns the study as a worker would find it, with abandoned attempts shown as interrupted, and
@@ -164,10 +144,11 @@ pub fn Journal.begin_turn(edit self) -> Turn {
     any receipts.saved_lines(_) returned saved { saved <= lines }
   }
 
-  // The turn has a loss just if the receipt counts more lines than were read, and has both counts.
+  // There's a warning just if the receipt counts more lines than were read, and it has both counts.
+  claim if succeeds { not @warning.is_ended }
   claim if succeeds {
     any receipts.saved_lines(_) returned saved {
-      match result.loss {
+      match @warning.loss {
         some(loss) => loss.lines == @replay.lines and loss.saved == saved and saved > loss.lines
         none => saved <= @replay.lines
       }
@@ -203,9 +184,7 @@ pub fn Journal.begin_turn(edit self) -> Turn {
 
   @follow_locks()
   saved = receipts.saved_lines(@locks)
-  loss = find_loss(@replay, log.size, saved)
-  if loss is some(found) and loss != @last_loss { found.warn() }
-  @last_loss = loss
+  @warning.update(find_loss(@replay, log.size, saved))
   if log.size > @replay.size {
     log.cut_to(@replay.size)
     Log.line("halving: removed a torn record at line {@replay.lines + 1} of the journal")
@@ -214,19 +193,12 @@ pub fn Journal.begin_turn(edit self) -> Turn {
   // The last writer may have been killed before it synced, and this turn will rely on its record.
   if log.change is not :same { log.sync() }
 
-  if saved < @replay.lines { @save_receipt(@replay.lines) }
-  Turn { log, loss }
+  if saved < @replay.lines { receipts.save(@locks, @replay.lines) }
+  Turn { log }
 }
 
-// Goes on from the lines that the journal has, which ends any warning of those that it has lost.
-pub fn Journal.carry_on(self, edit turn: Turn) {
-  if turn.loss.take() is some(loss) { @save_receipt(loss.lines) }
-}
-
-fn Journal.save_receipt(self, lines: Int) {
-  receipts.write(@locks, lines)
-  @locks.sync() catch io.Error { reason: :missing, .. } {}  // A removed file has no count.
-}
+// Ends any warning of lost lines without recording anything.
+pub fn Journal.end_warning(edit self, _turn: Turn) { @warning.end(@locks) }
 
 // The receipt belongs in whichever `locks` the folder now has. If there's none that this worker can
 // write, it keeps the old one, so that it can still record its attempt's outcome.
@@ -244,7 +216,9 @@ pub fn Journal.record(edit self, edit turn: Turn, event: Event) {
   // the lines that were left, or put back as it was.
   claim before receipts.write(_, lines) {
     (io.Appender.sync returned _ and lines == (old self).replay.lines + 1)
-      or ((old turn).loss is some(loss) and (lines == loss.lines or lines == loss.saved))
+      or ((old self).warning.loss is some(loss)
+        and not (old self).warning.is_ended
+        and (lines == loss.lines or lines == loss.saved))
   }
 
   claim if succeeds { receipts.write(lines: @replay.lines) returned _ }
@@ -272,23 +246,11 @@ pub fn Journal.record(edit self, edit turn: Turn, event: Event) {
   }
 
   line = @replay.add(event, Clock.now(), @worker)
-
-  // After a restore, the old count has to be gone for good before another line can be torn.
-  (loss, size) = (turn.loss.take(), turn.log.size)
-  {
-    if loss is some(ending) { @save_receipt(ending.lines) }
-    turn.log.add(line)
+  @warning.end_by_appending(@locks, edit turn.log, (edit log) => {
+    log.add(line)
     @known = @known.followed_by(line)
-    turn.log.sync()
-  } catch e {
-    // If nothing was recorded after all, the warning stays.
-    if loss is some(still) and turn.log.file.size() == size {
-      turn.log.file.sync()
-      @save_receipt(still.saved)
-    }
-
-    fail e
-  }
+    log.sync()
+  })
 
   receipts.write(@locks, @replay.lines)
   turn.recorded.push(event)

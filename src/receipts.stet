@@ -14,3 +14,9 @@ pub fn saved_lines(locks: io.File) -> Int {
 
 // Call this only during a turn, once that many lines are on the disk.
 pub fn write(locks: io.File, lines: Int) { locks.write_at(0, records.seal(lines.zero_pad(digits))) }
+
+// Writes the count, and syncs it.
+pub fn save(locks: io.File, lines: Int) {
+  write(locks, lines)
+  locks.sync() catch io.Error { reason: :missing, .. } {}  // A removed file has no count.
+}

@@ -219,7 +219,7 @@ fn claim_trial(
   }
 
   // Unless it records something, only a worker that's let in ends the warning of lost lines.
-  claim before Journal.carry_on(_, _) { check_evaluator returned _ }
+  claim before Journal.end_warning(_, _) { check_evaluator returned _ }
 
   claim if succeeds and result is :claimed(trial, hold) {
     journal.replay.study.trials.get(trial) is some(history)
@@ -242,7 +242,7 @@ fn claim_trial(
     invariant runs_only_held(journal.replay.study, survey.unknown, [])
 
     check_evaluator(journal.study(), evaluator, digests, vouched)
-    journal.carry_on(edit turn)
+    journal.end_warning(turn)
     match schedule.next_step(journal.study(), worker) {
       :promote(_) | :run(_) if tickets.has_lost_attempt(locks, journal.study()) => return :held_up
       :promote(promotion) => journal.record(edit turn, :promoted(promotion))
