@@ -1,4 +1,5 @@
-// The shared folder's journal, which is the only record of a study.
+// The shared folder's journal is the only record of a study. Workers and amendments take turns to
+// add to it.
 import crc
 import error
 import io
@@ -7,10 +8,8 @@ import ./locks_file
 import ./losses { Warning, find_loss }
 import ./queueing
 import ./receipts
-import ./records { Damaged, Replay }
+import ./records { Replay }
 import ./studies { Event, Study }
-import ./tickets
-import ./trials { Stamp, Trial }
 
 pub const file_name = "journal"
 
@@ -44,57 +43,8 @@ fn Prefix.followed_by(self, lines: [u8]) -> Prefix {
 // `end_turn`, as after a failure, the next one reads the journal afresh.
 pub type Turn { log: io.Appender, recorded: List<Event> = [] }
 
-fn check_has_study(folder: io.Folder) {
+pub fn check_has_study(folder: io.Folder) {
   if not folder.exists(file_name) { fail error.other("{folder.name} has no study in it") }
-}
-
-// Returns the study as a worker would find it, with abandoned attempts shown as interrupted, and
-// the trials whose attempts are unknown. It writes nothing.
-pub fn read_study(path: Path) -> (Study, List<Trial>) {
-  claim never uses files except [files.read, io.File.lock, io.File.unlock, Disk.lock]
-
-  // It looks at the locks before it lets a worker take another turn.
-  claim before tickets.survey(_, _) { io.File.lock returned _ and io.File.unlock never called }
-
-  folder = io.Folder.open_to_read(path)
-  check_has_study(folder)
-
-  // No turn can begin while any report has the lock, so the slow part comes before that.
-  early = folder.read(file_name) catch io.Error { reason: :changed, .. } { [] }
-  early_replay: Replay? = Replay.of(early) catch Damaged(_) { none }
-
-  file = folder.open(file_name)
-  queueing.lock_for_report(folder, file)
-  (replay, size) = catch_up(file, early, early_replay)
-  locks = locks_file.open(folder)
-  saved = receipts.saved_lines(locks)
-  survey = tickets.survey(locks, replay.study)
-  file.unlock()
-  if find_loss(replay, size, saved) is some(loss) { loss.warn() }
-
-  var study = copy replay.study
-  stamp = Stamp { number: replay.lines + 1, at: Clock.now(), worker: own_name() }
-  for end in survey.abandoned { study.apply(:ended(end), stamp) }
-  (study, survey.unknown.map(end => end.trial))
-}
-
-// Returns what a locked journal holds, and its size. `early` was read from it without the lock.
-fn catch_up(file: io.File, early: [u8], take early_replay: Replay?) -> (Replay, Size) {
-  // A line's stamp is unique, so if the last that was read is still in its place, they all are.
-  if edit early_replay is some(replay) {
-    last_at = early[..replay.size - 1].find_last('\n').map(at => at + 1) else 0
-    size = file.size()
-    if size >= replay.size
-        and file.read_exact(last_at, size - last_at) is some(rest)
-        and rest.strip_prefix(early[last_at..replay.size]) is some(added) {
-      replay.read_on(added)
-      return (replay, size)
-    }
-  }
-
-  // A write has been undone, or the journal has been replaced or is damaged.
-  contents = file.read_all()
-  (Replay.of(contents), contents.size)
 }
 
 pub fn Journal.open(path: Path, worker: Str) -> Journal {

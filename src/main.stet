@@ -16,6 +16,7 @@ import ./queueing
 import ./receipts
 import ./records
 import ./shortlist
+import ./snapshots
 import ./studies { End }
 import ./tickets
 import ./workers
@@ -168,7 +169,7 @@ fn work(folder: Path, program: Str, arguments: [Text], options: Work) -> u8 {
 }
 
 fn leaderboard(folder: Path) -> Text {
-  (study, unknown) = journals.read_study(folder)
+  (study, unknown) = snapshots.read_study(folder)
   board.leaderboard(study, unknown)
 }
 
@@ -178,7 +179,7 @@ fn best(folder: Path, options: Best) -> u8 {
   // A number that's too large for a Size asks for every setting, as the largest Size does.
   top = options.top.trim_prefix("+").bytes.parse_size_clamped(10)
   if top is some(count) and count >= 1 {
-    (study, _) = journals.read_study(folder)
+    (study, _) = snapshots.read_study(folder)
     return print(shortlist.listing(study, count))
   }
 
@@ -187,7 +188,7 @@ fn best(folder: Path, options: Best) -> u8 {
 }
 
 fn explain(folder: Path, setting: Str) -> Text {
-  (study, unknown) = journals.read_study(folder)
+  (study, unknown) = snapshots.read_study(folder)
   evidence.explain(study, setting, unknown)
     else fail error.other("the study has no setting named {setting}")
 }
