@@ -1,11 +1,11 @@
 // The shared folder's journal is the only record of a study. Workers and amendments take turns to
 // add to it.
-import crc
 import error
 import io
 import unix
 import ./locks_file
 import ./losses { Warning, find_loss }
+import ./prefixes { Prefix }
 import ./queueing
 import ./receipts
 import ./records { Replay }
@@ -19,7 +19,8 @@ pub fn own_name() -> Text {
   "{host}:{Process.pid()}"
 }
 
-// One worker's view of the journal. It's up to date during a turn.
+// One command's view of the journal. It's up to date during a turn. `known` stands for the lines
+// that it relies on, which the journal has to begin with.
 pub type Journal {
   pub readonly folder: io.Folder,
   pub readonly replay: Replay,
@@ -28,15 +29,6 @@ pub type Journal {
   known: Prefix,
   warning: Warning = Warning.new(),
   bookmark: io.Bookmark? = none,
-}
-
-// Stands for the whole lines that have been read or written, which the journal has to begin with.
-data Prefix { size: Size = 0, checksum: u64 = 0 }
-
-fn Prefix.of(lines: [u8]) -> Prefix { Prefix {}.followed_by(lines) }
-
-fn Prefix.followed_by(self, lines: [u8]) -> Prefix {
-  Prefix { size: @size + lines.size, checksum: crc.crc64(@checksum, lines) }
 }
 
 // The sole right to add to the journal, which other workers wait for. If a turn is dropped without
@@ -123,9 +115,7 @@ pub fn Journal.begin_turn(edit self) -> Turn {
     }
     :other => {
       contents = log.file.read_all()
-      if Prefix.of(contents.first_items(@known.size)) != @known {
-        fail error.other("the journal was replaced")
-      }
+      if not @known.begins(contents) { fail error.other("the journal was replaced") }
 
       @replay = Replay.of(contents)
       @known = @known.followed_by(contents[@known.size..@replay.size])

@@ -3,6 +3,7 @@ import io
 import ./journals
 import ./locks_file
 import ./losses { find_loss }
+import ./prefixes
 import ./queueing
 import ./receipts
 import ./records { Damaged, Replay }
@@ -42,16 +43,11 @@ pub fn read_study(path: Path) -> (Study, List<Trial>) {
 
 // Returns what a locked journal holds, and its size. `early` was read from it without the lock.
 fn catch_up(file: io.File, early: [u8], take early_replay: Replay?) -> (Replay, Size) {
-  // A line's stamp is unique, so if the last that was read is still in its place, they all are.
-  if edit early_replay is some(replay) {
-    last_at = early[..replay.size - 1].find_last('\n').map(at => at + 1) else 0
-    size = file.size()
-    if size >= replay.size
-        and file.read_exact(last_at, size - last_at) is some(rest)
-        and rest.strip_prefix(early[last_at..replay.size]) is some(added) {
-      replay.read_on(added)
-      return (replay, size)
-    }
+  if edit early_replay is some(replay)
+      and prefixes.added_after(file, early[..replay.size]) is some(added) {
+    size = replay.size + added.size
+    replay.read_on(added)
+    return (replay, size)
   }
 
   // A write has been undone, or the journal has been replaced or is damaged.

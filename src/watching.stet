@@ -2,6 +2,7 @@
 import io
 import tasks
 import ./journals { Journal }
+import ./prefixes { ends_line }
 import ./records
 
 // How often a worker looks for a withdrawal while its evaluator runs.
@@ -34,5 +35,3 @@ fn lines_after(journal: Journal, edit read_to: Size) -> List<u8> {
   read_to += added.size
   added
 }
-
-fn ends_line(file: io.File, at: Size) -> Bool { at > 0 and file.read_exact(at - 1, 1) == ['\n'] }
