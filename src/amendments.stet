@@ -81,8 +81,7 @@ fn amend<E>(folder: Path, decide: fn(Study) -> Amendment? fails E) -> Plan {
   claim before Journal.record(_, _, event) { event is :amended(_) } except [decide]
   claim if succeeds { Journal.record never failed } except [decide]
 
-  var journal = Journal.open(folder, journals.own_name())
-  journal.forget()  // Nothing has been decided yet, so a restore before the turn does no harm.
+  var journal = Journal.open(folder, journals.own_name(), :to_amend)
   var turn = journal.begin_turn()
   if decide(journal.study()) is some(amendment) { journal.record(edit turn, :amended(amendment)) }
   _ = journal.end_turn(turn)

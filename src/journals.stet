@@ -39,7 +39,11 @@ pub fn check_has_study(folder: io.Folder) {
   if not folder.exists(file_name) { fail error.other("{folder.name} has no study in it") }
 }
 
-pub fn Journal.open(path: Path, worker: Str) -> Journal {
+// A worker relies on the lines that it finds as it starts. An amendment decides nothing before its
+// turn, so it can go by whatever journal it finds then.
+pub type Purpose = to_work | to_amend
+
+pub fn Journal.open(path: Path, worker: Str, purpose: Purpose) -> Journal {
   // No record is added to a journal whose name a power cut could still lose.
   claim if succeeds { io.Folder.sync returned _ }
 
@@ -54,12 +58,13 @@ pub fn Journal.open(path: Path, worker: Str) -> Journal {
   file.unlock()
   folder.sync()  // `init` may have been killed before it did this.
   replay = Replay.of(contents)
-  known = Prefix.of(contents[..replay.size])
+  known = match purpose {
+    :to_work => Prefix.of(contents[..replay.size])
+    :to_amend => Prefix {}
+  }
+
   Journal { folder, replay, locks, worker, known }
 }
-
-// Lets the next turn go by whatever journal it finds.
-pub fn Journal.forget(edit self) { (@known, @bookmark) = (Prefix {}, none) }
 
 pub fn Journal.study(self) -> read Study { @replay.study }
 

@@ -51,7 +51,7 @@ fn run_trials(folder: Path, evaluator: Evaluator, reclaims: Bool) {
   vouched: Digests? = if evaluator.is_equivalent { digester.current() } else { none }
 
   name = journals.own_name()
-  var journal = Journal.open(folder, name)
+  var journal = Journal.open(folder, name, :to_work)
   worker = Worker { name, joined: journal.replay.lines }
   if reclaims { reclaim(edit journal) }
 
