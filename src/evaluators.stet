@@ -12,9 +12,7 @@ pub const grace = 3s
 // Any worker may see things this late. One that's later may have been suspended.
 const max_lag = 10ms
 
-// `is_equivalent` is the operator's word that its scores compare with those of other commands, for
-// as long as its files are as they were when the worker started.
-pub data Evaluator { program: Text, arguments: List<Text>, timeout: Duration, is_equivalent: Bool }
+pub data Evaluator { program: Text, arguments: List<Text>, timeout: Duration }
 
 pub fn Evaluator.command(self) -> List<Text> {
   var words: List<Text> = [@program]

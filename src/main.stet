@@ -153,15 +153,10 @@ fn extend(folder: Path, options: Extend) -> u8 {
 }
 
 fn work(folder: Path, program: Str, arguments: [Text], options: Work) -> u8 {
-  evaluator = Evaluator {
-    program,
-    arguments,
-    timeout: options.timeout else forever,
-    is_equivalent: options.equivalent,
-  }
-
+  evaluator = Evaluator { program, arguments, timeout: options.timeout else forever }
+  assurances = workers.Assurances { is_equivalent: options.equivalent, reclaims: options.reclaim }
   (_, received) = sockets.until_signal([:int, :term, :hup], workers.time_to_stop, () => {
-    workers.work(folder, evaluator, options.reclaim)
+    workers.work(folder, evaluator, assurances)
   })
 
   if received is some(signal) { Signals.exit_with_signal(signal) }

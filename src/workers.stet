@@ -8,14 +8,14 @@ import io
 import system
 import tasks
 import unix
-import ./digests { Digester }
+import ./admission { Identity, Inspector }
 import ./evaluators { CannotRun, Evaluator }
 import ./journals { Journal, Turn }
 import ./locks_file
 import ./schedule { Worker }
 import ./studies { End, Refusal, Start, Study, admits }
 import ./tickets { Hold }
-import ./trials { Digests, Outcome, Trial, unknown_note }
+import ./trials { Outcome, Trial, unknown_note }
 import ./watching
 
 // An idle worker polls, since no file event tells it of a lock's release, or of a change that was
@@ -29,14 +29,19 @@ pub const time_to_stop = evaluators.grace + 5s
 // alive. It's `stuck` if all that's left is to wait for these attempts, which are unknown.
 type Claim = claimed(Trial, Hold) | wait | held_up | stuck(List<End>) | finish
 
-// Runs trials until there are none left for this worker, and none running elsewhere, or until
-// the task is canceled. `reclaims` is the operator's word that the workers of the attempts that are
-// now unknown are gone.
-pub fn work(folder: Path, evaluator: Evaluator, reclaims: Bool) {
-  run_trials(folder, evaluator, reclaims) catch io.Error { reason: :canceled, .. } {}
+// What the operator has said of things as they are when the worker starts.
+pub data Assurances {
+  is_equivalent: Bool,  // The evaluator scores as the study's others do.
+  reclaims: Bool,       // The workers of the unknown attempts are gone.
 }
 
-fn run_trials(folder: Path, evaluator: Evaluator, reclaims: Bool) {
+// Runs trials until there are none left for this worker, and none running elsewhere, or until
+// the task is canceled.
+pub fn work(folder: Path, evaluator: Evaluator, assurances: Assurances) {
+  run_trials(folder, evaluator, assurances) catch io.Error { reason: :canceled, .. } {}
+}
+
+fn run_trials(folder: Path, evaluator: Evaluator, assurances: Assurances) {
   // Unless it's told to stop, a worker succeeds only once the study has all of its scores.
   claim if succeeds {
     is_stopping returned true
@@ -44,24 +49,26 @@ fn run_trials(folder: Path, evaluator: Evaluator, reclaims: Bool) {
   }
 
   // It gives up unknown attempts only if it's told to, and before it has claimed anything.
-  claim before reclaim(_) { reclaims and claim_trial never called }
+  claim before reclaim(_) { assurances.reclaims and claim_trial never called }
+
+  // The command that it claims trials for is the one that it runs.
+  claim before claim_trial(_, _, _, identity) { identity.command == evaluator.command() }
 
   // This comes before any wait, since `--equivalent` is for the files as the operator left them.
-  var digester = Digester.new(evaluator.command())
-  vouched: Digests? = if evaluator.is_equivalent { digester.current() } else { none }
+  var inspector = Inspector.new(evaluator.command(), assurances.is_equivalent)
 
   name = journals.own_name()
   var journal = Journal.open(folder, name, :to_work)
   worker = Worker { name, joined: journal.replay.lines }
-  if reclaims { reclaim(edit journal) }
+  if assurances.reclaims { reclaim(edit journal) }
 
   var has_explained_wait = false
   while not is_stopping() {
     // Large files are read before the turn, and again only if they change during the wait for it.
-    _ = digester.current()
+    _ = inspector.identify()
     next = {
       var turn = journal.begin_turn()
-      claimed = claim_trial(edit journal, edit turn, worker, evaluator, digester.current(), vouched)
+      claimed = claim_trial(edit journal, edit turn, worker, inspector.identify())
       end_turn(edit journal, turn)
       claimed
     } catch io.Error { reason: :changed, .. } {
@@ -73,7 +80,7 @@ fn run_trials(folder: Path, evaluator: Evaluator, reclaims: Bool) {
         has_explained_wait = false
 
         // Saving and logging the start may have taken long enough for someone to edit a file.
-        check_evaluator(journal.study(), evaluator, digester.current(), vouched)
+        admission.check(journal.study(), inspector.identify())
         attempt(edit journal, evaluator, trial, hold)
       }
       :wait => _ = tasks.sleep(poll_interval)
@@ -147,9 +154,7 @@ fn claim_trial(
   edit journal: Journal,
   edit turn: Turn,
   worker: Worker,
-  evaluator: Evaluator,
-  digests: Digests,
-  vouched: Digests?,
+  identity: Identity,
 ) -> Claim {
   // It does what the scheduler chose.
   claim before Journal.record(_, _, event) {
@@ -212,14 +217,14 @@ fn claim_trial(
   // vouched for those very files.
   claim before Journal.record(was, _, event) {
     if event is :started(start) {
-      start.evaluator == evaluator.command()
-        and start.digests == digests
-        and (vouched == digests or admits(was.replay.study, start.evaluator, digests))
+      start.evaluator == identity.command
+        and start.digests == identity.digests
+        and (identity.is_vouched or admits(was.replay.study, identity.command, identity.digests))
     }
   }
 
   // Unless it records something, only a worker that's let in ends the warning of lost lines.
-  claim before Journal.end_warning(_, _) { check_evaluator returned _ }
+  claim before Journal.end_warning(_, _) { admission.check returned _ }
 
   claim if succeeds and result is :claimed(trial, hold) {
     journal.replay.study.trials.get(trial) is some(history)
@@ -241,7 +246,7 @@ fn claim_trial(
   loop {
     invariant runs_only_held(journal.replay.study, survey.unknown, [])
 
-    check_evaluator(journal.study(), evaluator, digests, vouched)
+    admission.check(journal.study(), identity)
     journal.end_warning(turn)
     match schedule.next_step(journal.study(), worker) {
       :promote(_) | :run(_) if tickets.has_lost_attempt(locks, journal.study()) => return :held_up
@@ -252,8 +257,8 @@ fn claim_trial(
         start = Start {
           trial,
           ticket: hold.ticket,
-          evaluator: evaluator.command(),
-          digests,
+          evaluator: identity.command,
+          digests: identity.digests,
           locks: hold.locks_id,
         }
 
@@ -279,26 +284,6 @@ spec fn runs_only_held(study: Study, unknown: [End], abandoned: [End]) -> Bool {
         or abandoned.any(end => end.trial == trial)
     }
   }
-}
-
-fn check_evaluator(study: Study, evaluator: Evaluator, digests: Digests, vouched: Digests?) {
-  if vouched == digests { return }
-  command = evaluator.command()
-  other = study.other_evaluator(command, digests) else return
-  difference: LogLine = if other.evaluator == command and other.digests is some(theirs) {
-    var files = List<Text>()
-    for at, digest in digests {
-      if theirs.get(at) != some(digest) { files.push(command[at]) }
-    }
-
-    "has other contents in {files.join(" and ")}"
-  } else {
-    "is {other.evaluator.join(" ")}"
-  }
-
-  fail error.other(
-    "this study's evaluator {difference}. If yours scores the same, pass --equivalent"
-  )
 }
 
 // If this fails before the outcome is recorded, the next worker finds the attempt abandoned.
