@@ -1,8 +1,5 @@
 // A worker claims a trial in one turn at the journal, evaluates it while others take their turns,
 // and records the outcome in another.
-//
-// A turn fails with `changed` if someone replaces the journal during it. The worker then takes
-// another, which tells whether it can go on with the new one.
 import error
 import io
 import system
@@ -63,18 +60,7 @@ fn run_trials(folder: Path, evaluator: Evaluator, assurances: Assurances) {
   if assurances.reclaims { reclaim(edit journal) }
 
   var has_explained_wait = false
-  while not is_stopping() {
-    // Large files are read before the turn, and again only if they change during the wait for it.
-    _ = inspector.identify()
-    next = {
-      var turn = journal.begin_turn()
-      claimed = claim_trial(edit journal, edit turn, worker, inspector.identify())
-      end_turn(edit journal, turn)
-      claimed
-    } catch io.Error { reason: :changed, .. } {
-      continue
-    }
-
+  while retry_if_changed(() => next_claim(edit journal, worker, edit inspector)) is some(next) {
     match next {
       :claimed(trial, hold) => {
         has_explained_wait = false
@@ -105,8 +91,28 @@ fn run_trials(folder: Path, evaluator: Evaluator, assurances: Assurances) {
   }
 }
 
+// Takes a turn to claim a trial. Returns none if the worker has been told to stop.
+fn next_claim(edit journal: Journal, worker: Worker, edit inspector: Inspector) -> Claim? {
+  if is_stopping() { return none }
+
+  // Large files are read before the turn, and again only if they change during the wait for it.
+  _ = inspector.identify()
+  var turn = journal.begin_turn()
+  claimed = claim_trial(edit journal, edit turn, worker, inspector.identify())
+  end_turn(edit journal, turn)
+  claimed
+}
+
 // This is a function of its own because a claim can't name `tasks.is_canceled`.
 fn is_stopping() -> Bool { tasks.is_canceled() }
+
+// A turn fails with `changed` if someone replaces the journal during it. The worker then takes
+// another, which tells whether it can go on with the new one.
+fn retry_if_changed<T, E>(take_turn: fn() -> T fails E | io.Error) -> T {
+  loop {
+    return take_turn() catch io.Error { reason: :changed, .. } { continue }
+  }
+}
 
 // It logs only after the turn, so that a stalled terminal can't hold up the other workers. A
 // failure has been logged already, by `report_failure`.
@@ -128,10 +134,7 @@ fn reclaim(edit journal: Journal) {
   }
 
   at_start = tickets.survey(journal.locks, journal.study()).unknown
-  loop {
-    give_up(edit journal, at_start) catch io.Error { reason: :changed, .. } { continue }
-    return
-  }
+  retry_if_changed(() => give_up(edit journal, at_start))
 }
 
 fn give_up(edit journal: Journal, at_start: [End]) {
@@ -331,14 +334,7 @@ fn attempt(edit journal: Journal, evaluator: Evaluator, trial: Trial, hold: Hold
     outcome: if is_log_closed { :interrupted } else { outcome },
   }
 
-  tasks.uncanceled(
-    forever,
-    () => loop {
-      record_end(edit journal, end) catch io.Error { reason: :changed, .. } { continue }
-      break
-    },
-  )
-
+  tasks.uncanceled(forever, () => retry_if_changed(() => record_end(edit journal, end)))
   if is_log_closed {
     fail error.other("the log is closed, so no failure can be trusted")
   }
