@@ -4,7 +4,7 @@ import ./admission { Identity }
 import ./journals { Journal, Turn }
 import ./locks_file
 import ./schedule { Worker }
-import ./studies { End, Start, Study, admits }
+import ./studies { End, Start, Study, admits, counts_same }
 import ./tickets { Hold, Survey }
 import ./trials { Trial }
 
@@ -138,6 +138,15 @@ type Choice = run(Trial) | held_up | wait | finish
 // Asks the scheduler what to do, and records any promotion that it picks on the way.
 fn choose(edit journal: Journal, edit turn: Turn, worker: Worker, locks: io.File) -> Choice {
   loop {
+    // A promotion starts no attempt, and doesn't change which evaluators are let in.
+    invariant every trial, history in journal.replay.study.trials {
+      if history.running_ticket() is some(ticket) {
+        (old journal).replay.study.trials.get(trial) is some(was) and was.running_ticket() == ticket
+      }
+    }
+
+    invariant counts_same((old journal).replay.study, journal.replay.study)
+
     match schedule.next_step(journal.study(), worker) {
       :promote(_) | :run(_) if tickets.has_lost_attempt(locks, journal.study()) => return :held_up
       :promote(promotion) => journal.record(edit turn, :promoted(promotion))

@@ -9,7 +9,7 @@ import ./prefixes { Prefix }
 import ./queueing
 import ./receipts
 import ./records { Replay }
-import ./studies { Event, Study }
+import ./studies { Event, Study, counts_same }
 
 pub const file_name = "journal"
 
@@ -188,6 +188,10 @@ pub fn Journal.record(edit self, edit turn: Turn, event: Event) {
   claim if succeeds and event is :started(start) {
     @replay.study.trials.get(start.trial) is some(history)
       and history.running_ticket() == start.ticket
+  }
+
+  claim if succeeds and event is :promoted(_) {
+    counts_same((old self).replay.study, @replay.study)
   }
 
   line = @replay.add(event, Clock.now(), @worker)

@@ -461,6 +461,17 @@ pub spec fn admits(study: Study, command: [Text], digests: Digests) -> Bool {
       })
 }
 
+// The same attempts count in both studies, so they let in the same evaluators.
+pub spec fn counts_same(was: Study, now: Study) -> Bool {
+  (every trial, history in was.trials {
+    now.trials.get(trial) is some(later)
+      and identical(counted(now, trial, later), counted(was, trial, history))
+  })
+    and every trial, history in now.trials {
+      was.trials.has(trial) or counted(now, trial, history) is none
+    }
+}
+
 // The attempt that gave a trial its score, or that's running it and still may.
 spec fn counted(study: Study, trial: Trial, history: History) -> Attempt? {
   latest = try history.attempts.last()
