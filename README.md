@@ -1,18 +1,117 @@
 # halving
 
-Compares many settings by asynchronous successive halving. Every setting is scored on a small
-sample, and only the best fraction of each level goes on to a larger one. There's no coordinator:
-anyone who can write to the study's folder can start a worker, or kill one, at any time.
+`halving` finds the best of many settings, such as those of a video site's ranking, when there's
+too little time to test them all fully. It scores every setting on a small sample, and promotes only
+the best of them to a larger one, and so on. This is called asynchronous successive halving.
 
-It's for Linux. Build it with `stet build -o tmp/halving`, and put that on your PATH.
+You supply the settings, and a program that scores one, which is the *evaluator*. The comparison is
+a *study*, and is kept in a folder. It has a *level* for each sample size, and a *trial* is one
+setting at one level. *Workers* run the trials, and there's no coordinator: anyone who can write to
+the folder can start a worker, or kill one, at any time. Each run of the evaluator is an *attempt*
+at its trial. An attempt that fails or is interrupted gives no score, and the trial can have another.
 
-## Try it
+## Run a study
 
-    halving init tmp/study example/settings.txt --samples 1000,3000,9000,27000
-    for i in 1 2 3 4; do halving work tmp/study -- example/evaluate.py & done; wait
-    halving board tmp/study
-    halving best tmp/study --top 3
-    halving why tmp/study f6-d3
+The program is for Linux, and the example needs Python 3. Build it from the top of this project:
+
+    stet build -o tmp/halving
+    export PATH="$PWD/tmp:$PATH"
+
+Then create a study of four settings. This one has two levels, and promotes the best one in two.
+
+```console
+$ cat example/few-settings.txt
+# A name, and then whatever the evaluator understands.
+stale freshness=0.1 diversity=0.1
+balanced freshness=0.6 diversity=0.3
+varied freshness=0.5 diversity=0.5
+newest freshness=0.9 diversity=0.1
+$ halving init tmp/study example/few-settings.txt --samples 1000,10000 --one-in 2
+```
+
+Start a worker, and name the evaluator after `--`. The worker exits when the study is finished.
+
+```console
+$ halving work tmp/study -- example/evaluate.py
+stale at level 1: started
+stale at level 1: scored 9.275
+newest at level 1: started
+newest at level 1: scored 10.09
+newest at level 1: promoted at rank 1 of 2
+newest at level 2: started
+newest at level 2: scored 10.753
+balanced at level 1: started
+balanced at level 1: scored 11.822
+balanced at level 1: promoted at rank 1 of 3
+balanced at level 2: started
+balanced at level 2: scored 11.794
+varied at level 1: started
+varied at level 1: scored 11.767
+varied at level 1: promoted at rank 2 of 4
+varied at level 2: started
+varied at level 2: scored 11.327
+```
+
+Nobody waits for a level to fill, so `newest` was promoted while it was the better of two. The
+leaderboard ranks each level by itself, since scores from different levels are never compared.
+
+```console
+$ halving board tmp/study
+Higher scores are better. The best 1 in 2 of a level is promoted.
+
+Level 2 (10,000 samples): 3 scored, 0 untried
+RANK  SETTING    SCORE  STATUS  PARAMETERS
+   1  balanced  11.794          freshness=0.6 diversity=0.3
+   2  varied    11.327          freshness=0.5 diversity=0.5
+   3  newest    10.753          freshness=0.9 diversity=0.1
+
+Level 1 (1,000 samples): 4 scored, 0 untried
+RANK  SETTING    SCORE  STATUS                   PARAMETERS
+   1  balanced  11.822  promoted at rank 1 of 3  freshness=0.6 diversity=0.3
+   2  varied    11.767  promoted at rank 2 of 4  freshness=0.5 diversity=0.5
+   3  newest     10.09  promoted at rank 1 of 2  freshness=0.9 diversity=0.1
+   4  stale      9.275                           freshness=0.1 diversity=0.1
+```
+
+To see the evidence behind a promotion, run `halving why tmp/study balanced`.
+
+To go faster, start more workers. Which settings get promoted then depends a little on which trials
+end first. This study has 27 settings and four workers:
+
+    halving init tmp/larger example/settings.txt --samples 1000,3000,9000,27000
+    for i in 1 2 3 4; do halving work tmp/larger -- example/evaluate.py & done; wait
+
+With eight workers and an evaluator that does nothing, 1,000 settings took 6 seconds on four cores,
+and 10,000 took 59.
+
+## Write a settings file
+
+The file has a line for each setting, with a name and then any parameters. The parameters can have
+whatever form your evaluator understands. Blank lines and lines that begin with `#` are skipped. A
+byte-order mark is skipped only at the start of the file, so take care if you join files with `cat`.
+
+## Write an evaluator
+
+An evaluator can be any program, and [example/evaluate.py](example/evaluate.py) is a short one. It's
+run once for each attempt, with these variables in its environment.
+
+| Variable | What it holds |
+|-|-|
+| `HALVING_SETTING` | The setting's name |
+| `HALVING_PARAMETERS` | The rest of the setting's line |
+| `HALVING_LEVEL` | The level's number, counting from 1 |
+| `HALVING_SAMPLES` | That level's sample size |
+
+It has to print a finite number as its last line, and exit with 0. Anything else is a failure, which
+is never a score. Other workers retry a failed trial, and so does any that you start later. An
+evaluator that's cut short by a signal mustn't exit with 0, or its last line may be believed.
+
+- Keep the evaluator outside the study's folder, since one that's inside can't be run directly.
+- Its standard error is its worker's, which is called the log.
+- Its descriptor 3 is the study's `locks` file, which it mustn't write to. It doesn't inherit the
+  worker's descriptor 4.
+
+## Commands
 
 | Command | What it does |
 |-|-|
@@ -26,15 +125,23 @@ It's for Linux. Build it with `stet build -o tmp/halving`, and put that on your 
 | `withdraw STUDY SETTING...` | Takes settings out of the running. `--reason TEXT` is kept for `why`. |
 | `restore STUDY SETTING...` | Undoes a withdrawal. |
 
-The exit code is 2 for a wrong command line, and 1 for any other failure, including an amendment
-that's refused, and a worker that finishes with failed or unknown trials left.
+The exit code is 2 for a wrong command line, and 1 for any other failure, including a command that's
+refused, and a worker that finishes with failed or [unknown](#recover-from-a-mishap) trials left.
 
-## The short list
+## List the best settings
 
-`best` prints a line for each setting, with no heading. It has four fields, with a tab between them:
-the name, the latest score, that score's sample size, and the parameters. The name and parameters
-are byte for byte as the evaluator gets them. **The parameters are everything after the third tab,**
-as in `cut -f4-`. They may be empty, or have tabs of their own.
+`best` prints a line for each setting, with no heading, for a script to read.
+
+```console
+$ halving best tmp/study --top 2
+balanced	11.794	10000	freshness=0.6 diversity=0.3
+varied	11.327	10000	freshness=0.5 diversity=0.5
+```
+
+A line has four fields, with a tab between them: the name, the latest score, that score's sample
+size, and the parameters. The name and parameters are byte for byte as the evaluator gets them, even
+on a terminal. **The parameters are everything after the third tab,** as in `cut -f4-`. They may be
+empty, or have tabs of their own.
 
 The latest score is the one on the largest sample that the setting has been scored on so far.
 Withdrawn settings and those with no score are left out, so the list may be short, or empty.
@@ -43,20 +150,53 @@ Withdrawn settings and those with no score are left out, so the list may be shor
 from different levels are never compared. Those with the same sample size are in `board`'s order:
 the better score first, and in a tie the one that was recorded first.
 
-## Amending a study
+## Keep the scores comparable
 
-A study can be amended while it runs, or once it has finished. Running workers follow from their
-next choice of trial. If they've all exited, start another. To go on with the study above:
+Two evaluators may score differently, so a study keeps to one. Before every trial, a worker compares
+its evaluator with those that gave the study's scores, or are running and still may. The worker is
+*let in* if it matches one of them, or there are none. Otherwise it's refused, and exits with 1.
 
-    cp example/settings.txt tmp/grown.txt
-    echo 'f6-d2 freshness=0.6 diversity=0.2' >> tmp/grown.txt
-    halving add tmp/study tmp/grown.txt    # Added 1, skipped 27.
-    halving extend tmp/study --samples 81000
-    halving withdraw tmp/study f6-d3 --reason 'under review'
-    halving work tmp/study -- example/evaluate.py
-    halving restore tmp/study f6-d3
-    halving work tmp/study -- example/evaluate.py
-    halving why tmp/study f6-d3
+If your evaluator differs but does score the same, as when it's only installed elsewhere, pass
+`--equivalent` to be let in. That covers its files only as they are when that worker starts. With
+any other contents, it's judged as one without the option.
+
+An evaluator is known by its command's words, and by the contents of the files that the first two
+name, as paths from the worker's folder (`./ev`, `python3 ev.py`). That has some gaps.
+
+- The script in `python3 -u ev.py` is the third word, so its contents aren't compared.
+- Nor are libraries, other data, or a program that's found through PATH.
+- A word that names no readable regular file of at most 100,000,000 bytes is compared only as a word.
+- An edit during a trial is noticed only before the next one. That trial's score is kept, even if
+  the new text ran, as it may under `sh`.
+
+## Amend a study
+
+`add`, `extend`, `withdraw` and `restore` are *amendments*. You can make them while a study runs, or
+once it has finished. Running workers follow from their next choice of trial. If they've all exited,
+start another. To go on with the first study above:
+
+```console
+$ cp example/few-settings.txt tmp/grown.txt
+$ echo 'mild freshness=0.6 diversity=0.2' >> tmp/grown.txt
+$ halving add tmp/study tmp/grown.txt
+Added 1, skipped 4.
+$ halving extend tmp/study --samples 100000
+$ halving withdraw tmp/study balanced --reason 'under review'
+$ halving work tmp/study -- example/evaluate.py
+mild at level 1: started
+mild at level 1: scored 12.562
+mild at level 1: promoted at rank 1 of 5
+mild at level 2: started
+mild at level 2: scored 11.969
+mild at level 2: promoted at rank 1 of 4
+mild at level 3: started
+mild at level 3: scored 11.858
+$ halving restore tmp/study balanced
+$ halving work tmp/study -- example/evaluate.py
+balanced at level 2: promoted at rank 2 of 4
+balanced at level 3: started
+balanced at level 3: scored 11.987
+```
 
 Added settings compete with the existing scores. A name that the study has with the same parameters
 is skipped, and stays withdrawn if it was. With other parameters, the whole file is refused. After
@@ -76,76 +216,82 @@ A restored setting goes on where it left off, and any further promotion is judge
 at that later moment. Withdrawing a withdrawn setting, or restoring one that isn't, succeeds and
 records nothing. A name that the study lacks refuses the whole command.
 
-## Settings and the evaluator
+## Share the study's folder
 
-The settings file has a line for each setting: a name, and then any parameters. Blank lines and
-lines that begin with `#` are skipped.
+The folder has two files, which should both stay where they are.
 
-The evaluator gets `HALVING_SETTING`, `HALVING_PARAMETERS`, `HALVING_LEVEL` (from 1) and
-`HALVING_SAMPLES` in its environment. It has to print a finite number as its last line, and exit
-with 0. Anything else is a failure, which is never a score. Other workers retry a failed trial, and
-so does any that you start later. An evaluator that's cut short by a signal mustn't exit with 0.
+- `journal` records the whole study: the plan, and then each start, outcome, promotion and
+  amendment. A line is a CRC-32 and a JSON record, so `cut -c10- tmp/study/journal` gives JSON Lines.
+- `locks` tells which attempts are alive, since each locks one byte of it and shares that lock with
+  its evaluator. Its one line is the *receipt*, which counts the journal's saved lines.
 
-The evaluator shares its worker's standard error. If it fails while that's a closed pipe, as after
-`2>&1 | head`, the trial only counts as interrupted, and the worker exits with 1.
-
-An evaluator is known by its command's words, and by the contents of the files that the first two
-name, as paths from the worker's folder (`./ev`, `python3 ev.py`). A word that names no readable
-regular file of at most 100 MB is compared only as a word. Before every trial, a worker is refused
-if its evaluator differs from all that gave the study's scores or still may. If it does score the
-same, as when it's only installed elsewhere, pass `--equivalent`. That covers its files only as
-they are when that worker starts. With any other contents, it's judged as one without the option.
-
-Libraries and other data aren't compared, and nor is a program that's found through PATH. An edit
-during a trial is noticed only before the next one.
-
-## The shared folder
-
-- `journal` is the whole study: the plan, and then each start, outcome, promotion and amendment. A
-  line is a CRC-32 and a JSON record, so `cut -c10- tmp/study/journal` gives JSON Lines. Workers and
-  amendments take turns to append to it, under `flock`. A report shows the study as it was at one
-  moment between turns, and holds them up only for that moment. If it has to wait, it goes ahead of
-  those that ask for a turn after it.
-- `locks` should stay where it is. A running attempt locks one byte of it, and shares that lock
-  with its evaluator. If a worker is killed, so is all that its evaluator started. The kernel then
-  frees the lock, and the next worker to look retries the trial. There are no leases to expire.
-
-If an attempt began under another `locks` than the folder now has, as when that was replaced or the
-study was copied, nobody can tell whether it's alive. `board` and `why` show it as `unknown, as
-locks was replaced`. Other workers leave it alone, and its own can still record its outcome. A
-worker that has nothing else to run or wait for names those trials, and exits with 1. Once you know
-that their workers are gone, run `work --reclaim`, which counts the attempts that are unknown when
-it starts as interrupted. Renaming the folder within its file system, or restarting the machine,
-needs no option.
-
-The one line in `locks` is a receipt, which counts the journal's saved lines. It tells a write that
-a crash tore, which is removed, from damage to saved records, which stops every command. To go on
-after damage, restore the journal, or delete its lines from the damaged one to the end. Commands
-then warn that saved lines are gone, until an amendment is recorded or a worker is let in.
-
-A worker whose journal no longer begins with all the lines that it has read or written records
-nothing more. Once any evaluator that it's running has ended, it says `the journal was replaced`,
-and exits with 1. A copy with all of those lines doesn't stop it. While workers are running, put a
-copy in place with `mv`, since they could catch `cp` halfway.
-
-No other worker starts a trial while an attempt that the journal has lost is still alive, even a
-withdrawn setting's. It says so once, waits, and then goes on by itself. It knows of that attempt
-only by its lock. **So if `locks` was replaced or removed too, nobody can tell,** and that trial may
-run twice at once. Stop the workers before you restore a whole folder, or empty one for a new study.
-
-A study that an earlier version began opens, goes on and can be amended. But upgrade all of its
-workers first, since an earlier version takes this one's records for damage, and stops. Don't delete
-those lines.
-
-To kill a worker, leave its child `stet-exec` alone, since that's what kills the evaluator's own
-children. Otherwise they may run on, and the trial waits for any that still have its lock.
+Workers and amendments take *turns* to append to the journal, under `flock`. The reports (`board`,
+`best` and `why`) show the study as it was at one moment between turns, and hold them up only for
+that moment. A report that has to wait goes ahead of those that ask for a turn after it.
 
 Both files get the folder's group and permissions. So to share a study, first make its folder with
 something like `install -d -m 2770 -g discovery STUDY`, and not with the sticky bit. Workers on
 several machines need a file system whose locks work across them. That hasn't been tried, and nor
 have workers of different users.
 
-## What's proved, and what isn't
+## Recover from a mishap
+
+**A worker is killed.** You needn't do anything. All that its evaluator started is killed too, the
+kernel frees the attempt's lock, and the next worker to look retries the trial. If you kill a worker
+yourself, leave its child `stet-exec` alone, since that's what kills the evaluator's own children.
+Otherwise they may run on, and the trial waits for any that still have its lock.
+
+**A trial keeps killing its worker,** as it might by using up the memory. Interrupted trials are
+retried first, so that setting comes first every time, until you withdraw it.
+
+**A worker is told to stop while it waits to record a score.** If it hasn't had its turn after 8
+seconds, it gives up, and that trial is run again.
+
+**The log is closed or full.** If an evaluator fails while the log is a closed pipe or socket, as
+after `2>&1 | head`, the trial only counts as interrupted, and the worker exits with 1. But a log on
+a full disk can fail every trial whose evaluator writes there. Make room, and start a new worker.
+
+**`locks` is deleted.** Make an empty file of that name, and the study can be read again. That
+counts as replacing it.
+
+**`locks` is replaced, or the study is copied.** Nobody can then tell whether an attempt that began
+under the old file is alive, so it's *unknown*. `board` and `why` show it as `unknown, as locks was
+replaced`. Other workers leave it alone, and its own can still record its outcome. A worker that has
+nothing else to run or wait for names those trials, and exits with 1. Once you know that their
+workers are gone, run `work --reclaim`, which counts the attempts that are unknown when it starts as
+interrupted. Renaming the folder within its file system, or restarting the machine, needs no option.
+
+**The folder is moved aside.** Running workers follow it, even if you put a copy in its old place.
+
+**The journal is damaged.** A last line that a crash tore needs no help: reports skip it, and the
+next turn removes it and says so. Any other bad line, or one that the receipt counts as saved, stops
+every command and is left as it is. To go on, restore the journal from a backup, or delete its lines
+from the damaged one to the end. Commands then warn that saved lines are gone, until an amendment is
+recorded or a worker is let in.
+
+**The journal is restored while workers are running.** A worker whose journal no longer begins with
+all the lines that it has read or written records nothing more. Once any evaluator that it's running
+has ended, it says `the journal was replaced`, and exits with 1. A copy with all of those lines
+doesn't stop it, but put that in place with `mv`, since a worker could catch `cp` halfway.
+
+No other worker starts a trial while an attempt that the journal has lost is still alive, even a
+withdrawn setting's. It says so once, waits, and then goes on by itself. It knows of that attempt
+only by its lock. **So if `locks` was replaced or removed too, nobody can tell,** and that trial may
+run twice at once. Stop the workers before you restore a whole folder, or empty one for a new study.
+
+**An older worker says that the journal is damaged.** Don't delete those lines, since an earlier
+version takes this one's records for damage. Upgrade all of the study's workers. A study that an
+earlier version began then opens, goes on and can be amended.
+
+## What's proved, and what's only tested
+
+The three main rules are proved. A setting is promoted from a level at most once, and only if it
+ranked high enough among the results then recorded. A rank depends on its own level's scores alone.
+An attempt that's given up as a killed worker's never counts as a score, and leaves its trial open.
+That the system's locks, disks and signals act as those proofs assume is only tested. The rest of
+this section gives the details, and this command checks them all:
+
+    stet prove --thorough && stet test --thorough --scripts
 
 **The study's rules** are proved for every sequence of events.
 - A setting is promoted from a level at most once, and only if it's in the top fraction of the
@@ -177,10 +323,10 @@ gives it.
 - Otherwise it waits only for an attempt whose lock it found held, and whose setting isn't
   withdrawn, and never while a killed worker's trial could be retried.
 - It starts a trial only if its evaluator matches that of an attempt that has scored or still may,
-  or there's no such attempt, or its files have the very checksums that were vouched for. To match,
-  the words and the files' checksums have to, or just the words if an earlier version recorded all
-  the attempts that have them. Working out the checksums, and that `--equivalent` vouches for those
-  at the worker's start, are only tested.
+  or there's no such attempt, or its files have the very checksums that `--equivalent` covers. To
+  match, the words and the files' checksums have to, or just the words if an earlier version
+  recorded all the attempts that have them. Working out the checksums, and that `--equivalent`
+  covers those at the worker's start, are only tested.
 - Withdrawn settings aside, and unless it's held up, it waits or finishes only if no trial is
   untried or interrupted, and no promotion is due. If it finishes with no failed trial left, every
   setting has a score, and each that's in a level's top fraction has one at the next level.
@@ -233,6 +379,4 @@ The tests simulate races, kills, suspensions, power cuts and failing disks, for 
 amendments alike, and compare whole studies and their reports with a plain model. The scripts in
 test/ copy and restore real studies, overlap real reports and close real logs. test/kills.py also
 kills real workers and amends their studies at random, and audits the journal with code of its own.
-
-With eight workers and an evaluator that does nothing, 1,000 settings took 6 seconds on four cores,
-and 10,000 took 59.
+test/readme.sh runs the examples on this page that show their output.
