@@ -10,6 +10,7 @@ import ./trials {
 // `from` is the trial whose score earned the promotion.
 pub data Promotion { from: Trial, standing: Standing }
 
+// These names are the journal's. `locks` identifies the file in which the ticket is locked.
 pub data Start {
   trial: Trial,
   ticket: Ticket,
